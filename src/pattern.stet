@@ -1,0 +1,84 @@
+// Expands a pattern, such as `{buy|order} {colour?} shoes`, into the phrases that it stands for.
+import unicode
+import ./keyword { Word }
+import ./vocabulary { Vocabulary, is_punctuation }
+
+pub type Phrase = List<Word>
+
+// The word lists, by `unicode.name_key` of their names.
+pub type Lists = Map<Text, List<Phrase>>
+
+pub type PatternError =
+  | no_words
+  | unclosed_brace
+  | joined_brace
+  | unknown_list(Text)
+  | bad_character(Char)
+  | bad_start(Text)
+
+pub fn PatternError.message(self) -> Text {
+  match self {
+    :no_words => "expected at least one word"
+    :unclosed_brace => "a \{ is never closed"
+    :joined_brace => "braces stand for whole words, so put spaces around them"
+    :unknown_list(name) => "no list called \"{name}\" is defined above this line"
+    :bad_character(c) => "a keyword can't contain {c}"
+    :bad_start(word) => "\"{word}\" starts with a sign, which an upload would take for an operator"
+  }
+}
+
+// Returns every way of filling in the pattern that leaves at least one word. The last choice in the
+// pattern varies fastest.
+pub fn expand(pattern: Str, lists: Lists, edit vocabulary: Vocabulary) -> List<Phrase> {
+  var phrases: List<Phrase> = [[]]
+  for choices in read_slots(pattern, lists, edit vocabulary) {
+    phrases = phrases.flat_map(start => choices.map(choice => start + choice))
+  }
+
+  phrases.retain(phrase => not phrase.is_empty())
+  if phrases.is_empty() { fail PatternError.no_words }
+  phrases
+}
+
+// Returns the choices for each part of the pattern. Plain words are a part with a single choice.
+fn read_slots(pattern: Str, lists: Lists, edit vocabulary: Vocabulary) -> List<List<Phrase>> {
+  var slots = List<List<Phrase>>(), rest = pattern
+  loop {
+    (plain, opened) = rest.cut('{')
+    slots.push([read_words(plain, edit vocabulary)])
+    braced = opened else return slots
+    (inside, some(after)) = braced.cut('}') else fail PatternError.unclosed_brace
+    if not (is_gap(plain.char_list().last()) and is_gap(after.char_list().first())) {
+      fail PatternError.joined_brace
+    }
+
+    slots.push(read_choices(unicode.trim(inside), lists, edit vocabulary))
+    rest = after
+  }
+}
+
+fn is_gap(neighbor: Char?) -> Bool { neighbor?.is_space() else true }
+
+// Reads what's between braces: a list's name or `a|b`, with a ? after it if it may be left out.
+fn read_choices(inside: Str, lists: Lists, edit vocabulary: Vocabulary) -> List<Phrase> {
+  body = inside.trim_suffix("?")
+  var choices: List<Phrase> = if inside.ends_with("?") { [[]] } else { [] }
+  if body.has('|') {
+    for choice in body.split('|') { choices.push(read_words(choice, edit vocabulary)) }
+  } else {
+    choices.extend(lists.get(unicode.name_key(body)) else fail PatternError.unknown_list(body))
+  }
+
+  choices
+}
+
+fn read_words(text: Str, edit vocabulary: Vocabulary) -> Phrase {
+  unicode.words(text).map(word => {
+    for c in word.chars {
+      if is_punctuation(c) or c == '*' { fail PatternError.bad_character(c) }
+    }
+
+    if word[0] is '-' | '+' | '=' | '@' { fail PatternError.bad_start(word) }
+    vocabulary.word(word)
+  })
+}

@@ -1,0 +1,44 @@
+// Gives each word a number, so that the rest of the program compares numbers and not text.
+import unicode
+import ./keyword { Keyword, Word }
+
+// Stands for any word that's in no keyword. It's shown as *, which a pattern can't contain.
+pub const other_word: Word = 0
+
+pub type Vocabulary { spellings: Set<Text> }
+
+pub fn Vocabulary.new() -> Vocabulary { Vocabulary { spellings: Set.of(["*"]) } }
+
+// Spellings that differ only in case, or in how an accent was typed, are the same word.
+pub fn Vocabulary.word(edit self, typed: Str) -> Word {
+  spelling = unicode.nfc(unicode.lower(typed))
+  @spellings.add(spelling)
+  @spellings.position(spelling) else panic("the word was just added")
+}
+
+// Punctuation that no keyword can contain. In a search, it's as good as a space.
+pub fn is_punctuation(c: Char) -> Bool {
+  c is ',' | ';' | '?' | '!' | '"' | '|' | '(' | ')' | '[' | ']' | '{' | '}'
+}
+
+pub fn Vocabulary.search(edit self, typed: Str) -> List<Word> {
+  unicode
+    .split_where(typed, c => c.is_space() or is_punctuation(c))
+    .filter(part => not part.is_empty())
+    .map(part => @word(part))
+}
+
+pub fn Vocabulary.spell(self, words: [Word]) -> Text {
+  words.map(word => @spellings.key_at(word)[..]).join(" ")
+}
+
+pub fn Vocabulary.describe(self, keyword: Keyword) -> Text {
+  "{keyword.kind.label} \"{@spell(keyword.words)}\""
+}
+
+test "a search is read without its case, spacing or punctuation" {
+  var vocabulary = Vocabulary()
+  search = vocabulary.search(" Men's\u{a0}CAFE\u{301}  shoes, (c++)? *")
+  expect vocabulary.spell(search) == "men's caf\u{e9} shoes c++ *"
+  expect search.last() == other_word
+}
