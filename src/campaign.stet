@@ -1,0 +1,229 @@
+// Reads a campaign file, whose format is in README.md.
+import unicode
+import ./group { Group }
+import ./keyword { Keyword, Match, Word }
+import ./pattern { Lists, PatternError, Phrase }
+import ./vocabulary { Vocabulary }
+
+pub data Campaign {
+  name: Text,
+  groups: List<Group>,
+  samples: List<List<Word>>,
+  vocabulary: Vocabulary,
+}
+
+// There's no line if something is missing from the whole file.
+pub data Mistake { line: Int?, message: Text }
+
+// What's wrong with the line that's being read.
+type BadLine { message: Text }
+
+// The settings that a group may have, or that the top of the file may give to every group.
+type Settings { priority: Int? = none, limit: Size? = none, exclusions: List<Keyword> = [] }
+
+type Draft { name: Text, line: Int, settings: Settings = Settings {}, keywords: List<Keyword> = [] }
+
+// A list whose latest line ended with a comma. No pattern can use it until it's complete.
+type OpenList { key: Text, phrases: List<Phrase> = [] }
+
+type Reader {
+  name: Text? = none,
+  defaults: Settings = Settings {},
+  drafts: Map<Text, Draft> = Map(),  // by `unicode.name_key` of the group's name
+  lists: Lists = Map(),
+  open_list: OpenList? = none,
+  samples: List<List<Word>> = [],
+  vocabulary: Vocabulary,
+}
+
+pub fn parse(text: Str) -> Campaign {
+  var reader = Reader { vocabulary: Vocabulary() }
+  for index, line in text.trim_prefix("\u{feff}").lines() {
+    reader.read_line(line, index + 1) catch e {
+      message = match e {
+        BadLine(bad) => bad.message
+        PatternError(error) => error.message()
+      }
+
+      fail Mistake { line: index + 1, message }
+    }
+  }
+
+  reader.finish()
+}
+
+fn Reader.read_line(edit self, line: Str, number: Int) {
+  content = unicode.trim(without_comment(line))
+  if content.is_empty() { return }
+  for c in content.chars {
+    if c != '\t'
+        and (c.is_unsafe_to_print() or c is '\u{ad}' | '\u{200b}' | '\u{2060}' | '\u{feff}') {
+      fail BadLine {
+        message: "the line has an invisible character, U+{Int(c).hex(4).upper_ascii()}",
+      }
+    }
+  }
+
+  (indent, _) = unicode.split_prefix_where(line, c => c.is_space())
+  is_indented = not indent.is_empty()
+  if @open_list.take() is some(list) {
+    if not is_indented { fail BadLine { message: "the list above ends with a comma" } }
+    return @add_entries(list, content)
+  }
+
+  (directive, rest) = first_word(content)
+  if is_indented and directive == "list" {
+    fail BadLine { message: "a list is for every group, so it can't be indented" }
+  }
+
+  match directive {
+    "campaign" => set_once(edit @name, required_name(rest), "the campaign's name")
+    "list" => @start_list(rest)
+    "group" => @start_group(required_name(rest), number)
+    "search" => @add_sample(rest)
+    "priority" => {
+      priority = rest.to_int() else fail BadLine { message: "a priority is a whole number" }
+      set_once(edit @settings(is_indented).priority, priority, "the priority")
+    }
+    "limit" => set_once(edit @settings(is_indented).limit, read_limit(rest), "the limit")
+    "exclude" => {
+      exclusions = @read_keywords(rest)
+      @settings(is_indented).exclusions.append(exclusions)
+    }
+    else => {
+      if match_labeled(directive) is none {
+        fail BadLine { message: "a line can't start with \"{directive}\"" }
+      }
+
+      keywords = @read_keywords(content)
+      @current_group(is_indented).keywords.append(keywords)
+    }
+  }
+}
+
+// A # only starts a comment at the start of a line or by itself, so that c# and #1 are words.
+fn without_comment(line: Str) -> Str {
+  if unicode.trim(line).starts_with("#") { return "" }
+  var previous = ' '
+  for (at, c) in unicode.char_indices(line) {
+    if c == '#' and previous.is_space() and first_word(line[at..]).0 == "#" { return line[..at] }
+    previous = c
+  }
+
+  line
+}
+
+fn first_word(text: Str) -> (Str, Str) {
+  (word, rest) = unicode.split_prefix_where(text, c => not c.is_space())
+  (word, unicode.trim(rest))
+}
+
+fn required_name(name: Str) -> Text {
+  if name.is_empty() { fail BadLine { message: "expected a name" } }
+  unicode.words(name).join(" ")
+}
+
+fn read_limit(text: Str) -> Size {
+  if text.to_int() is some(number) and Size.of(number) is some(limit) { return limit }
+  fail BadLine { message: "a limit is a whole number of rows" }
+}
+
+fn set_once<T>(edit setting: T?, take value: T, what: Str) {
+  if setting is not none { fail BadLine { message: "{what} is already set" } }
+  setting = value
+}
+
+fn match_labeled(label: Str) -> Match? { Match.all.first_where(kind => kind.label == label) }
+
+fn Reader.read_keywords(edit self, text: Str) -> List<Keyword> {
+  (label, written) = first_word(text)
+  kind = match_labeled(label)
+    else fail BadLine { message: "expected exact, phrase or any-order, and then a pattern" }
+  pattern.expand(written, @lists, edit @vocabulary).map(words => Keyword { kind, words })
+}
+
+fn Reader.start_list(edit self, text: Str) {
+  (written, some(entries)) = text.cut('=')
+    else fail BadLine { message: "expected a list such as: list colour = red, navy blue" }
+  name = required_name(unicode.trim(written))
+  if name.chars.any(c => vocabulary.is_punctuation(c)) {
+    fail BadLine { message: "a list's name can't contain punctuation" }
+  }
+
+  key = unicode.name_key(name)
+  if @lists.has(key) {
+    fail BadLine { message: "there's already a list called \"{name}\"" }
+  }
+
+  @add_entries(OpenList { key }, entries)
+}
+
+fn Reader.add_entries(edit self, take list: OpenList, entries: Str) {
+  for entry in entries.trim_suffix(",").split(',') {
+    list.phrases.append(pattern.expand(entry, @lists, edit @vocabulary))
+  }
+
+  if entries.ends_with(",") { @open_list = list } else { @lists[list.key] = list.phrases }
+}
+
+fn Reader.start_group(edit self, name: Str, line: Int) {
+  key = unicode.name_key(name)
+  if @drafts.has(key) {
+    fail BadLine { message: "there's already a group called \"{name}\"" }
+  }
+
+  @drafts[key] = Draft { name, line }
+}
+
+fn Reader.add_sample(edit self, text: Str) {
+  search = @vocabulary.search(text)
+  if search.is_empty() { fail PatternError.no_words }
+  @samples.push(search)
+}
+
+// Indentation has to agree with position, so that a line that was meant for every group is never
+// quietly given to the last one.
+fn Reader.current_group(self, is_indented: Bool) -> edit Draft fails BadLine {
+  if @drafts.is_empty() or not is_indented {
+    fail BadLine { message: "this line has to be indented below a group" }
+  }
+
+  @drafts.value_at(@drafts.size - 1)
+}
+
+fn Reader.settings(self, is_indented: Bool) -> edit Settings fails BadLine {
+  if @drafts.is_empty() { return @defaults }
+  if not is_indented {
+    fail BadLine { message: "indent this line for one group, or put it above the first for all" }
+  }
+
+  @current_group(is_indented).settings
+}
+
+fn Reader.finish(take self) -> Campaign {
+  if @open_list is some(list) {
+    fail Mistake { line: none, message: "the list \"{list.key}\" ends with a comma" }
+  }
+
+  name = @name else fail Mistake { line: none, message: "expected a line such as: campaign Shoes" }
+  if @drafts.is_empty() {
+    fail Mistake { line: none, message: "the campaign has no groups" }
+  }
+
+  groups = @drafts.map((_, draft) => draft.to_group(@defaults))
+  Campaign { name, groups, samples: @samples, vocabulary: @vocabulary }
+}
+
+fn Draft.to_group(self, defaults: Settings) -> Group {
+  if @keywords.is_empty() {
+    fail Mistake { line: @line, message: "the group has no keywords" }
+  }
+
+  Group {
+    name: @name,
+    priority: @settings.priority else defaults.priority else 0,
+    limit: @settings.limit else defaults.limit,
+    keywords: @keywords,
+    exclusions: defaults.exclusions + @settings.exclusions,
+  }
+}

@@ -1,0 +1,85 @@
+const sample = """
+  # A comment.
+  campaign Spring  Sale
+  limit 10
+  exclude any-order free
+  list colour = red, # There are more below.
+    navy blue
+  list shade = \{colour}, dark \{colour}
+
+  group Shades
+    priority 2
+    limit 7
+    phrase \{shade} shoes
+    exclude exact c# #1
+  group Rest
+    any-order shoes
+  search Red shoes?
+  """
+
+test "a campaign's groups get their own settings, and those at the top of the file" {
+  campaign = parse(each(sample, "\u{feff}" + sample.replace("\n", "\r\n")))
+  expect campaign.name == "Spring Sale"
+  expect campaign.groups.map(group => (group.name, group.priority, group.limit else 0))
+    == [("Shades", 2, 7), ("Rest", 0, 10)]
+
+  words = campaign.vocabulary
+  expect campaign.groups[0].keywords.map(keyword => words.spell(keyword.words))
+    == ["red shoes", "navy blue shoes", "dark red shoes", "dark navy blue shoes"]
+  expect campaign.groups[0].exclusions.map(keyword => words.describe(keyword))
+    == [`any-order "free"`, `exact "c# #1"`]
+  expect campaign.groups[1].exclusions.size == 1
+  expect campaign.samples.map(search => words.spell(search)) == ["red shoes"]
+}
+
+fn mistake(text: Str) -> Text {
+  _ = parse(text) catch e { return "{e.line else 0}: {e.message}" }
+  "none"
+}
+
+test "a mistake on a line is refused, with the line's number" {
+  expect mistake("broad shoes") == `1: a line can't start with "broad"`
+  expect mistake("campaign A\ncampaign B") == "2: the campaign's name is already set"
+  expect mistake("group") == "1: expected a name"
+  expect mistake("group A\ngroup a") == `2: there's already a group called "a"`
+  expect mistake("group A\n priority 1\n priority 1") == "3: the priority is already set"
+  expect mistake(each("priority high", "priority 99999999999999999999"))
+    == "1: a priority is a whole number"
+  expect mistake(each("limit -1", "limit", "limit 2.5")) == "1: a limit is a whole number of rows"
+  expect mistake("exclude free") == "1: expected exact, phrase or any-order, and then a pattern"
+  expect mistake(each("group A\n exact", "\nsearch ?")) == "2: expected at least one word"
+  expect mistake("group A\u{1b}") == "1: the line has an invisible character, U+001B"
+  expect mistake("list a = red\u{200b}") == "1: the line has an invisible character, U+200B"
+}
+
+test "a mistake in a list is refused" {
+  expect mistake("list a") == "1: expected a list such as: list colour = red, navy blue"
+  expect mistake("list a? = b") == "1: a list's name can't contain punctuation"
+  expect mistake("list a = b\nlist A = c") == `2: there's already a list called "A"`
+  expect mistake("list a = b,, c") == "1: expected at least one word"
+  expect mistake(`list a = b, {a}`) == `1: no list called "a" is defined above this line`
+  expect mistake("list a = b,\n  \{a} c") == `2: no list called "a" is defined above this line`
+  expect mistake("list a = b,\ngroup A") == "2: the list above ends with a comma"
+  expect mistake("list a = b,") == `0: the list "a" ends with a comma`
+}
+
+test "a line whose indentation leaves its group in doubt is refused" {
+  expect mistake(each("\n exact a", "group A\nexact a"))
+    == "2: this line has to be indented below a group"
+  expect mistake("group A\n exact a\nexclude exact b")
+    == "3: indent this line for one group, or put it above the first for all"
+  expect mistake("group A\n list a = b") == "2: a list is for every group, so it can't be indented"
+}
+
+test "a campaign needs a name, a group, and keywords in each group" {
+  expect mistake("") == "0: expected a line such as: campaign Shoes"
+  expect mistake("campaign A") == "0: the campaign has no groups"
+  expect mistake("campaign A\ngroup B\ngroup C\n exact c") == "2: the group has no keywords"
+}
+
+test "a damaged file is read or refused, and never crashes" (position: u16, new_byte: u8?) {
+  var input = copy sample.bytes
+  index = Int(position) % input.size
+  if new_byte is some(byte) { input[index] = byte } else { input.truncate(index) }
+  _ = mistake(input.utf8_lossy())
+}
