@@ -1,5 +1,5 @@
-// An ad group as its author wrote it, with the patterns expanded.
-import ./keyword { Keyword }
+// An ad group, either as its author wrote it, with the patterns expanded, or as it's in the sheet.
+import ./keyword { Keyword, Word, any_matches }
 
 pub data Group {
   name: Text,
@@ -7,4 +7,8 @@ pub data Group {
   limit: Size? = none,  // the most rows that it may have in the sheet
   keywords: List<Keyword> = [],
   exclusions: List<Keyword> = [],
+}
+
+pub spec fn accepts(group: Group, search: [Word]) -> Bool {
+  any_matches(group.keywords, search) and not any_matches(group.exclusions, search)
 }

@@ -3,15 +3,20 @@ import cli
 import io
 import system
 import ./campaign { Campaign, Mistake }
+import ./plan
+import ./report
 import ./sheet
 
 // Compiles a campaign's patterns into keywords, and steers each search to its intended group.
 data Options {
   campaign: cli.File,
   out: cli.File?,  // write the upload sheet to this file
+  verbose: Bool,   // also list every change that was made
 }
 
-Options is cli.Cli { campaign as "CAMPAIGN", out as "-o --out SHEET" }
+Options is cli.Cli {
+  campaign as "CAMPAIGN", out as "-o --out SHEET", verbose as "-v --verbose"
+}
 
 type Failure = bad_input(Text) | output_lost(Text)
 
@@ -38,9 +43,15 @@ fn save_sheet(text: Str, out: Path, source: Path) {
 
 fn run(options: Options) -> u8 {
   source = read_campaign(options.campaign)
+  compiled = plan.compile(source.groups)
   if options.out is some(out) {
-    text = sheet.to_csv(source.name, source.groups, source.vocabulary)
+    text = sheet.to_csv(source.name, compiled.groups, source.vocabulary)
     save_sheet(text, out.path(), options.campaign.path())
+  }
+
+  text = report.write(compiled, source.vocabulary, options.verbose)
+  io.write_stdout(text) catch e {
+    fail Failure.output_lost("the report is incomplete: {e.text()}")
   }
 
   0

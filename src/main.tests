@@ -7,6 +7,12 @@ fn with_campaign(text: Str, scene: fn()) {
   scenarios.run(main, autostart: false, files: [("in", text), ("out", "earlier")], scene)
 }
 
+// The rows of `out`, without the header.
+fn sheet_rows() -> List<Text> {
+  text = read_file("out") else panic("there's always a sheet")
+  text.lines()[1..].map(line => Text(line))
+}
+
 const one_group = """
   campaign Shoes, "new"
   group All
@@ -25,9 +31,9 @@ test "the sheet has a row for each keyword and exclusion" with scenarios {
       == [
         `Campaign,Ad Group,Keyword,Criterion Type`,
         `"Shoes, ""new""",All,boots,Broad`,
+        `"Shoes, ""new""",All,shoes,Exact`,
         `"Shoes, ""new""",All,red shoes,Phrase`,
         `"Shoes, ""new""",All,blue shoes,Phrase`,
-        `"Shoes, ""new""",All,shoes,Exact`,
         `"Shoes, ""new""",All,free,Negative Broad`,
         `"Shoes, ""new""",All,second hand,Negative Phrase`,
         `"Shoes, ""new""",All,puss in boots,Negative Exact`,
@@ -64,4 +70,25 @@ test "a file that can't be read or written is reported" with scenarios {
 
 test "whatever fails, the sheet is the earlier one or the whole new one" with scenarios {
   with_campaign(one_group, () => check_all_or_nothing("in -o out"))
+}
+
+test "a redundant keyword is dropped, but not for another group's sake" with scenarios {
+  text = """
+    campaign C
+    group Shoes
+      exact red shoes
+      phrase \{red|} shoes
+    group Copy
+      exact red shoes
+    """
+  with_campaign(text, () => {
+    printed = run_command("in -o out --verbose").stdout
+    expect sheet_rows() == ["C,Shoes,shoes,Phrase", "C,Copy,red shoes,Exact"]
+    expect printed.contains("""
+      Dropped keywords
+        Shoes: phrase "red shoes" is covered by phrase "shoes"
+        Shoes: exact "red shoes" is covered by phrase "shoes"
+      """)
+    expect not run_command("in").stdout.contains("Dropped keywords")
+  })
 }
