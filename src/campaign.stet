@@ -56,8 +56,7 @@ fn Reader.read_line(edit self, line: Str, number: Int) {
   content = unicode.trim(without_comment(line))
   if content.is_empty() { return }
   for c in content.chars {
-    if c != '\t'
-        and (c.is_unsafe_to_print() or c is '\u{ad}' | '\u{200b}' | '\u{2060}' | '\u{feff}') {
+    if vocabulary.is_invisible(c) {
       fail BadLine {
         message: "the line has an invisible character, U+{Int(c).hex(4).upper_ascii()}",
       }

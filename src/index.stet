@@ -90,3 +90,9 @@ pub fn KeywordSet.first_cover(self, narrow: Keyword) -> Keyword? {
 
   none
 }
+
+pub fn KeywordSet.first_match(self, search: [Word]) -> read Keyword? {
+  claim if result is some(keyword) { @keywords.has(keyword) }
+
+  @keywords[try @positions.matching(search).first()]
+}

@@ -6,16 +6,21 @@ import ./campaign { Campaign, Mistake }
 import ./plan
 import ./report
 import ./sheet
+import ./vocabulary
 
 // Compiles a campaign's patterns into keywords, and steers each search to its intended group.
 data Options {
   campaign: cli.File,
-  out: cli.File?,  // write the upload sheet to this file
-  verbose: Bool,   // also list every change that was made
+  out: cli.File?,        // write the upload sheet to this file
+  searches: List<Text>,  // trace this search too
+  verbose: Bool,         // also list every change that was made
 }
 
 Options is cli.Cli {
-  campaign as "CAMPAIGN", out as "-o --out SHEET", verbose as "-v --verbose"
+  campaign as "CAMPAIGN",
+  out as "-o --out SHEET",
+  searches as "-s --search WORDS",
+  verbose as "-v --verbose"
 }
 
 type Failure = bad_input(Text) | output_lost(Text)
@@ -42,14 +47,24 @@ fn save_sheet(text: Str, out: Path, source: Path) {
 }
 
 fn run(options: Options) -> u8 {
-  source = read_campaign(options.campaign)
+  var source = read_campaign(options.campaign)
+  for typed in options.searches {
+    search = source.vocabulary.search(typed)
+    if search.is_empty() { fail Failure.bad_input("--search needs at least one word") }
+    if typed.chars.any(c => vocabulary.is_invisible(c)) {
+      fail Failure.bad_input("--search has an invisible character")
+    }
+
+    source.samples.push(search)
+  }
+
   compiled = plan.compile(source.groups)
   if options.out is some(out) {
     text = sheet.to_csv(source.name, compiled.groups, source.vocabulary)
     save_sheet(text, out.path(), options.campaign.path())
   }
 
-  text = report.write(compiled, source.vocabulary, options.verbose)
+  text = report.write(compiled, source.samples, source.vocabulary, options.verbose)
   io.write_stdout(text) catch e {
     fail Failure.output_lost("the report is incomplete: {e.text()}")
   }

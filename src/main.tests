@@ -92,3 +92,34 @@ test "a redundant keyword is dropped, but not for another group's sake" with sce
     expect not run_command("in").stdout.contains("Dropped keywords")
   })
 }
+
+test "sample searches are traced, from the file and then the command line" with scenarios {
+  text = """
+    campaign C
+    group Shoes
+      phrase shoes
+      exclude any-order free
+    group Boots
+      any-order boots
+    search Red Shoes
+    search free shoes
+    """
+  with_campaign(text, () => {
+    expect run_command("in -s hats --search boots,shoes").stdout.ends_with("""
+      Sample searches
+        "red shoes" -> Shoes
+          Shoes: matches phrase "shoes"
+        "free shoes" -> no ad
+          Shoes: matches phrase "shoes", blocked by any-order "free"
+        "hats" -> no ad
+        "boots shoes" -> Shoes and Boots (overlap)
+          Shoes: matches phrase "shoes"
+          Boots: matches any-order "boots"
+
+      """)
+    expect run_command("in -s ,")
+      == CommandResult { exit_code: 2, stderr: "keywords: --search needs at least one word\n" }
+    expect run_command("in -s a\u{200b}")
+      == CommandResult { exit_code: 2, stderr: "keywords: --search has an invisible character\n" }
+  })
+}

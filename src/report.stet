@@ -1,15 +1,17 @@
 // Words the report that the command prints.
 import unicode
+import ./keyword { Word }
 import ./plan { Plan }
+import ./router { Router }
 import ./vocabulary { Vocabulary }
 
-type Report { plan: read Plan, vocabulary: read Vocabulary, is_verbose: Bool }
+type Report { plan: read Plan, router: Router, vocabulary: read Vocabulary, is_verbose: Bool }
 
-pub fn write(plan: Plan, vocabulary: Vocabulary, is_verbose: Bool) -> Text {
-  report = Report { plan, vocabulary, is_verbose }
+pub fn write(plan: Plan, samples: [List<Word>], vocabulary: Vocabulary, is_verbose: Bool) -> Text {
+  report = Report { plan, router: Router(plan.groups), vocabulary, is_verbose }
   var text = report.summary()
   if is_verbose { text += section("Dropped keywords", report.dropped()) }
-  text
+  text + section("Sample searches", samples.flat_map(search => report.trace(search)))
 }
 
 // A section with nothing in it is left out.
@@ -42,4 +44,22 @@ fn Report.dropped(self) -> List<Text> {
   }
 
   lines
+}
+
+fn Report.quoted(self, search: [Word]) -> Text { "\"{@vocabulary.spell(search)}\"" }
+
+fn Report.trace(self, search: [Word]) -> List<Text> {
+  reached = @router.destinations(search).map(place => @plan.groups[place.group].name)
+  outcome = match reached {
+    [] => "no ad"
+    [name] => name
+    else => "{reached.join(" and ")} (overlap)"
+  }
+
+  ["{@quoted(search)} -> {outcome}"] + @router.matches(search).map(place => {
+    group = @plan.groups[place.group]
+    matched = "  {group.name}: matches {@vocabulary.describe(group.keywords[place.keyword])}"
+    exclusion = @router.blocker(place.group, search) else return matched
+    "{matched}, blocked by {@vocabulary.describe(exclusion)}"
+  })
 }

@@ -21,6 +21,11 @@ pub fn is_punctuation(c: Char) -> Bool {
   c is ',' | ';' | '?' | '!' | '"' | '|' | '(' | ')' | '[' | ']' | '{' | '}'
 }
 
+// These are refused, since a word that has one looks like another word and doesn't match it.
+pub fn is_invisible(c: Char) -> Bool {
+  c != '\t' and (c.is_unsafe_to_print() or c is '\u{ad}' | '\u{200b}' | '\u{2060}' | '\u{feff}')
+}
+
 pub fn Vocabulary.search(edit self, typed: Str) -> List<Word> {
   unicode
     .split_where(typed, c => c.is_space() or is_punctuation(c))
