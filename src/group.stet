@@ -12,3 +12,7 @@ pub data Group {
 pub spec fn accepts(group: Group, search: [Word]) -> Bool {
   any_matches(group.keywords, search) and not any_matches(group.exclusions, search)
 }
+
+pub spec fn is_accepted_above(groups: [Group], priority: Int, search: [Word]) -> Bool {
+  any group in groups { group.priority > priority and accepts(group, search) }
+}

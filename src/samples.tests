@@ -1,4 +1,6 @@
-// Generated keywords and searches. They use so few words that they often overlap.
+// Inputs that the tests share. The generated ones use so few words that they often overlap.
+import random
+import ./campaign { Campaign }
 import ./keyword { Keyword, Match, Word }
 
 pub type SmallWord = Int where 1 <= it <= 4
@@ -8,4 +10,29 @@ pub data SmallKeyword { kind: Match, first: SmallWord, second: SmallWord?, third
 pub fn SmallKeyword.keyword(self) -> Keyword {
   words = [some(@first), @second, @third].filter_map(word => word.map(number => Word(number)))
   Keyword { kind: @kind, words }
+}
+
+// Reads groups that are written on one line each, with a semicolon for each line break.
+pub fn campaign_of(groups: [Str]) -> Campaign {
+  text = groups.map(group => "group {group.replace(";", "\n")}\n").join("")
+  campaign.parse("campaign Test\n{text}") catch e { panic("{e.message}") }
+}
+
+// Two to four groups over the words a to d, some with exclusions and some with the same priority.
+pub fn random_campaign(seed: u64) -> Campaign {
+  var rng = random.new(seed), groups = List<Text>()
+  for number in 0..2 + rng.below(3) {
+    var group = "G{number}; priority {rng.below(3)}"
+    for _ in 0..=rng.below(3) { group += "; {random_keyword(edit rng)}" }
+    for _ in 0..max(rng.below(5) - 2, 0) { group += "; exclude {random_keyword(edit rng)}" }
+    groups.push(group)
+  }
+
+  campaign_of(groups.map(group => group[..]))
+}
+
+fn random_keyword(edit rng: random.Rng) -> Text {
+  var text = Text(["exact", "phrase", "any-order", "any-order"][rng.below(4)])
+  for _ in 0..=rng.below(3) { text += " {["a", "b", "c", "d"][rng.below(4)]}" }
+  text
 }

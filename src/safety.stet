@@ -1,0 +1,122 @@
+// Decides whether an exclusion may be added to a group. Whatever proposes one has to ask here.
+import ./conditions { all_match, imply, typical_search }
+import ./group { Group, accepts, is_accepted_above }
+import ./index { KeywordSet }
+import ./keyword { Keyword, Word, any_matches, has_all_searches, matches }
+import ./router { Router }
+
+// The exclusion takes no search from `own`, unless a group with a higher priority accepts it.
+pub spec fn is_safe(exclusion: Keyword, own: Group, groups: [Group]) -> Bool {
+  every search: [Word] {
+    if matches(exclusion, search) { is_spare(search, own, groups) }
+  }
+}
+
+spec fn is_spare(search: [Word], own: Group, groups: [Group]) -> Bool {
+  not accepts(own, search) or is_accepted_above(groups, own.priority, search)
+}
+
+// A rival is a group with a higher priority than `own`. Its gaps are those of its exclusions that
+// `own` doesn't share, which are the only ones through which a search can be lost.
+spec fn are_all_gaps(gaps: [Keyword], rival: Group, own: Group) -> Bool {
+  every search: [Word] {
+    if any_matches(rival.exclusions, search) {
+      any_matches(gaps, search) or any_matches(own.exclusions, search)
+    }
+  }
+}
+
+pub type Safety {
+  pub readonly own: read Group,
+  pub readonly groups: [Group],
+  router: read Router,
+  own_exclusions: KeywordSet,
+  gaps: List<List<Keyword>>,  // by group
+}
+  claim @own_exclusions.keywords == @own.exclusions
+  claim @gaps.size == @groups.size
+  claim every at in 0..@groups.size {
+    if @groups[at].priority > @own.priority { are_all_gaps(@gaps[at], @groups[at], @own) }
+  }
+
+// The router has to be that of `groups`.
+pub fn Safety.new(own: Group, groups: [Group], router: Router) -> Safety {
+  claim result.own == own and result.groups == groups
+
+  own_exclusions = KeywordSet.of(own.exclusions)
+  gaps = groups.map(group => {
+    if group.priority > own.priority { uncovered(group.exclusions, own_exclusions) } else { [] }
+  })
+
+  Safety { own, groups, router, own_exclusions, gaps }
+}
+
+fn uncovered(keywords: [Keyword], covers: KeywordSet) -> List<Keyword> {
+  claim every search: [Word] {
+    if any_matches(keywords, search) {
+      any_matches(result, search) or any_matches(covers.keywords, search)
+    }
+  }
+
+  var left = List<Keyword>()
+  for keyword in keywords {
+    if covers.first_cover(keyword) is none { left.push(keyword) }
+  }
+
+  left
+}
+
+// Returns a search that the exclusion would take from the group, and that no higher group accepts.
+pub fn Safety.lost_search(self, exclusion: Keyword) -> List<Word>? {
+  claim if result is none { is_safe(exclusion, @own, @groups) }
+
+  // This settles most cases, without going through the group's keywords.
+  if @unwanted_search([exclusion]) is none { return none }
+  for keyword in @own.keywords {
+    if @unwanted_search([copy exclusion, keyword]) is some(search) { return search }
+  }
+
+  none
+}
+
+// Returns a search that meets the conditions, and that the group doesn't exclude and no higher
+// group accepts.
+fn Safety.unwanted_search(self, conditions: [Keyword]) -> List<Word>? {
+  claim if result is none {
+    every search: [Word] {
+      if all_match(conditions, search) { is_spare(search, @own, @groups) }
+    }
+  }
+
+  typical = try typical_search(conditions)
+  if @own_exclusions.first_match(typical) is some(exclusion) and imply(conditions, exclusion) {
+    return none
+  }
+
+  // The rival takes all of these searches but those in its gaps. It no longer accepts the typical
+  // search once a gap is a condition, so it isn't chosen again and the recursion ends.
+  rival = @best_rival(conditions, typical) else return typical
+  for gap in @gaps[rival] {
+    if @unwanted_search(conditions + [gap]) is some(search) { return search }
+  }
+
+  none
+}
+
+// Of the higher groups that accept the typical search, returns the one with the fewest gaps.
+fn Safety.best_rival(self, conditions: [Keyword], typical: [Word]) -> Size? {
+  claim if result is some(rival) {
+    rival < @groups.size and @groups[rival].priority > @own.priority and every search: [Word] {
+      if all_match(conditions, search) { any_matches(@groups[rival].keywords, search) }
+    }
+  }
+
+  place = try @router.destinations(typical)
+    .filter(place => @groups[place.group].priority > @own.priority)
+    .min_by(place => @gaps[place.group].size)
+  if not imply(conditions, @groups[place.group].keywords[place.keyword]) {
+    panic("a keyword matched the typical search by accident")
+  }
+
+  place.group
+}

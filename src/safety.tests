@@ -1,0 +1,54 @@
+import ./samples { SmallKeyword, campaign_of, random_campaign }
+
+// What the first group would lose by an any-order exclusion of these words.
+fn loss(words: Str, groups: [Str]) -> Text {
+  var source = campaign_of(groups)
+  exclusion = Keyword { kind: :any_order, words: source.vocabulary.search(words) }
+  router = Router(source.groups)
+  search =
+    Safety(source.groups[0], source.groups, router).lost_search(exclusion) else return "nothing"
+  source.vocabulary.spell(search)
+}
+
+const red_shoes = "Red; priority 1; any-order red shoes"
+
+test "a word is safe if each of the group's keywords leads to a higher group with it" {
+  expect loss("red", ["All; any-order shoes", red_shoes]) == "nothing"
+  expect loss("red", ["All; any-order shoes; any-order boots", red_shoes]) == "* red * boots *"
+  expect loss("red", ["All; any-order shoes; exact red hats", red_shoes]) == "red hats"
+}
+
+test "a word isn't safe if the other group is no higher, or needs the words in order" {
+  expect loss("red", ["All; priority 1; any-order shoes", red_shoes]) == "* red * shoes *"
+  expect loss("red", ["All; phrase shoes", "Red; priority 1; phrase red shoes"])
+    == "* red * shoes *"
+}
+
+test "what the higher group excludes is lost, unless it's unwanted here or is wanted elsewhere" {
+  picky = "{red_shoes}; exclude any-order kids"
+  expect loss("red", ["All; any-order shoes", picky]) == "* red * shoes * kids *"
+  expect loss("red", ["All; any-order shoes; exclude phrase kids", picky]) == "nothing"
+  expect loss("red", ["All; any-order shoes", picky, "Kids; priority 1; any-order kids shoes"])
+    == "nothing"
+}
+
+fn is_taken(group: Group, search: [Word]) -> Bool {
+  group.keywords.any(keyword => keyword.is_match(search))
+    and not group.exclusions.any(exclusion => exclusion.is_match(search))
+}
+
+// The claim on `lost_search` would allow it to refuse everything.
+test "an exclusion is only refused for a search that really is lost" (
+  seed: u64,
+  drawn: SmallKeyword,
+) {
+  groups = random_campaign(seed).groups
+  router = Router(groups)
+  for own in groups {
+    for exclusion in [drawn.keyword()] + groups.flat_map(group => group.keywords) {
+      search = Safety(own, groups, router).lost_search(exclusion) else continue
+      expect exclusion.is_match(search) and is_taken(own, search)
+      expect not groups.any(group => group.priority > own.priority and is_taken(group, search))
+    }
+  }
+}
