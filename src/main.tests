@@ -110,7 +110,7 @@ test "sample searches are traced, from the file and then the command line" with 
         "red shoes" -> Shoes
           Shoes: matches phrase "shoes"
         "free shoes" -> no ad
-          Shoes: matches phrase "shoes", blocked by any-order "free"
+          Shoes: matches phrase "shoes", blocked by its own any-order "free"
         "hats" -> no ad
         "boots shoes" -> Shoes and Boots (overlap)
           Shoes: matches phrase "shoes"
@@ -121,5 +121,40 @@ test "sample searches are traced, from the file and then the command line" with 
       == CommandResult { exit_code: 2, stderr: "keywords: --search needs at least one word\n" }
     expect run_command("in -s a\u{200b}")
       == CommandResult { exit_code: 2, stderr: "keywords: --search has an invisible character\n" }
+  })
+}
+
+test "a search for red running shoes reaches only the most specific ad" with scenarios {
+  text = """
+    campaign C
+    group Shoes
+      any-order shoes
+    group Running
+      priority 1
+      any-order running shoes
+    group Red running
+      priority 2
+      any-order red running shoes
+    search red running shoes
+    """
+  with_campaign(text, () => {
+    expect run_command("in -o out -v").stdout.contains("""
+      Added exclusions
+        Shoes: any-order "running"
+        Running: any-order "red"
+
+      Sample searches
+        "red running shoes" -> Red running
+          Shoes: matches any-order "shoes", blocked by added any-order "running"
+          Running: matches any-order "running shoes", blocked by added any-order "red"
+          Red running: matches any-order "red running shoes"
+      """)
+    expect sheet_rows() == [
+      "C,Shoes,shoes,Broad",
+      "C,Shoes,running,Negative Broad",
+      "C,Running,running shoes,Broad",
+      "C,Running,red,Negative Broad",
+      "C,Red running,red running shoes,Broad",
+    ]
   })
 }

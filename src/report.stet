@@ -10,7 +10,11 @@ type Report { plan: read Plan, router: Router, vocabulary: read Vocabulary, is_v
 pub fn write(plan: Plan, samples: [List<Word>], vocabulary: Vocabulary, is_verbose: Bool) -> Text {
   report = Report { plan, router: Router(plan.groups), vocabulary, is_verbose }
   var text = report.summary()
-  if is_verbose { text += section("Dropped keywords", report.dropped()) }
+  if is_verbose {
+    text += section("Dropped keywords", report.dropped())
+    text += section("Added exclusions", report.added())
+  }
+
   text + section("Sample searches", samples.flat_map(search => report.trace(search)))
 }
 
@@ -21,10 +25,10 @@ fn section(title: Str, lines: [Text]) -> Text {
 }
 
 fn Report.summary(self) -> Text {
-  var rows: List<List<Text>> = [["Group", "Priority", "Keywords", "Dropped", "Exclusions"]]
+  var rows: List<List<Text>> = [["Group", "Priority", "Keywords", "Dropped", "Exclusions", "Added"]]
   for at, group in @plan.groups {
     changes = @plan.changes[at]
-    counts = [group.keywords.size, changes.dropped.size, group.exclusions.size]
+    counts = [group.keywords.size, changes.dropped.size, group.exclusions.size, changes.added.size]
     rows.push([group.name, "{group.priority}"] + counts.map(count => count.with_commas()))
   }
 
@@ -46,6 +50,17 @@ fn Report.dropped(self) -> List<Text> {
   lines
 }
 
+fn Report.added(self) -> List<Text> {
+  var lines = List<Text>()
+  for at, group in @plan.groups {
+    for added in @plan.changes[at].added {
+      lines.push("{group.name}: {@vocabulary.describe(added)}")
+    }
+  }
+
+  lines
+}
+
 fn Report.quoted(self, search: [Word]) -> Text { "\"{@vocabulary.spell(search)}\"" }
 
 fn Report.trace(self, search: [Word]) -> List<Text> {
@@ -60,6 +75,7 @@ fn Report.trace(self, search: [Word]) -> List<Text> {
     group = @plan.groups[place.group]
     matched = "  {group.name}: matches {@vocabulary.describe(group.keywords[place.keyword])}"
     exclusion = @router.blocker(place.group, search) else return matched
-    "{matched}, blocked by {@vocabulary.describe(exclusion)}"
+    origin = if @plan.changes[place.group].added.has(exclusion) { "added" } else { "its own" }
+    "{matched}, blocked by {origin} {@vocabulary.describe(exclusion)}"
   })
 }
