@@ -69,7 +69,12 @@ fn run(options: Options) -> u8 {
     fail Failure.output_lost("the report is incomplete: {e.text()}")
   }
 
-  0
+  oversized = sheet.oversized(compiled.groups).map(at => compiled.groups[at].name)
+  if oversized.is_empty() {
+    0
+  } else {
+    report_error(1, "over the size limit: {oversized.join(", ")}")
+  }
 }
 
 fn report_error(exit_code: u8, message: Str) -> u8 {

@@ -158,3 +158,33 @@ test "a search for red running shoes reaches only the most specific ad" with sce
     ]
   })
 }
+
+test "a group that an added exclusion takes past its limit is reported, and isn't cut"
+    with scenarios {
+  text = """
+    campaign C
+    limit 2
+    group Over
+      any-order \{shoes|boots}
+    group Full
+      priority 1
+      phrase \{red|blue|red} shoes
+    """
+  with_campaign(text, () => {
+    expect run_command("in -o out") == CommandResult {
+      exit_code: 1,
+      stdout: """
+        Group  Priority  Keywords  Exclusions  Rows  Limit  Dropped  Added
+        Over          0         2           2     4      2        0      2
+        Full          1         2           0     2      2        1      0
+
+        Over the size limit
+          Over has 4 rows, and its limit is 2
+
+        """,
+      stderr: "keywords: over the size limit: Over\n",
+    }
+
+    expect sheet_rows().size == 6
+  })
+}

@@ -3,6 +3,7 @@ import unicode
 import ./keyword { Word }
 import ./plan { Plan }
 import ./router { Router }
+import ./sheet
 import ./vocabulary { Vocabulary }
 
 type Report { plan: read Plan, router: Router, vocabulary: read Vocabulary, is_verbose: Bool }
@@ -15,7 +16,8 @@ pub fn write(plan: Plan, samples: [List<Word>], vocabulary: Vocabulary, is_verbo
     text += section("Added exclusions", report.added())
   }
 
-  text + section("Sample searches", samples.flat_map(search => report.trace(search)))
+  text += section("Sample searches", samples.flat_map(search => report.trace(search)))
+  text + section("Over the size limit", report.oversized())
 }
 
 // A section with nothing in it is left out.
@@ -25,11 +27,21 @@ fn section(title: Str, lines: [Text]) -> Text {
 }
 
 fn Report.summary(self) -> Text {
-  var rows: List<List<Text>> = [["Group", "Priority", "Keywords", "Dropped", "Exclusions", "Added"]]
+  var rows: List<List<Text>> = [
+    ["Group", "Priority", "Keywords", "Exclusions", "Rows", "Limit", "Dropped", "Added"],
+  ]
   for at, group in @plan.groups {
     changes = @plan.changes[at]
-    counts = [group.keywords.size, changes.dropped.size, group.exclusions.size, changes.added.size]
-    rows.push([group.name, "{group.priority}"] + counts.map(count => count.with_commas()))
+    rows.push([
+      group.name,
+      "{group.priority}",
+      group.keywords.size.with_commas(),
+      group.exclusions.size.with_commas(),
+      sheet.size(group).with_commas(),
+      group.limit?.with_commas() else "-",
+      changes.dropped.size.with_commas(),
+      changes.added.size.with_commas(),
+    ])
   }
 
   unicode.format_table(
@@ -77,5 +89,14 @@ fn Report.trace(self, search: [Word]) -> List<Text> {
     exclusion = @router.blocker(place.group, search) else return matched
     origin = if @plan.changes[place.group].added.has(exclusion) { "added" } else { "its own" }
     "{matched}, blocked by {origin} {@vocabulary.describe(exclusion)}"
+  })
+}
+
+fn Report.oversized(self) -> List<Text> {
+  sheet.oversized(@plan.groups).map(at => {
+    group = @plan.groups[at]
+    limit = group.limit else panic("an oversized group has a limit")
+    rows = sheet.size(group).with_noun("row", "rows")
+    "{group.name} has {rows}, and its limit is {limit.with_commas()}"
   })
 }

@@ -11,6 +11,26 @@ fn rows(group: Group) -> List<Row> {
     + group.exclusions.map(keyword => Row { keyword, is_exclusion: true })
 }
 
+pub fn size(group: Group) -> Int {
+  claim result == rows(group).size
+
+  group.keywords.size + group.exclusions.size
+}
+
+// Returns the position of each group that has more rows than its limit.
+pub fn oversized(groups: [Group]) -> List<Int> {
+  claim every at in 0..groups.size {
+    result.has(at) == (groups[at].limit is some(limit) and rows(groups[at]).size > limit)
+  }
+
+  var found = List<Int>()
+  for at, group in groups {
+    if group.limit is some(limit) and size(group) > limit { found.push(at) }
+  }
+
+  found
+}
+
 table type_name(kind: Match, is_exclusion: Bool) -> Str {
   :exact     | false => "Exact"
   :phrase    | false => "Phrase"
