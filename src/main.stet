@@ -64,7 +64,7 @@ fn run(options: Options) -> u8 {
     save_sheet(text, out.path(), options.campaign.path())
   }
 
-  text = report.write(compiled, source.samples, source.vocabulary, options.verbose)
+  text = report.write(source, compiled, options.verbose)
   io.write_stdout(text) catch e {
     fail Failure.output_lost("the report is incomplete: {e.text()}")
   }

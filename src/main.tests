@@ -116,6 +116,9 @@ test "sample searches are traced, from the file and then the command line" with 
           Shoes: matches phrase "shoes"
           Boots: matches any-order "boots"
 
+      Overlaps that couldn't be separated
+        Shoes and Boots both get "shoes boots": both have priority 0
+
       """)
     expect run_command("in -s ,")
       == CommandResult { exit_code: 2, stderr: "keywords: --search needs at least one word\n" }

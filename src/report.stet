@@ -1,22 +1,29 @@
 // Words the report that the command prints.
 import unicode
+import ./campaign { Campaign }
 import ./keyword { Word }
+import ./overlaps { Overlap }
 import ./plan { Plan }
 import ./router { Router }
 import ./sheet
 import ./vocabulary { Vocabulary }
 
+// Almost any two groups of one priority have a mixed tie, so a large campaign has thousands.
+const brief_mixed_ties = 20
+
 type Report { plan: read Plan, router: Router, vocabulary: read Vocabulary, is_verbose: Bool }
 
-pub fn write(plan: Plan, samples: [List<Word>], vocabulary: Vocabulary, is_verbose: Bool) -> Text {
-  report = Report { plan, router: Router(plan.groups), vocabulary, is_verbose }
+pub fn write(source: Campaign, plan: Plan, is_verbose: Bool) -> Text {
+  report = Report { plan, router: Router(plan.groups), vocabulary: source.vocabulary, is_verbose }
+  found = overlaps.find(plan.groups, report.router, source.groups)
   var text = report.summary()
   if is_verbose {
     text += section("Dropped keywords", report.dropped())
     text += section("Added exclusions", report.added())
   }
 
-  text += section("Sample searches", samples.flat_map(search => report.trace(search)))
+  text += section("Sample searches", source.samples.flat_map(search => report.trace(search)))
+  text += section("Overlaps that couldn't be separated", report.overlaps(found))
   text + section("Over the size limit", report.oversized())
 }
 
@@ -90,6 +97,32 @@ fn Report.trace(self, search: [Word]) -> List<Text> {
     origin = if @plan.changes[place.group].added.has(exclusion) { "added" } else { "its own" }
     "{matched}, blocked by {origin} {@vocabulary.describe(exclusion)}"
   })
+}
+
+fn Report.overlaps(self, found: [Overlap]) -> List<Text> {
+  mixed = found.filter(overlap => overlap.cause is :mixed_tie)
+  shown = mixed.first_items(if @is_verbose { mixed.size } else { brief_mixed_ties })
+  others = found.filter(overlap => overlap.cause is not :mixed_tie)
+  var lines = (others + shown).flat_map(overlap => @overlap(overlap))
+  if shown.size < mixed.size {
+    more = (mixed.size - shown.size).with_noun("more pair")
+    lines.push("and {more} of equal priority, which --verbose lists")
+  }
+
+  lines
+}
+
+fn Report.overlap(self, overlap: Overlap) -> List<Text> {
+  first = @plan.groups[overlap.first]
+  second = @plan.groups[overlap.second]
+  pair = "{first.name} and {second.name} both get {@quoted(overlap.search)}"
+  match overlap.cause {
+    :direct_tie | :mixed_tie => ["{pair}: both have priority {first.priority}"]
+    :would_lose(exclusion, search) => [
+      "{pair}: {second.name} can't exclude {@vocabulary.describe(exclusion)}",
+      "  It would lose {@quoted(search)}, which {first.name} excludes.",
+    ]
+  }
 }
 
 fn Report.oversized(self) -> List<Text> {

@@ -1,0 +1,50 @@
+import ./samples { campaign_of }
+
+// The lines of one section of the report on these groups.
+fn lines_under(title: Str, groups: [Str], is_verbose: Bool = false) -> List<Text> {
+  source = campaign_of(groups)
+  text = write(source, plan.compile(source.groups), is_verbose)
+  (_, some(rest)) = text.cut_text("\n{title}\n") else return []
+  rest.cut_text("\n\n").0.lines().map(line => Text(line.trim()))
+}
+
+const overlaps_title = "Overlaps that couldn't be separated"
+
+test "groups of equal priority overlap, and direct ties come first" {
+  expect lines_under(overlaps_title, [
+    "Red; any-order red shoes",
+    "Running; any-order running shoes",
+    "Plain; exact shoes for running",
+    "Hats; exact hats",
+  ])
+    == [
+      `Running and Plain both get "shoes for running": both have priority 0`,
+      `Red and Running both get "red running shoes": both have priority 0`,
+    ]
+}
+
+test "groups that were separated, by hand or by priority, don't overlap" {
+  expect lines_under(overlaps_title, ["A; phrase red; exclude phrase blue", "B; phrase blue"]) == []
+  expect lines_under(overlaps_title, ["A; phrase red", "B; priority -1; phrase blue"]) == []
+}
+
+test "an overlap between priorities names the search that separating them would lose" {
+  expect lines_under(overlaps_title, [
+    "All; any-order shoes",
+    "Red; priority 1; any-order red shoes; exclude any-order cheap",
+  ])
+    == [
+      `Red and All both get "red shoes *": All can't exclude any-order "red shoes"`,
+      `It would lose "red shoes cheap", which Red excludes.`,
+    ]
+}
+
+test "a long list of mixed ties is cut short, unless it's asked for" {
+  texts = List.filled_by(7, number => "G{number}; phrase w{number}")
+  groups = texts.map(text => text[..])
+  expect lines_under(overlaps_title, groups)[20..]
+    == ["and 1 more pair of equal priority, which --verbose lists"]
+  expect lines_under(overlaps_title, groups, is_verbose: true)
+      .count(line => line.contains("both get"))
+    == 21
+}
