@@ -13,7 +13,7 @@ data Options {
   campaign: cli.File,
   out: cli.File?,        // write the upload sheet to this file
   searches: List<Text>,  // trace this search too
-  verbose: Bool,         // also list every change that was made
+  verbose: Bool,         // list every change, and don't cut long lists short
 }
 
 Options is cli.Cli {

@@ -1,29 +1,44 @@
 // Words the report that the command prints.
 import unicode
 import ./campaign { Campaign }
-import ./keyword { Word }
+import ./conditions { typical_search }
+import ./keyword { Keyword, Word }
 import ./overlaps { Overlap }
 import ./plan { Plan }
 import ./router { Router }
 import ./sheet
 import ./vocabulary { Vocabulary }
 
-// Almost any two groups of one priority have a mixed tie, so a large campaign has thousands.
-const brief_mixed_ties = 20
+// How much of a long list is shown without --verbose.
+const brief_lines = 20
 
-type Report { plan: read Plan, router: Router, vocabulary: read Vocabulary, is_verbose: Bool }
+type Report {
+  plan: read Plan,
+  router: Router,
+  added: List<Set<Keyword>>,
+  vocabulary: read Vocabulary,
+  is_verbose: Bool,
+}
 
 pub fn write(source: Campaign, plan: Plan, is_verbose: Bool) -> Text {
-  report = Report { plan, router: Router(plan.groups), vocabulary: source.vocabulary, is_verbose }
+  report = Report {
+    plan,
+    router: Router(plan.groups),
+    added: plan.changes.map(changes => Set.of(changes.added)),
+    vocabulary: source.vocabulary,
+    is_verbose,
+  }
+
   found = overlaps.find(plan.groups, report.router, source.groups)
   var text = report.summary()
   if is_verbose {
     text += section("Dropped keywords", report.dropped())
-    text += section("Added exclusions", report.added())
+    text += section("Added exclusions", report.additions())
   }
 
   text += section("Sample searches", source.samples.flat_map(search => report.trace(search)))
   text += section("Overlaps that couldn't be separated", report.overlaps(found))
+  text += section("Keywords that no search can reach", report.unreachable())
   text + section("Over the size limit", report.oversized())
 }
 
@@ -31,6 +46,12 @@ pub fn write(source: Campaign, plan: Plan, is_verbose: Bool) -> Text {
 fn section(title: Str, lines: [Text]) -> Text {
   if lines.is_empty() { return "" }
   "\n{title}\n" + lines.map(line => "  {line}\n").join("")
+}
+
+fn Report.abridged(self, lines: [Text], noun: Str, qualifier: Str) -> List<Text> {
+  if @is_verbose or lines.size <= brief_lines { return lines }
+  more = (lines.size - brief_lines).with_noun("more {noun}")
+  lines[..brief_lines] + ["and {more} {qualifier}, which --verbose lists"]
 }
 
 fn Report.summary(self) -> Text {
@@ -69,7 +90,7 @@ fn Report.dropped(self) -> List<Text> {
   lines
 }
 
-fn Report.added(self) -> List<Text> {
+fn Report.additions(self) -> List<Text> {
   var lines = List<Text>()
   for at, group in @plan.groups {
     for added in @plan.changes[at].added {
@@ -94,22 +115,21 @@ fn Report.trace(self, search: [Word]) -> List<Text> {
     group = @plan.groups[place.group]
     matched = "  {group.name}: matches {@vocabulary.describe(group.keywords[place.keyword])}"
     exclusion = @router.blocker(place.group, search) else return matched
-    origin = if @plan.changes[place.group].added.has(exclusion) { "added" } else { "its own" }
-    "{matched}, blocked by {origin} {@vocabulary.describe(exclusion)}"
+    "{matched}, {@blocked_by(place.group, exclusion)}"
   })
 }
 
-fn Report.overlaps(self, found: [Overlap]) -> List<Text> {
-  mixed = found.filter(overlap => overlap.cause is :mixed_tie)
-  shown = mixed.first_items(if @is_verbose { mixed.size } else { brief_mixed_ties })
-  others = found.filter(overlap => overlap.cause is not :mixed_tie)
-  var lines = (others + shown).flat_map(overlap => @overlap(overlap))
-  if shown.size < mixed.size {
-    more = (mixed.size - shown.size).with_noun("more pair")
-    lines.push("and {more} of equal priority, which --verbose lists")
-  }
+fn Report.blocked_by(self, group: Size, exclusion: Keyword) -> Text {
+  origin = if @added[group].has(exclusion) { "added" } else { "its own" }
+  "blocked by {origin} {@vocabulary.describe(exclusion)}"
+}
 
-  lines
+fn Report.overlaps(self, found: [Overlap]) -> List<Text> {
+  // Almost any two groups of one priority have a mixed tie, so a large campaign has thousands.
+  mixed =
+    found.filter(overlap => overlap.cause is :mixed_tie).flat_map(overlap => @overlap(overlap))
+  found.filter(overlap => overlap.cause is not :mixed_tie).flat_map(overlap => @overlap(overlap))
+    + @abridged(mixed, "pair", "of equal priority")
 }
 
 fn Report.overlap(self, overlap: Overlap) -> List<Text> {
@@ -123,6 +143,23 @@ fn Report.overlap(self, overlap: Overlap) -> List<Text> {
       "  It would lose {@quoted(search)}, which {first.name} excludes.",
     ]
   }
+}
+
+// These are a sign that priorities are the wrong way round. They stay in the sheet, since only a
+// keyword of the same group may cause a drop.
+fn Report.unreachable(self) -> List<Text> {
+  var lines = List<Text>()
+  for at, group in @plan.groups {
+    blocked = group.keywords.filter_map(keyword => {
+      search = typical_search([keyword]) else panic("a keyword matches its own words")
+      exclusion = try @router.blocker(at, search)
+      "{group.name}: {@vocabulary.describe(keyword)} is {@blocked_by(at, exclusion)}"
+    })
+
+    lines.extend(@abridged(blocked, "keyword", "of {group.name}"))
+  }
+
+  lines
 }
 
 fn Report.oversized(self) -> List<Text> {

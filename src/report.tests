@@ -48,3 +48,14 @@ test "a long list of mixed ties is cut short, unless it's asked for" {
       .count(line => line.contains("both get"))
     == 21
 }
+
+test "a keyword whose searches are all blocked is pointed out" {
+  expect lines_under("Keywords that no search can reach", [
+    "All; priority 1; phrase shoes",
+    "Red; phrase red shoes; phrase red boots; exact free hats; exclude any-order free",
+  ])
+    == [
+      `Red: phrase "red shoes" is blocked by added phrase "shoes"`,
+      `Red: exact "free hats" is blocked by its own any-order "free"`,
+    ]
+}
