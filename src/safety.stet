@@ -1,5 +1,6 @@
 // Decides whether an exclusion may be added to a group. Whatever proposes one has to ask here.
 import ./conditions { all_match, imply, typical_search }
+import ./families { Family, are_families_of, families_of }
 import ./group { Group, accepts, is_accepted_above }
 import ./index { KeywordSet }
 import ./keyword { Keyword, Word, any_matches, has_all_searches, matches }
@@ -30,9 +31,11 @@ pub type Safety {
   pub readonly own: read Group,
   pub readonly groups: [Group],
   router: read Router,
+  own_families: List<Family>,
   own_exclusions: KeywordSet,
   gaps: List<List<Keyword>>,  // by group
 }
+  claim are_families_of(@own_families, @own.keywords)
   claim @own_exclusions.keywords == @own.exclusions
   claim @gaps.size == @groups.size
   claim every at in 0..@groups.size {
@@ -48,7 +51,7 @@ pub fn Safety.new(own: Group, groups: [Group], router: Router) -> Safety {
     if group.priority > own.priority { uncovered(group.exclusions, own_exclusions) } else { [] }
   })
 
-  Safety { own, groups, router, own_exclusions, gaps }
+  Safety { own, groups, router, own_families: families_of(own.keywords), own_exclusions, gaps }
 }
 
 fn uncovered(keywords: [Keyword], covers: KeywordSet) -> List<Keyword> {
@@ -72,8 +75,27 @@ pub fn Safety.lost_search(self, exclusion: Keyword) -> List<Word>? {
 
   // This settles most cases, without going through the group's keywords.
   if @unwanted_search([exclusion]) is none { return none }
-  for keyword in @own.keywords {
-    if @unwanted_search([copy exclusion, keyword]) is some(search) { return search }
+  for family in @own_families {
+    if @lost_by_family(exclusion, family) is some(search) { return search }
+  }
+
+  none
+}
+
+fn Safety.lost_by_family(self, exclusion: Keyword, family: Family) -> List<Word>? {
+  claim if result is none {
+    every search: [Word] {
+      if matches(exclusion, search)
+          and matches(family.stem, search)
+          and any_matches(family.members, search) {
+        is_spare(search, @own, @groups)
+      }
+    }
+  }
+
+  if @unwanted_search([exclusion, family.stem]) is none { return none }
+  for member in family.members {
+    if @unwanted_search([copy exclusion, member]) is some(search) { return search }
   }
 
   none

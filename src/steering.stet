@@ -69,7 +69,8 @@ fn steer_group(
 type Steering {
   safety: Safety,
   added: List<Keyword> = [],
-  blockers: KeywordSet,  // the group's own exclusions, and those that were added
+  blockers: KeywordSet,           // the group's own exclusions, and those that were added
+  refused: Set<Keyword> = Set(),  // shortenings that weren't safe, which many keywords may lead to
 }
   claim every exclusion in @added { is_safe(exclusion, @safety.own, @safety.groups) }
 
@@ -98,14 +99,14 @@ fn Steering.add(edit self, proposed: Keyword) {
   claim @safety.own == old @safety.own and @safety.groups == old @safety.groups
 
   if @safety.lost_search(proposed) is not none { return }
-  exclusion = shortened(proposed, @safety)
+  exclusion = shortened(proposed, @safety, edit @refused)
   @blockers.add(exclusion)
   @added.push(exclusion)
 }
 
 // Leaves out each word that an any-order exclusion doesn't need, so that the one word "red" can
 // stand in for all of `red {kind} shoes`.
-fn shortened(exclusion: Keyword, safety: Safety) -> Keyword {
+fn shortened(exclusion: Keyword, safety: Safety, edit refused: Set<Keyword>) -> Keyword {
   proved require is_safe(exclusion, safety.own, safety.groups)
   claim is_safe(result, safety.own, safety.groups)
 
@@ -115,7 +116,8 @@ fn shortened(exclusion: Keyword, safety: Safety) -> Keyword {
     words = shortest.words.filter(word => word != needless)
     if words.is_empty() { continue }
     shorter = Keyword { kind: :any_order, words }
-    if safety.lost_search(shorter) is none { shortest = shorter }
+    if refused.has(shorter) { continue }
+    if safety.lost_search(shorter) is none { shortest = shorter } else { refused.add(shorter) }
   }
 
   shortest
