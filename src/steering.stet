@@ -49,7 +49,7 @@ fn steer_group(
     blockers: KeywordSet.of(own.exclusions),
   }
 
-  open_keywords = own.keywords.filter(keyword => keyword.kind != :exact)
+  open_keywords = KeywordSet.of(own.keywords.filter(keyword => keyword.kind != :exact))
   for at, rival in groups {
     if rival.priority > own.priority { steering.give_way(rival, at, open_keywords, router) }
   }
@@ -75,16 +75,20 @@ type Steering {
   claim every exclusion in @added { is_safe(exclusion, @safety.own, @safety.groups) }
 
 // Excludes each phrase or any-order keyword of the rival that shares a search with one of ours.
-fn Steering.give_way(edit self, rival: Group, at: Size, own_keywords: [Keyword], router: Router) {
+fn Steering.give_way(edit self, rival: Group, at: Size, own: KeywordSet, router: Router) {
   claim @safety.own == old @safety.own and @safety.groups == old @safety.groups
 
-  var ours = own_keywords
+  var ours = own.keywords[..]
   for theirs in rival.keywords {
     // A keyword of ours that's blocked stays blocked, so it needn't be tried again.
     while ours.size > 0 and not @is_contested([ours[0]], at, router) { ours = ours[1..] }
     if ours.is_empty() { return }
     if theirs.kind == :exact or not @is_contested([theirs], at, router) { continue }
-    if ours.any(keyword => @is_contested([copy theirs, keyword], at, router)) { @add(theirs) }
+
+    // The first test is a shortcut for the usual case, in which their keyword narrows one of ours.
+    is_shared = own.first_cover(theirs) is not none
+      or ours.any(keyword => @is_contested([copy theirs, keyword], at, router))
+    if is_shared { @add(theirs) }
   }
 }
 
