@@ -10,6 +10,7 @@ pub type Lists = Map<Text, List<Phrase>>
 
 pub type PatternError =
   | no_words
+  | too_many
   | unclosed_brace
   | joined_brace
   | unknown_list(Text)
@@ -19,6 +20,7 @@ pub type PatternError =
 pub fn PatternError.message(self) -> Text {
   match self {
     :no_words => "expected at least one word"
+    :too_many => "the pattern has too many combinations to count"
     :unclosed_brace => "a \{ is never closed"
     :joined_brace => "braces stand for whole words, so put spaces around them"
     :unknown_list(name) => "no list called \"{name}\" is defined above this line"
@@ -30,14 +32,30 @@ pub fn PatternError.message(self) -> Text {
 // Returns every way of filling in the pattern that leaves at least one word. The last choice in the
 // pattern varies fastest.
 pub fn expand(pattern: Str, lists: Lists, edit vocabulary: Vocabulary) -> List<Phrase> {
-  var phrases: List<Phrase> = [[]]
-  for choices in read_slots(pattern, lists, edit vocabulary) {
-    phrases = phrases.flat_map(start => choices.map(choice => start + choice))
+  slots = read_slots(pattern, lists, edit vocabulary)
+  count = combination_count(slots) else fail PatternError.too_many
+
+  // Asking for the room first stops a pattern that's far too large before it fills the memory.
+  var phrases = List<Phrase>()
+  phrases.reserve(count)
+  for number in 0..count {
+    var phrase = Phrase(), stride = count
+    for choices in slots {
+      stride /= choices.size
+      phrase.extend(choices[number / stride % choices.size])
+    }
+
+    if not phrase.is_empty() { phrases.push(phrase) }
   }
 
-  phrases.retain(phrase => not phrase.is_empty())
   if phrases.is_empty() { fail PatternError.no_words }
   phrases
+}
+
+fn combination_count(slots: [List<Phrase>]) -> Size? {
+  var count: Size = 1
+  for choices in slots { count = try Size.of(try count.checked_mul(choices.size)) }
+  count
 }
 
 // Returns the choices for each part of the pattern. Plain words are a part with a single choice.

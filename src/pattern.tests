@@ -19,6 +19,7 @@ test "a part may be optional, but a phrase is never empty" {
 
 test "a mistake in a pattern is refused" {
   expect expanded(each("", " ", `{|}`)) fails :no_words
+  expect expanded(`{colour} `.repeat(each(57, 70))) fails :too_many
   expect expanded(`{colour shoes`) fails :unclosed_brace
   expect expanded(each(`{colour}s`, `non{colour}`, `{colour}{colour}`)) fails :joined_brace
   expect expanded(`{color} shoes`) fails :unknown_list("color")
