@@ -3,6 +3,7 @@ import cli
 import io
 import system
 import ./campaign { Campaign, Mistake }
+import ./group { Group }
 import ./plan
 import ./report
 import ./sheet
@@ -59,6 +60,9 @@ fn run(options: Options) -> u8 {
   }
 
   compiled = plan.compile(source.groups)
+
+  // This comes first, so that it's reported even if the rest of the output is lost.
+  exit_code = report_oversized(compiled.groups)
   if options.out is some(out) {
     text = sheet.to_csv(source.name, compiled.groups, source.vocabulary)
     save_sheet(text, out.path(), options.campaign.path())
@@ -69,12 +73,13 @@ fn run(options: Options) -> u8 {
     fail Failure.output_lost("the report is incomplete: {e.text()}")
   }
 
-  oversized = sheet.oversized(compiled.groups).map(at => compiled.groups[at].name)
-  if oversized.is_empty() {
-    0
-  } else {
-    report_error(1, "over the size limit: {oversized.join(", ")}")
-  }
+  exit_code
+}
+
+fn report_oversized(groups: [Group]) -> u8 {
+  names = sheet.oversized(groups).map(at => groups[at].name)
+  if names.is_empty() { return 0 }
+  report_error(1, "over the size limit: {names.join(", ")}")
 }
 
 fn report_error(exit_code: u8, message: Str) -> u8 {

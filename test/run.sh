@@ -22,6 +22,13 @@ printf 'campaign Shoes\ngroup All\n  phrase {red|blue} shoes\n' > shoes.campaign
 expect_exit 0 "$PROGRAM" shoes.campaign --out sheet.csv
 expect_text sheet.csv 'Shoes,All,blue shoes,Phrase'
 
+# A group that's too large is named even when the report can't be written.
+printf '  limit 1\n' >> shoes.campaign
+expect_exit 1 "$PROGRAM" shoes.campaign
+expect_text out 'All has 2 rows, and its limit is 1'
+expect_exit 3 sh -c '"$PROGRAM" shoes.campaign --out sheet.csv > /dev/full'
+expect_text err 'over the size limit: All'
+
 expect_exit 2 "$PROGRAM" missing
 expect_text err 'no such file or folder'
 
