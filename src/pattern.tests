@@ -26,6 +26,7 @@ test "a mistake in a pattern is refused" {
   expect expanded(`colour} shoes`) fails :bad_character('}')
   expect expanded(`{a|{colour} }`) fails :bad_character('{')
   expect expanded("[red shoes]") fails :bad_character('[')
+  expect expanded("“red shoes”") fails :bad_character('“')
   expect expanded("red *") fails :bad_character('*')
   expect expanded("shoes -free") fails :bad_start("-free")
 }

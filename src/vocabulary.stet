@@ -18,7 +18,7 @@ pub fn Vocabulary.word(edit self, typed: Str) -> Word {
 
 // Punctuation that no keyword can contain. In a search, it's as good as a space.
 pub fn is_punctuation(c: Char) -> Bool {
-  c is ',' | ';' | '?' | '!' | '"' | '|' | '(' | ')' | '[' | ']' | '{' | '}'
+  c is ',' | ';' | '?' | '!' | '"' | '“' | '”' | '|' | '(' | ')' | '[' | ']' | '{' | '}'
 }
 
 // These are refused, since a word that has one looks like another word and doesn't match it.
