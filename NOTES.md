@@ -18,3 +18,24 @@
 4. No group exceeds its size limit without being reported.
 5. If a search can still reach two groups, I'm told that those groups overlap.
 6. A trace shows what the sheet really does with that search.
+
+## Other rules that a user would notice
+- In the sheet, groups keep the file's order. A group's keywords come first, then its own exclusions,
+  then the added ones, each with the broadest first. Words are in lower case, and rows end in CR LF.
+- The sheet is replaced whole or not at all, and never overwrites the campaign file.
+- Of two keywords that match the very same searches, one stays. Redundant exclusions are dropped too,
+  without a mention, but one that was written by hand never gives way to an added one.
+- An added any-order exclusion loses each word that it doesn't need. Phrases are never shortened.
+- If a higher group's keyword can't safely be excluded as a whole, its own words are still excluded as
+  an exact search.
+- A keyword whose searches are all blocked stays in the sheet, and the report points it out.
+- Without `--verbose`, the report shows 20 such keywords for each group, and 20 of the pairs of equal
+  priority that only share searches that join a keyword of each. It counts the rest.
+- A repeated word in an any-order keyword is only needed once in the search.
+- A keyword can't contain `, ; ? ! " “ ” | ( ) [ ] { } *`, and none of its words can start with
+  `- + = @`. In a sample search, that punctuation separates words, apart from `*`.
+- Control characters and zero-width spaces are refused, in the file and in `--search`.
+- `#` starts a comment at the start of a line or when it stands alone, so `c#` and `#1` are words.
+- Names of groups and lists ignore case, and can't be used twice. A group needs at least one keyword.
+- Braces stand for whole words, so `{colour}s` is refused. A combination with no words is skipped.
+- Only the first mistake in a file is reported.

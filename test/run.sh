@@ -29,6 +29,11 @@ expect_text out 'All has 2 rows, and its limit is 1'
 expect_exit 3 sh -c '"$PROGRAM" shoes.campaign --out sheet.csv > /dev/full'
 expect_text err 'over the size limit: All'
 
+expect_exit 0 "$PROGRAM" "$(dirname "$0")/../examples/shoes.campaign" --search 'cheap red shoes'
+expect_text out '"red running shoes" -> Coloured sports shoes'
+expect_text out '"cheap red shoes" -> All shoes'
+expect_text out 'Sports shoes and Sale both get "running cheap shoes": both have priority 2'
+
 expect_exit 2 "$PROGRAM" missing
 expect_text err 'no such file or folder'
 
