@@ -96,12 +96,6 @@ proof fn match_carries_over(broad: Keyword, narrow: Keyword, search: [Word]) {
       }
     }
   }
-
-  if broad.kind == :phrase and broad.words.size == 1 {
-    prove every at in 0..search.size {
-      if search[at] == broad.words[0] { occurs_at(broad.words, search, at) }
-    }
-  }
 }
 
 // A phrase of one word has no order to keep.

@@ -100,12 +100,6 @@ proof fn safe_exclusions_give_way(
   require is_narrowed(compiled, lean[at], added)
   require every exclusion in added { is_safe(exclusion, lean[at], lean) }
   claim only_gives_way(compiled, written[at], written)
-
-  prove every search: [Word] {
-    if is_accepted_above(lean, lean[at].priority, search) {
-      is_accepted_above(written, written[at].priority, search)
-    }
-  }
 }
 
 // Nothing is above the highest group that accepts a search, so that one keeps it.
