@@ -41,10 +41,10 @@ The exit code is 0 if all is well or there are only overlaps, 1 if a group is ov
       any-order {shade} shoes
       phrase {buy|order} {colour?} trainers
       exact sneakers
-      exclude phrase second hand
 
     group All shoes
       any-order shoes
+      exclude phrase second hand
 
     search dark red shoes
 
@@ -71,7 +71,8 @@ out. Matching ignores case, and is otherwise literal: "shoe" doesn't match "shoe
   hats". Put groups that needn't be kept apart in separate files, and the sheets will be smaller.
 - Two groups can still overlap if their priorities are equal, or if the higher one has an exclusion
   that the lower one lacks, so that giving way would leave some search with no ad. The report says
-  which, with an example. In an example, `*` is any other word.
+  which, with an example, in which `*` is any other word. To separate them, give them different
+  priorities, or give the lower group the same exclusion.
 - A million keywords take 10 to 25 seconds, and about 1 GB of memory. Nothing but memory limits an
   expansion, and running out of it ends the program with 102.
 
