@@ -22,7 +22,7 @@ pub spec fn matches(keyword: Keyword, search: [Word]) -> Bool {
   }
 }
 
-spec fn occurs_at(phrase: [Word], search: [Word], start: Int) -> Bool {
+pub spec fn occurs_at(phrase: [Word], search: [Word], start: Int) -> Bool {
   0 <= start <= search.size - phrase.size
     and every i in 0..phrase.size { search[start + i] == phrase[i] }
 }
