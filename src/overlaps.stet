@@ -18,20 +18,21 @@ pub type Cause =
   | mixed_tie  // The priorities are equal, and the example joins a keyword of each group.
   | would_lose(exclusion: Keyword, search: List<Word>)  // The exclusion that's needed isn't safe.
 
-// `router` has to be that of `compiled`.
-pub fn find(compiled: [Group], router: Router, written: [Group]) -> List<Overlap> {
-  direct = direct_examples(compiled, router)
+// `router` is that of the compiled groups.
+pub fn find(router: Router, written: [Group]) -> List<Overlap> {
+  compiled = router.groups
+  direct = direct_examples(router)
   written_router = Router(written)
   var overlaps = List<Overlap>()
   for second, lower in compiled {
-    safety = Safety(written[second], written, written_router)
+    safety = Safety(written[second], written_router)
     for first, higher in compiled {
       is_tie = higher.priority == lower.priority
       if higher.priority < lower.priority or (is_tie and first >= second) { continue }
       example = direct.get((min(first, second), max(first, second)))
-      search = example else mixed_example(first, second, compiled, router) else continue
+      search = example else mixed_example(first, second, router) else continue
       cause = if not is_tie {
-        obstacle(matched_keyword(first, search, compiled, router), second, safety, router)
+        obstacle(matched_keyword(first, search, router), second, safety, router)
       } else if example is none {
         Cause.mixed_tie
       } else {
@@ -47,9 +48,9 @@ pub fn find(compiled: [Group], router: Router, written: [Group]) -> List<Overlap
 
 // Tries the words of every keyword as a search, which settles all that exact keywords can share.
 // A pair has its earlier group first.
-fn direct_examples(groups: [Group], router: Router) -> Map<(Size, Size), List<Word>> {
+fn direct_examples(router: Router) -> Map<(Size, Size), List<Word>> {
   var examples = Map<(Size, Size), List<Word>>(), seen = Set<List<Size>>()
-  for group in groups {
+  for group in router.groups {
     for keyword in group.keywords {
       reached = router.destinations(keyword.words).map(place => place.group)
       if not seen.add(reached) { continue }
@@ -64,9 +65,9 @@ fn direct_examples(groups: [Group], router: Router) -> Map<(Size, Size), List<Wo
 
 // Looks for a search that has a phrase or any-order keyword of each group, and that neither
 // excludes.
-fn mixed_example(first: Size, second: Size, groups: [Group], router: Router) -> List<Word>? {
-  var others = groups[second].keywords[..]
-  for keyword in groups[first].keywords {
+fn mixed_example(first: Size, second: Size, router: Router) -> List<Word>? {
+  var others = router.groups[second].keywords[..]
+  for keyword in router.groups[first].keywords {
     if not is_open(keyword, first, second, router) { continue }
     while others.size > 0 and not is_open(others[0], first, second, router) { others = others[1..] }
     for other in others {
@@ -98,10 +99,10 @@ fn unblocked_search(
   if is_blocked { none } else { search }
 }
 
-fn matched_keyword(group: Size, search: [Word], groups: [Group], router: Router) -> Keyword {
+fn matched_keyword(group: Size, search: [Word], router: Router) -> Keyword {
   place = router.matches(search).first_where(place => place.group == group)
     else panic("an example reaches both groups")
-  groups[group].keywords[place.keyword]
+  router.groups[group].keywords[place.keyword]
 }
 
 // Says why the higher group's keyword wasn't excluded from the lower one.

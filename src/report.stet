@@ -29,7 +29,7 @@ pub fn write(source: Campaign, plan: Plan, is_verbose: Bool) -> Text {
     is_verbose,
   }
 
-  found = overlaps.find(plan.groups, report.router, source.groups)
+  found = overlaps.find(report.router, source.groups)
   var text = report.summary()
   if is_verbose {
     text += section("Dropped keywords", report.dropped())

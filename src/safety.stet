@@ -35,6 +35,7 @@ pub type Safety {
   own_exclusions: KeywordSet,
   gaps: List<List<Keyword>>,  // by group
 }
+  claim @router.groups == @groups
   claim are_families_of(@own_families, @own.keywords)
   claim @own_exclusions.keywords == @own.exclusions
   claim @gaps.size == @groups.size
@@ -42,10 +43,10 @@ pub type Safety {
     if @groups[at].priority > @own.priority { are_all_gaps(@gaps[at], @groups[at], @own) }
   }
 
-// The router has to be that of `groups`.
-pub fn Safety.new(own: Group, groups: [Group], router: Router) -> Safety {
-  claim result.own == own and result.groups == groups
+pub fn Safety.new(own: Group, router: Router) -> Safety {
+  claim result.own == own and result.groups == router.groups
 
+  groups = router.groups
   own_exclusions = KeywordSet.of(own.exclusions)
   gaps = groups.map(group => {
     if group.priority > own.priority { uncovered(group.exclusions, own_exclusions) } else { [] }

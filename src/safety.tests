@@ -5,8 +5,7 @@ fn loss(words: Str, groups: [Str]) -> Text {
   var source = campaign_of(groups)
   exclusion = Keyword { kind: :any_order, words: source.vocabulary.search(words) }
   router = Router(source.groups)
-  search =
-    Safety(source.groups[0], source.groups, router).lost_search(exclusion) else return "nothing"
+  search = Safety(source.groups[0], router).lost_search(exclusion) else return "nothing"
   source.vocabulary.spell(search)
 }
 
@@ -46,7 +45,7 @@ test "an exclusion is only refused for a search that really is lost" (
   router = Router(groups)
   for own in groups {
     for exclusion in [drawn.keyword()] + groups.flat_map(group => group.keywords) {
-      search = Safety(own, groups, router).lost_search(exclusion) else continue
+      search = Safety(own, router).lost_search(exclusion) else continue
       expect exclusion.is_match(search) and is_taken(own, search)
       expect not groups.any(group => group.priority > own.priority and is_taken(group, search))
     }

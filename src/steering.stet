@@ -15,13 +15,14 @@ pub fn steer(groups: [Group]) -> List<List<Keyword>> {
   }
 
   router = Router(groups)
-  strays = stray_searches(groups, router)
-  List.filled_by(groups.size, at => steer_group(groups[at], groups, router, strays[at]))
+  strays = stray_searches(router)
+  List.filled_by(groups.size, at => steer_group(groups[at], router, strays[at]))
 }
 
 // Tries the words of every keyword as a search. Returns, for each group, those that it accepts
 // although a higher group does too.
-fn stray_searches(groups: [Group], router: Router) -> List<Set<List<Word>>> {
+fn stray_searches(router: Router) -> List<Set<List<Word>>> {
+  groups = router.groups
   var strays = List.filled(groups.size, Set<List<Word>>())
   for group in groups {
     for keyword in group.keywords {
@@ -36,21 +37,13 @@ fn stray_searches(groups: [Group], router: Router) -> List<Set<List<Word>>> {
   strays
 }
 
-fn steer_group(
-  own: Group,
-  groups: [Group],
-  router: Router,
-  strays: Set<List<Word>>,
-) -> List<Keyword> {
-  claim every exclusion in result { is_safe(exclusion, own, groups) }
+fn steer_group(own: Group, router: Router, strays: Set<List<Word>>) -> List<Keyword> {
+  claim every exclusion in result { is_safe(exclusion, own, router.groups) }
 
-  var steering = Steering {
-    safety: Safety(own, groups, router),
-    blockers: KeywordSet.of(own.exclusions),
-  }
+  var steering = Steering { safety: Safety(own, router), blockers: KeywordSet.of(own.exclusions) }
 
   open_keywords = KeywordSet.of(own.keywords.filter(keyword => keyword.kind != :exact))
-  for at, rival in groups {
+  for at, rival in router.groups {
     if rival.priority > own.priority { steering.give_way(rival, at, open_keywords, router) }
   }
 
