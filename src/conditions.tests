@@ -1,5 +1,15 @@
 import ./samples { SmallKeyword }
 
+// Works out from the conditions themselves whether the keyword matches every search that meets
+// them.
+fn imply(conditions: [Keyword], keyword: Keyword) -> Bool {
+  if keyword.ignores_order() {
+    keyword.words.all(word => conditions.any(condition => condition.words.has(word)))
+  } else {
+    conditions.any(condition => keyword.covers(condition))
+  }
+}
+
 test "a keyword matches the typical search just when the conditions imply it" (
   first: SmallKeyword,
   second: SmallKeyword,

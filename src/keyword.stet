@@ -4,6 +4,9 @@
 // A word's number in the campaign's vocabulary. A search is a list of words.
 pub type Word = Size
 
+// Stands for any word that's in no keyword. It's shown as *, which a pattern can't contain.
+pub const other_word: Word = 0
+
 // The cases go from the loosest to the strictest.
 pub table Match | label: Str {
   any_order     | "any-order"
@@ -11,7 +14,8 @@ pub table Match | label: Str {
   exact         | "exact"
 }
 
-pub data Keyword { kind: Match, words: List<Word> } where words.size > 0
+pub data Keyword { kind: Match, words: List<Word> }
+  where words.size > 0 and not words.has(other_word)
 
 // What the three kinds of matching mean. Every claim about searches rests on this.
 pub spec fn matches(keyword: Keyword, search: [Word]) -> Bool {
@@ -80,7 +84,7 @@ pub fn Keyword.covers(self, narrow: Keyword) -> Bool {
   can_cover and @is_match(narrow.words)
 }
 
-proof fn match_carries_over(broad: Keyword, narrow: Keyword, search: [Word]) {
+pub proof fn match_carries_over(broad: Keyword, narrow: Keyword, search: [Word]) {
   require matches(broad, narrow.words), matches(narrow, search)
   require narrow.kind == :exact
     or (narrow.kind == :phrase and broad.kind != :exact)

@@ -1,5 +1,5 @@
 // Decides whether an exclusion may be added to a group. Whatever proposes one has to ask here.
-import ./conditions { all_match, imply, typical_search }
+import ./conditions { all_match, typical_search }
 import ./families { Family, are_families_of, families_of }
 import ./group { Group, accepts, is_accepted_above }
 import ./index { KeywordSet }
@@ -112,13 +112,11 @@ fn Safety.unwanted_search(self, conditions: [Keyword]) -> List<Word>? {
   }
 
   typical = try typical_search(conditions)
-  if @own_exclusions.first_match(typical) is some(exclusion) and imply(conditions, exclusion) {
-    return none
-  }
+  if @own_exclusions.first_match(typical) is not none { return none }
 
   // The rival takes all of these searches but those in its gaps. It no longer accepts the typical
   // search once a gap is a condition, so it isn't chosen again and the recursion ends.
-  rival = @best_rival(conditions, typical) else return typical
+  rival = @best_rival(typical) else return typical
   for gap in @gaps[rival] {
     if @unwanted_search(conditions + [gap]) is some(search) { return search }
   }
@@ -126,20 +124,16 @@ fn Safety.unwanted_search(self, conditions: [Keyword]) -> List<Word>? {
   none
 }
 
-// Of the higher groups that accept the typical search, returns the one with the fewest gaps.
-fn Safety.best_rival(self, conditions: [Keyword], typical: [Word]) -> Size? {
+// Of the higher groups that accept the search, returns the one with the fewest gaps.
+fn Safety.best_rival(self, search: [Word]) -> Size? {
   claim if result is some(rival) {
-    rival < @groups.size and @groups[rival].priority > @own.priority and every search: [Word] {
-      if all_match(conditions, search) { any_matches(@groups[rival].keywords, search) }
-    }
+    rival < @groups.size
+      and @groups[rival].priority > @own.priority
+      and accepts(@groups[rival], search)
   }
 
-  place = try @router.destinations(typical)
+  place = try @router.destinations(search)
     .filter(place => @groups[place.group].priority > @own.priority)
     .min_by(place => @gaps[place.group].size)
-  if not imply(conditions, @groups[place.group].keywords[place.keyword]) {
-    panic("a keyword matched the typical search by accident")
-  }
-
   place.group
 }

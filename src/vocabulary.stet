@@ -1,9 +1,6 @@
 // Gives each word a number, so that the rest of the program compares numbers and not text.
 import unicode
-import ./keyword { Keyword, Word }
-
-// Stands for any word that's in no keyword. It's shown as *, which a pattern can't contain.
-pub const other_word: Word = 0
+import ./keyword { Keyword, Word, other_word }
 
 pub type Vocabulary { spellings: Set<Text> }
 
