@@ -6,11 +6,14 @@ import ./keyword { Keyword, Word, has_all_searches }
 pub data Family { stem: Keyword, members: List<Keyword> }
 
 pub spec fn are_families_of(families: [Family], keywords: [Keyword]) -> Bool {
-  every keyword in keywords {
+  (every keyword in keywords {
     any family in families {
       family.members.has(keyword) and has_all_searches(family.stem, keyword)
     }
-  }
+  })
+    and every family in families {
+      every member in family.members { keywords.has(member) }
+    }
 }
 
 // Each keyword goes in the family of its commonest word.

@@ -13,6 +13,11 @@ pub spec fn is_safe(exclusion: Keyword, own: Group, groups: [Group]) -> Bool {
   }
 }
 
+// The exclusion would take the search from `own`, and no higher group accepts it.
+pub spec fn is_lost(search: [Word], exclusion: Keyword, own: Group, groups: [Group]) -> Bool {
+  matches(exclusion, search) and not is_spare(search, own, groups)
+}
+
 spec fn is_spare(search: [Word], own: Group, groups: [Group]) -> Bool {
   not accepts(own, search) or is_accepted_above(groups, own.priority, search)
 }
@@ -72,7 +77,8 @@ fn uncovered(keywords: [Keyword], covers: KeywordSet) -> List<Keyword> {
 
 // Returns a search that the exclusion would take from the group, and that no higher group accepts.
 pub fn Safety.lost_search(self, exclusion: Keyword) -> List<Word>? {
-  claim if result is none { is_safe(exclusion, @own, @groups) }
+  claim (result is none) == is_safe(exclusion, @own, @groups)
+  claim if result is some(search) { is_lost(search, exclusion, @own, @groups) }
 
   // This settles most cases, without going through the group's keywords.
   if @unwanted_search([exclusion]) is none { return none }
@@ -84,6 +90,8 @@ pub fn Safety.lost_search(self, exclusion: Keyword) -> List<Word>? {
 }
 
 fn Safety.lost_by_family(self, exclusion: Keyword, family: Family) -> List<Word>? {
+  proved require @own_families.has(family)
+  claim if result is some(search) { is_lost(search, exclusion, @own, @groups) }
   claim if result is none {
     every search: [Word] {
       if matches(exclusion, search)
@@ -105,6 +113,12 @@ fn Safety.lost_by_family(self, exclusion: Keyword, family: Family) -> List<Word>
 // Returns a search that meets the conditions, and that the group doesn't exclude and no higher
 // group accepts.
 fn Safety.unwanted_search(self, conditions: [Keyword]) -> List<Word>? {
+  claim if result is some(search) {
+    all_match(conditions, search)
+      and not any_matches(@own.exclusions, search)
+      and not is_accepted_above(@groups, @own.priority, search)
+  }
+
   claim if result is none {
     every search: [Word] {
       if all_match(conditions, search) { is_spare(search, @own, @groups) }
@@ -126,6 +140,7 @@ fn Safety.unwanted_search(self, conditions: [Keyword]) -> List<Word>? {
 
 // Of the higher groups that accept the search, returns the one with the fewest gaps.
 fn Safety.best_rival(self, search: [Word]) -> Size? {
+  claim (result is not none) == is_accepted_above(@groups, @own.priority, search)
   claim if result is some(rival) {
     rival < @groups.size
       and @groups[rival].priority > @own.priority

@@ -36,7 +36,6 @@ fn is_taken(group: Group, search: [Word]) -> Bool {
     and not group.exclusions.any(exclusion => exclusion.is_match(search))
 }
 
-// The claim on `lost_search` would allow it to refuse everything.
 test "an exclusion is only refused for a search that really is lost" (
   seed: u64,
   drawn: SmallKeyword,
