@@ -1,9 +1,9 @@
 // Turns the groups that were written into those of the sheet.
 import ./group { Group, accepts, is_accepted_above }
-import ./keyword { Keyword, Word, any_matches }
+import ./keyword { Keyword, Word, any_matches, matches }
 import ./redundancy { Dropped, is_covered, prune }
 import ./safety { is_safe }
-import ./steering
+import ./steering { leaves_nothing_safe, steers_plain_searches }
 
 // What was done to one group.
 pub data Changes { dropped: List<Dropped>, added: List<Keyword> }
@@ -42,11 +42,62 @@ spec fn loses_no_search(compiled: [Group], written: [Group]) -> Bool {
   }
 }
 
+// If a group still takes a search that a higher one does, then the higher one's keywords for it
+// couldn't be excluded without losing some search.
+pub spec fn is_steered(compiled: [Group], written: [Group]) -> Bool {
+  compiled.size == written.size and every search: [Word] {
+    every at in 0..compiled.size {
+      every higher in compiled {
+        if higher.priority > compiled[at].priority
+            and accepts(higher, search)
+            and accepts(compiled[at], search) {
+          every keyword in higher.keywords {
+            if matches(keyword, search) { not is_safe(keyword, written[at], written) }
+          }
+        }
+      }
+    }
+  }
+}
+
+// The other harm is that a broad group takes a search that a more specific one was written for. It
+// can't, if it turns away all that the specific one does, as when that has no exclusions.
+spec fn keeps_out_of(compiled: Group, written: Group, higher: Group) -> Bool {
+  if higher.priority > written.priority and shares_exclusions(written, higher) {
+    every search: [Word] { not (accepts(higher, search) and accepts(compiled, search)) }
+  }
+}
+
+spec fn shares_exclusions(group: Group, other: Group) -> Bool {
+  every search: [Word] {
+    if any_matches(other.exclusions, search) { any_matches(group.exclusions, search) }
+  }
+}
+
+// Whatever the exclusions, a search for just the words of a keyword in the sheet only reaches the
+// highest groups that accept it.
+spec fn sends_plain_searches_up(compiled: [Group], written: [Group]) -> Bool {
+  every owner in compiled {
+    every keyword in owner.keywords {
+      every group in compiled {
+        not (accepts(group, keyword.words)
+          and is_accepted_above(written, group.priority, keyword.words))
+      }
+    }
+  }
+}
+
 pub fn compile(written: [Group]) -> Plan {
   claim result.groups.size == written.size
   claim every at in 0..written.size { is_faithful(result.groups[at], written[at]) }
   claim every at in 0..written.size { only_gives_way(result.groups[at], written[at], written) }
   claim loses_no_search(result.groups, written)
+  claim is_steered(result.groups, written)
+  claim every at in 0..written.size {
+    every higher in written { keeps_out_of(result.groups[at], written[at], higher) }
+  }
+
+  claim sends_plain_searches_up(result.groups, written)
 
   pruned = written.map(group => without_redundancy(group))
   lean = pruned.map(((group, _)) => group)
@@ -59,6 +110,7 @@ pub fn compile(written: [Group]) -> Plan {
   }
 
   proof giving_way_loses_nothing(groups, written)
+  proof steering_carries_over(groups, added, lean, written)
   Plan { groups, changes }
 }
 
@@ -79,13 +131,17 @@ fn with_exclusions(group: Group, added: [Keyword]) -> Group {
 
 spec fn is_equivalent(first: Group, second: Group) -> Bool {
   first.priority == second.priority
+    and shares_exclusions(first, second)
+    and shares_exclusions(second, first)
     and every search: [Word] { accepts(first, search) == accepts(second, search) }
 }
 
 spec fn is_narrowed(narrowed: Group, group: Group, added: [Keyword]) -> Bool {
-  every search: [Word] {
-    accepts(narrowed, search) == (accepts(group, search) and not any_matches(added, search))
-  }
+  narrowed.priority == group.priority
+    and narrowed.keywords == group.keywords
+    and every search: [Word] {
+      accepts(narrowed, search) == (accepts(group, search) and not any_matches(added, search))
+    }
 }
 
 proof fn safe_exclusions_give_way(
@@ -100,6 +156,65 @@ proof fn safe_exclusions_give_way(
   require is_narrowed(compiled, lean[at], added)
   require every exclusion in added { is_safe(exclusion, lean[at], lean) }
   claim only_gives_way(compiled, written[at], written)
+}
+
+proof fn steering_carries_over(
+  compiled: [Group],
+  added: [List<Keyword>],
+  lean: [Group],
+  written: [Group],
+) {
+  require compiled.size == written.size, added.size == written.size, lean.size == written.size
+  require every at in 0..written.size {
+    is_equivalent(lean[at], written[at])
+      and is_narrowed(compiled[at], lean[at], added[at])
+      and leaves_nothing_safe(added[at], lean[at], lean)
+      and steers_plain_searches(added[at], lean[at], lean)
+  }
+
+  claim is_steered(compiled, written)
+  claim every at in 0..written.size {
+    every higher in written { keeps_out_of(compiled[at], written[at], higher) }
+  }
+
+  claim sends_plain_searches_up(compiled, written)
+
+  prove every search: [Word] {
+    every at in 0..written.size {
+      is_accepted_above(lean, lean[at].priority, search)
+        == is_accepted_above(written, lean[at].priority, search)
+    }
+  }
+
+  prove every at in 0..written.size {
+    every keyword: Keyword {
+      if is_safe(keyword, written[at], written) { is_safe(keyword, lean[at], lean) }
+    }
+  }
+
+  prove every at in 0..written.size {
+    every other in 0..written.size { keeps_out_of(compiled[at], written[at], written[other]) }
+  } by {
+    shared_exclusions_separate(compiled[at], added[at], lean[at], lean[other], lean)
+  }
+}
+
+// Each keyword of the higher group is then safe to exclude.
+proof fn shared_exclusions_separate(
+  compiled: Group,
+  added: [Keyword],
+  own: Group,
+  higher: Group,
+  groups: [Group],
+) {
+  require groups.has(higher),
+    is_narrowed(compiled, own, added),
+    leaves_nothing_safe(added, own, groups)
+  claim keeps_out_of(compiled, own, higher)
+
+  if higher.priority > own.priority and shares_exclusions(own, higher) {
+    prove every keyword in higher.keywords { is_safe(keyword, own, groups) }
+  }
 }
 
 // Nothing is above the highest group that accepts a search, so that one keeps it.
