@@ -1,10 +1,13 @@
 // Finds the pairs of groups that a search can still reach both of. It goes by the finished sheet,
 // and takes nothing on trust from the steering.
-import ./conditions { typical_search }
-import ./group { Group }
-import ./keyword { Keyword, Word }
+part proofs/overlaps
+
+import ./conditions { all_match, typical_search }
+import ./group { Group, accepts }
+import ./keyword { Keyword, Word, any_matches, matches }
+import ./plan { is_compiled_from }
 import ./router { Router }
-import ./safety { Safety }
+import ./safety { Safety, is_lost, is_safe }
 
 pub data Overlap {
   first: Size,  // a group's position. Its priority is at least that of the second.
@@ -18,18 +21,73 @@ pub type Cause =
   | mixed_tie  // The priorities are equal, and the example joins a keyword of each group.
   | would_lose(exclusion: Keyword, search: List<Word>)  // The exclusion that's needed isn't safe.
 
+pub spec fn both_accept(groups: [Group], first: Int, second: Int, search: [Word]) -> Bool {
+  0 <= first < groups.size
+    and 0 <= second < groups.size
+    and first != second
+    and accepts(groups[first], search)
+    and accepts(groups[second], search)
+}
+
+// Any two groups that a search reaches are among the overlaps.
+pub spec fn lists_every_overlap(overlaps: [Overlap], groups: [Group]) -> Bool {
+  every search: [Word] {
+    every one in 0..groups.size {
+      every other in 0..groups.size {
+        if both_accept(groups, one, other, search) {
+          has_pair(overlaps, one, other) or has_pair(overlaps, other, one)
+        }
+      }
+    }
+  }
+}
+
+spec fn has_pair(overlaps: [Overlap], first: Int, second: Int) -> Bool {
+  any overlap in overlaps { overlap.first == first and overlap.second == second }
+}
+
+// The example does reach both groups, and the cause is a real one.
+pub spec fn is_real(overlap: Overlap, groups: [Group]) -> Bool {
+  both_accept(groups, overlap.first, overlap.second, overlap.search) and match overlap.cause {
+    :direct_tie | :mixed_tie => groups[overlap.first].priority == groups[overlap.second].priority
+    :would_lose(exclusion, search) => groups[overlap.first].priority
+        > groups[overlap.second].priority
+      and groups[overlap.first].keywords.has(exclusion)
+      and matches(exclusion, overlap.search)
+      and is_lost(search, exclusion, groups[overlap.second], groups)
+      and any_matches(groups[overlap.first].exclusions, search)
+  }
+}
+
 // `router` is that of the compiled groups.
 pub fn find(router: Router, written: [Group]) -> List<Overlap> {
+  proved require is_compiled_from(router.groups, written)
+  claim lists_every_overlap(result, router.groups)
+  claim every overlap in result { is_real(overlap, router.groups) }
+
   compiled = router.groups
   direct = direct_examples(router)
   written_router = Router(written)
   var overlaps = List<Overlap>()
   for second, lower in compiled {
+    invariant every overlap in overlaps { is_real(overlap, compiled) }
+    invariant every done in 0..second {
+      every one in 0..compiled.size { is_dealt_with(one, done, overlaps, compiled) }
+    }
+
     safety = Safety(written[second], written_router)
     for first, higher in compiled {
+      invariant every overlap in overlaps { is_real(overlap, compiled) }
+      invariant every done in 0..second {
+        every one in 0..compiled.size { is_dealt_with(one, done, overlaps, compiled) }
+      }
+
+      invariant every one in 0..first { is_dealt_with(one, second, overlaps, compiled) }
+
       is_tie = higher.priority == lower.priority
       if higher.priority < lower.priority or (is_tie and first >= second) { continue }
       example = direct.get((min(first, second), max(first, second)))
+      proof examples_suffice(first, second, direct, compiled)
       search = example else mixed_example(first, second, router) else continue
       cause = if not is_tie {
         obstacle(matched_keyword(first, search, router), second, safety, router)
@@ -39,6 +97,7 @@ pub fn find(router: Router, written: [Group]) -> List<Overlap> {
         Cause.direct_tie
       }
 
+      prove is_real(Overlap { first, second, search, cause }, compiled)
       overlaps.push(Overlap { first, second, search, cause })
     }
   }
@@ -46,36 +105,103 @@ pub fn find(router: Router, written: [Group]) -> List<Overlap> {
   overlaps
 }
 
+// An example for each pair of groups, with the earlier group first.
+type Examples = Map<(Size, Size), List<Word>>
+
 // Tries the words of every keyword as a search, which settles all that exact keywords can share.
-// A pair has its earlier group first.
-fn direct_examples(router: Router) -> Map<(Size, Size), List<Word>> {
-  var examples = Map<(Size, Size), List<Word>>(), seen = Set<List<Size>>()
-  for group in router.groups {
-    for keyword in group.keywords {
-      reached = router.destinations(keyword.words).map(place => place.group)
-      if not seen.add(reached) { continue }
-      for at, later in reached {
-        for earlier in reached[..at] { _ = examples.get_or_insert((earlier, later), keyword.words) }
+fn direct_examples(router: Router) -> Examples {
+  claim are_examples(result, router.groups)
+  claim every group in router.groups { has_tried(group.keywords, result, router.groups) }
+
+  var examples = Examples(), seen = Set<List<Size>>()
+  for done, group in router.groups {
+    invariant are_examples(examples, router.groups)
+      and every reached in seen { has_pairs_of(reached, examples) }
+    invariant every earlier in router.groups[..done] {
+      has_tried(earlier.keywords, examples, router.groups)
+    }
+
+    for position, keyword in group.keywords {
+      invariant are_examples(examples, router.groups)
+        and every reached in seen { has_pairs_of(reached, examples) }
+      invariant every earlier in router.groups[..done] {
+        has_tried(earlier.keywords, examples, router.groups)
       }
+
+      invariant has_tried(group.keywords[..position], examples, router.groups)
+
+      reached = router.destinations(keyword.words).map(place => place.group)
+      prove every at in 0..router.groups.size {
+        reached.has(at) == accepts(router.groups[at], keyword.words)
+      }
+
+      if seen.add(reached) { add_example(keyword.words, reached, edit examples) }
+      prove has_pairs_of(reached, examples)
+      prove has_tried([keyword], examples, router.groups)
     }
   }
 
   examples
 }
 
+// Gives the search to each pair of the groups that has no example yet.
+fn add_example(search: List<Word>, reached: [Size], edit examples: Examples) {
+  proved require every j in 0..reached.size {
+    every i in 0..j { reached[i] < reached[j] }
+  }
+
+  claim has_pairs_of(reached, examples) and only_gains(examples, old examples, search, reached)
+
+  for at, later in reached {
+    invariant has_pairs_of(reached[..at], examples)
+      and only_gains(examples, old examples, search, reached)
+
+    for done, earlier in reached[..at] {
+      invariant has_pairs_of(reached[..at], examples)
+        and only_gains(examples, old examples, search, reached)
+      invariant every one in reached[..done] { examples.has((one, later)) }
+
+      _ = examples.get_or_insert((earlier, later), search)
+    }
+  }
+}
+
 // Looks for a search that has a phrase or any-order keyword of each group, and that neither
 // excludes.
 fn mixed_example(first: Size, second: Size, router: Router) -> List<Word>? {
+  require first < router.groups.size, second < router.groups.size, first != second
+  claim if result is some(search) { both_accept(router.groups, first, second, search) }
+  claim if result is none {
+    never_mix(
+      router.groups[first].keywords,
+      router.groups[second].keywords,
+      router.groups[first],
+      router.groups[second],
+    )
+  }
+
+  spec one = router.groups[first]
+  spec two = router.groups[second]
   var others = router.groups[second].keywords[..]
-  for keyword in router.groups[first].keywords {
+  for done, keyword in router.groups[first].keywords {
+    invariant are_left(others, one, two) and never_mix(one.keywords[..done], two.keywords, one, two)
+
     if not is_open(keyword, first, second, router) { continue }
-    while others.size > 0 and not is_open(others[0], first, second, router) { others = others[1..] }
-    for other in others {
+    while others.size > 0 and not is_open(others[0], first, second, router) {
+      invariant are_left(others, one, two)
+
+      others = others[1..]
+    }
+
+    for tried, other in others {
+      invariant never_mix([keyword], others[..tried], one, two)
+
       if other.kind == :exact { continue }
       search = unblocked_search([copy keyword, other], first, second, router) else continue
+      prove both_accept(router.groups, first, second, search)
       return shortened(search, shorter => {
-        router.destinations(shorter).count(place => place.group == first or place.group == second)
-          == 2
+        reached = router.destinations(shorter)
+        reached.any(place => place.group == first) and reached.any(place => place.group == second)
       })
     }
   }
@@ -84,6 +210,9 @@ fn mixed_example(first: Size, second: Size, router: Router) -> List<Word>? {
 }
 
 fn is_open(keyword: Keyword, first: Size, second: Size, router: Router) -> Bool {
+  require first < router.groups.size, second < router.groups.size
+  claim result or is_closed(keyword, router.groups[first], router.groups[second])
+
   keyword.kind != :exact and unblocked_search([keyword], first, second, router) is not none
 }
 
@@ -93,6 +222,20 @@ fn unblocked_search(
   second: Size,
   router: Router,
 ) -> List<Word>? {
+  require first < router.groups.size, second < router.groups.size
+  claim if result is some(search) {
+    all_match(conditions, search)
+      and not either_excludes(router.groups[first], router.groups[second], search)
+  }
+
+  claim if result is none {
+    every search: [Word] {
+      if all_match(conditions, search) {
+        either_excludes(router.groups[first], router.groups[second], search)
+      }
+    }
+  }
+
   search = try typical_search(conditions)
   is_blocked =
     router.blocker(first, search) is not none or router.blocker(second, search) is not none
@@ -100,6 +243,9 @@ fn unblocked_search(
 }
 
 fn matched_keyword(group: Size, search: [Word], router: Router) -> Keyword {
+  proved require group < router.groups.size and accepts(router.groups[group], search)
+  claim router.groups[group].keywords.has(result) and matches(result, search)
+
   place = router.matches(search).first_where(place => place.group == group)
     else panic("an example reaches both groups")
   router.groups[group].keywords[place.keyword]
@@ -107,7 +253,15 @@ fn matched_keyword(group: Size, search: [Word], router: Router) -> Keyword {
 
 // Says why the higher group's keyword wasn't excluded from the lower one.
 fn obstacle(exclusion: Keyword, lower: Size, safety: Safety, router: Router) -> Cause {
+  proved require is_compiled_from(router.groups, safety.groups)
+  proved require lower < safety.groups.size and safety.own == safety.groups[lower]
+  proved require not is_safe(exclusion, safety.own, safety.groups)
+  claim result is :would_lose(named, search)
+    and named == exclusion
+    and is_lost(search, exclusion, router.groups[lower], router.groups)
+
   lost = safety.lost_search(exclusion) else panic("steering adds each safe exclusion that's needed")
+  prove is_lost(lost, exclusion, router.groups[lower], router.groups)
   search = shortened(lost, shorter => {
     reached = router.destinations(shorter)
     exclusion.is_match(shorter)
@@ -120,8 +274,12 @@ fn obstacle(exclusion: Keyword, lower: Size, safety: Safety, router: Router) -> 
 
 // Makes an example easier to read, by leaving out the words that it doesn't need.
 fn shortened(search: [Word], is_example: fn([Word]) -> Bool) -> List<Word> {
+  claim result == search or is_example(result)
+
   var kept = List<Word>()
   for at, word in search {
+    invariant kept + search[at..] == search or is_example(kept + search[at..])
+
     if not is_example(copy kept + search[at + 1..]) { kept.push(word) }
   }
 

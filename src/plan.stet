@@ -44,7 +44,7 @@ spec fn loses_no_search(compiled: [Group], written: [Group]) -> Bool {
 
 // If a group still takes a search that a higher one does, then the higher one's keywords for it
 // couldn't be excluded without losing some search.
-pub spec fn is_steered(compiled: [Group], written: [Group]) -> Bool {
+spec fn is_steered(compiled: [Group], written: [Group]) -> Bool {
   compiled.size == written.size and every search: [Word] {
     every at in 0..compiled.size {
       every higher in compiled {
@@ -84,6 +84,14 @@ spec fn sends_plain_searches_up(compiled: [Group], written: [Group]) -> Bool {
           and is_accepted_above(written, group.priority, keyword.words))
       }
     }
+  }
+}
+
+// What has to be known of the compiled groups in order to explain an overlap.
+pub spec fn is_compiled_from(compiled: [Group], written: [Group]) -> Bool {
+  is_steered(compiled, written) and every at in 0..written.size {
+    compiled[at].priority == written[at].priority
+      and only_gives_way(compiled[at], written[at], written)
   }
 }
 

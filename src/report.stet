@@ -4,7 +4,7 @@ import ./campaign { Campaign }
 import ./conditions { typical_search }
 import ./keyword { Keyword, Word }
 import ./overlaps { Overlap }
-import ./plan { Plan }
+import ./plan { Plan, is_compiled_from }
 import ./router { Router }
 import ./sheet
 import ./vocabulary { Vocabulary }
@@ -21,6 +21,8 @@ type Report {
 }
 
 pub fn write(source: Campaign, plan: Plan, is_verbose: Bool) -> Text {
+  proved require is_compiled_from(plan.groups, source.groups)
+
   report = Report {
     plan,
     router: Router(plan.groups),
