@@ -1,7 +1,7 @@
 // Turns the groups that were written into those of the sheet.
 import ./group { Group, accepts, is_accepted_above }
 import ./keyword { Keyword, Word, any_matches, matches }
-import ./redundancy { Dropped, is_covered, prune }
+import ./redundancy { Dropped, is_covered, is_split_into, prune }
 import ./safety { is_safe }
 import ./steering { leaves_nothing_safe, steers_plain_searches }
 
@@ -87,6 +87,18 @@ spec fn sends_plain_searches_up(compiled: [Group], written: [Group]) -> Bool {
   }
 }
 
+// The changes are just what was done. The added exclusions are the group's last ones, and those
+// before them are its own, which turn away all that they did.
+spec fn is_account_of(changes: Changes, compiled: Group, written: Group) -> Bool {
+  own_count = compiled.exclusions.size - changes.added.size
+  is_split_into(written.keywords, compiled.keywords, changes.dropped)
+    and changes.dropped.size == written.keywords.size - compiled.keywords.size
+    and own_count >= 0
+    and compiled.exclusions[own_count..] == changes.added
+    and is_covered(written.exclusions, compiled.exclusions[..own_count])
+    and every exclusion in compiled.exclusions[..own_count] { written.exclusions.has(exclusion) }
+}
+
 // What has to be known of the compiled groups in order to explain an overlap.
 pub spec fn is_compiled_from(compiled: [Group], written: [Group]) -> Bool {
   is_steered(compiled, written) and every at in 0..written.size {
@@ -106,6 +118,9 @@ pub fn compile(written: [Group]) -> Plan {
   }
 
   claim sends_plain_searches_up(result.groups, written)
+  claim result.changes.size == written.size and every at in 0..written.size {
+    is_account_of(result.changes[at], result.groups[at], written[at])
+  }
 
   pruned = written.map(group => without_redundancy(group))
   lean = pruned.map(((group, _)) => group)
@@ -125,6 +140,7 @@ pub fn compile(written: [Group]) -> Plan {
 fn without_redundancy(group: Group) -> (Group, List<Dropped>) {
   claim is_faithful(result.0, group)
   claim is_equivalent(result.0, group)
+  claim is_account_of(Changes { dropped: result.1, added: [] }, result.0, group)
 
   keywords = prune(group.keywords)
   exclusions = prune(group.exclusions)
@@ -133,6 +149,7 @@ fn without_redundancy(group: Group) -> (Group, List<Dropped>) {
 
 fn with_exclusions(group: Group, added: [Keyword]) -> Group {
   claim is_narrowed(result, group, added)
+  claim result.exclusions == group.exclusions + added
 
   Group { ..group, exclusions: group.exclusions + added }
 }

@@ -12,16 +12,27 @@ pub spec fn is_covered(written: [Keyword], kept: [Keyword]) -> Bool {
   }
 }
 
+// Each keyword is either kept or dropped, and only once. A dropped one names a cover that's kept.
+pub spec fn is_split_into(keywords: [Keyword], kept: [Keyword], dropped: [Dropped]) -> Bool {
+  is_permutation(kept + dropped.map(one => one.keyword), keywords) and every one in dropped {
+    kept.has(one.covered_by) and has_all_searches(one.covered_by, one.keyword)
+  }
+}
+
 // The kept keywords come out with the broadest first, and otherwise in the order that they had.
 pub fn prune(keywords: [Keyword]) -> Pruned {
   claim is_covered(keywords, result.kept)
   claim every keyword in result.kept { keywords.has(keyword) }
+  claim is_split_into(keywords, result.kept, result.dropped)
   claim every search: [Word] {
     any_matches(result.kept, search) == any_matches(keywords, search)
   }
 
   var kept = KeywordSet.of([]), dropped = List<Dropped>()
-  for keyword in broadest_first(keywords) {
+  sorted = broadest_first(keywords)
+  for done, keyword in sorted {
+    invariant is_split_into(sorted[..done], kept.keywords, dropped)
+
     if kept.first_cover(keyword) is some(covered_by) {
       dropped.push(Dropped { keyword, covered_by })
     } else {
