@@ -30,7 +30,13 @@ pub fn Vocabulary.search(edit self, typed: Str) -> List<Word> {
     .map(part => @word(part))
 }
 
+pub spec fn Vocabulary.spelling(self, words: [Word]) -> [u8] {
+  words.map(word => if word < @spellings.size { @spellings.key_at(word)[..] } else { "" }).join(" ")
+}
+
 pub fn Vocabulary.spell(self, words: [Word]) -> Text {
+  claim result == @spelling(words)
+
   words.map(word => @spellings.key_at(word)[..]).join(" ")
 }
 
