@@ -16,3 +16,12 @@ pub spec fn accepts(group: Group, search: [Word]) -> Bool {
 pub spec fn is_accepted_above(groups: [Group], priority: Int, search: [Word]) -> Bool {
   any group in groups { group.priority > priority and accepts(group, search) }
 }
+
+// The positions of the groups that accept the search.
+pub spec fn acceptors(groups: [Group], search: [Word]) -> [Int] {
+  claim every at in 0..groups.size { result.has(at) == accepts(groups[at], search) } by {
+    prove range_list(0, groups.size)[at] == at
+  }
+
+  range_list(0, groups.size).filter(at => accepts(groups[at], search))
+}

@@ -1,9 +1,12 @@
 // Words the report that the command prints.
+part proofs/report
+
 import unicode
 import ./campaign { Campaign }
 import ./conditions { typical_search }
+import ./group { Group, acceptors, accepts }
 import ./keyword { Keyword, Word }
-import ./overlaps { Overlap }
+import ./overlaps { Overlap, both_accept, is_real, lists_every_overlap }
 import ./plan { Plan, is_compiled_from }
 import ./router { Router }
 import ./sheet
@@ -19,9 +22,53 @@ type Report {
   vocabulary: read Vocabulary,
   is_verbose: Bool,
 }
+  claim @router.groups == @plan.groups
+
+// The report has this whole line in one of its sections.
+spec fn has_line(text: [u8], line: [u8]) -> Bool { text.contains("\n  " + line + "\n") }
+
+// The first line of a trace names just the groups that accept the search.
+spec fn headline(search: [Word], groups: [Group], vocabulary: Vocabulary) -> [u8] {
+  names = acceptors(groups, search).map(at => groups[at].name)
+  ending = if names.size == 0 { "no ad" } else if names.size > 1 { " (overlap)" } else { "" }
+  "\"" + vocabulary.spelling(search) + "\" -> " + names.join(" and ") + ending
+}
+
+spec fn pair_words(first: Group, second: Group) -> [u8] {
+  first.name + " and " + second.name + " both get "
+}
+
+spec fn names_pair(text: [u8], first: Group, second: Group) -> Bool {
+  text.contains("\n  " + pair_words(first, second))
+}
+
+const ties_left_out = " of equal priority, which --verbose lists"
+
+// Any two groups that a search reaches are named together. Only a tie may be left out, and then the
+// report says to use --verbose.
+spec fn tells_of_overlaps(text: [u8], groups: [Group], is_verbose: Bool) -> Bool {
+  every search: [Word] {
+    every one in 0..groups.size {
+      every other in 0..groups.size {
+        if both_accept(groups, one, other, search) {
+          names_pair(text, groups[one], groups[other])
+            or names_pair(text, groups[other], groups[one])
+            or (not is_verbose
+              and groups[one].priority == groups[other].priority
+              and text.contains(ties_left_out))
+        }
+      }
+    }
+  }
+}
 
 pub fn write(source: Campaign, plan: Plan, is_verbose: Bool) -> Text {
   proved require is_compiled_from(plan.groups, source.groups)
+  claim every search in source.samples {
+    has_line(result, headline(search, plan.groups, source.vocabulary))
+  }
+
+  claim tells_of_overlaps(result, plan.groups, is_verbose)
 
   report = Report {
     plan,
@@ -39,18 +86,37 @@ pub fn write(source: Campaign, plan: Plan, is_verbose: Bool) -> Text {
   }
 
   text += section("Sample searches", source.samples.flat_map(search => report.trace(search)))
-  text += section("Overlaps that couldn't be separated", report.overlaps(found))
+  overlap_lines = report.overlaps(found)
+  text += section("Overlaps that couldn't be separated", overlap_lines)
   text += section("Keywords that no search can reach", report.unreachable())
-  text + section("Over the size limit", report.oversized())
+  text += section("Over the size limit", report.oversized())
+  proof told_in_text(text, overlap_lines, found, plan.groups, is_verbose)
+  text
 }
 
 // A section with nothing in it is left out.
 fn section(title: Str, lines: [Text]) -> Text {
+  claim every line in lines { has_line(result, line) }
+
   if lines.is_empty() { return "" }
-  "\n{title}\n" + lines.map(line => "  {line}\n").join("")
+  var text = "\n{title}\n"
+  for done, line in lines {
+    invariant text.ends_with("\n") and every earlier in lines[..done] { has_line(text, earlier) }
+
+    spec before = text
+    text.add("  {line}\n")
+    prove appears_at(text, "\n  " + line + "\n", before.size - 1)
+  }
+
+  text
 }
 
 fn Report.abridged(self, lines: [Text], noun: Str, qualifier: Str) -> List<Text> {
+  claim result == lines
+    or (not @is_verbose
+      and result.last() is some(last)
+      and last.ends_with(" " + qualifier + ", which --verbose lists"))
+
   if @is_verbose or lines.size <= brief_lines { return lines }
   more = (lines.size - brief_lines).with_noun("more {noun}")
   lines[..brief_lines] + ["and {more} {qualifier}, which --verbose lists"]
@@ -106,6 +172,8 @@ fn Report.additions(self) -> List<Text> {
 fn Report.quoted(self, search: [Word]) -> Text { "\"{@vocabulary.spell(search)}\"" }
 
 fn Report.trace(self, search: [Word]) -> List<Text> {
+  claim result.size > 0 and result[0] == headline(search, @plan.groups, @vocabulary)
+
   reached = @router.destinations(search).map(place => @plan.groups[place.group].name)
   outcome = match reached {
     [] => "no ad"
@@ -127,6 +195,9 @@ fn Report.blocked_by(self, group: Size, exclusion: Keyword) -> Text {
 }
 
 fn Report.overlaps(self, found: [Overlap]) -> List<Text> {
+  proved require every overlap in found { is_real(overlap, @plan.groups) }
+  claim every overlap in found { is_told(overlap, result, @plan.groups, @is_verbose) }
+
   // Almost any two groups of one priority have a mixed tie, so a large campaign has thousands.
   mixed =
     found.filter(overlap => overlap.cause is :mixed_tie).flat_map(overlap => @overlap(overlap))
@@ -135,6 +206,10 @@ fn Report.overlaps(self, found: [Overlap]) -> List<Text> {
 }
 
 fn Report.overlap(self, overlap: Overlap) -> List<Text> {
+  require overlap.first < @plan.groups.size, overlap.second < @plan.groups.size
+  claim result.size > 0
+    and result[0].starts_with(pair_words(@plan.groups[overlap.first], @plan.groups[overlap.second]))
+
   first = @plan.groups[overlap.first]
   second = @plan.groups[overlap.second]
   pair = "{first.name} and {second.name} both get {@quoted(overlap.search)}"

@@ -1,6 +1,6 @@
 // Follows a search through a list of groups, as the advertising platform would. The platform knows
 // nothing of priorities, so they play no part here.
-import ./group { Group, accepts }
+import ./group { Group, acceptors, accepts }
 import ./index { Entry, Index, KeywordSet }
 import ./keyword { Keyword, Word, any_matches, matches }
 
@@ -96,6 +96,16 @@ pub fn Router.blocker(self, group: Size, search: [Word]) -> read Keyword? {
 pub fn Router.destinations(self, search: [Word]) -> List<Place> {
   claim are_matches(result, @groups, search)
   claim every at in 0..@groups.size { has_group(result, at) == accepts(@groups[at], search) }
+  claim result.map(place => Int(place.group)) == acceptors(@groups, search) by {
+    prove every at in acceptors(@groups, search) { has_group(result, at) }
+    prove every at in acceptors(@groups, search) { result.map(place => Int(place.group)).has(at) }
+    prove every at in result.map(place => Int(place.group)) { acceptors(@groups, search).has(at) }
+    same_members_sorted(
+      result.map(place => Int(place.group)),
+      acceptors(@groups, search),
+      (a, b) => a < b,
+    )
+  }
 
   @matches(search).filter(place => @blocker(place.group, search) is none)
 }
