@@ -24,6 +24,9 @@ Options is cli.Cli {
   verbose as "-v --verbose"
 }
 
+// Files are only written by `save_sheet`.
+claim never uses files except [files.read, save_sheet]
+
 type Failure = bad_input(Text) | output_lost(Text)
 
 fn read_campaign(file: cli.File) -> Campaign {
@@ -47,7 +50,30 @@ fn save_sheet(text: Str, out: Path, source: Path) {
   io.save_or_print(out, add => add(text)) catch e { fail Failure.output_lost(e.unquoted()) }
 }
 
+// These are the compiled groups, and any that are too large have been reported.
+spec fn was_checked(groups: [Group]) -> Bool {
+  (any plan.compile(_) returned compiled { compiled.groups == groups })
+    and any report_oversized(checked) returned _ { checked == groups }
+}
+
 fn run(options: Options) -> u8 {
+  // There's one campaign and one plan, and the sheet and the report are both of that plan.
+  claim read_campaign.calls.size <= 1 and plan.compile.calls.size <= 1
+  claim before plan.compile(groups) {
+    any read_campaign(_) returned found { found.groups == groups }
+  }
+
+  claim before sheet.to_csv(_, groups, _) { was_checked(groups) }
+  claim before report.write(_, shown, _) { was_checked(shown.groups) }
+  claim before save_sheet(saved, _, _) { sheet.to_csv returned saved }
+  claim before io.write_stdout(printed) {
+    any report.write(_, _, _) returned words { words == printed }
+  }
+
+  claim if succeeds {
+    io.write_stdout returned _ and report_oversized returned result
+  }
+
   var source = read_campaign(options.campaign)
   for typed in options.searches {
     search = source.vocabulary.search(typed)
@@ -77,12 +103,21 @@ fn run(options: Options) -> u8 {
 }
 
 fn report_oversized(groups: [Group]) -> u8 {
+  claim result == if groups.any(group => sheet.is_oversized(group)) { 1 } else { 0 }
+  claim every group in groups {
+    if sheet.is_oversized(group) {
+      any report_error(_, message) returned _ { message.contains(group.name) }
+    }
+  }
+
   names = sheet.oversized(groups).map(at => groups[at].name)
   if names.is_empty() { return 0 }
   report_error(1, "over the size limit: {names.join(", ")}")
 }
 
 fn report_error(exit_code: u8, message: Str) -> u8 {
+  claim result == exit_code and io.report called
+
   io.report(exit_code, "keywords: {system.unquoted_line(message)}")
 }
 

@@ -62,6 +62,16 @@ spec fn tells_of_overlaps(text: [u8], groups: [Group], is_verbose: Bool) -> Bool
   }
 }
 
+spec fn size_line(group: Group) -> [u8] {
+  count = group.keywords.size + group.exclusions.size
+  group.name
+    + " has "
+    + decimal_with_commas(count)
+    + (if count == 1 { " row" } else { " rows" })
+    + ", and its limit is "
+    + decimal_with_commas(group.limit else 0)
+}
+
 pub fn write(source: Campaign, plan: Plan, is_verbose: Bool) -> Text {
   proved require is_compiled_from(plan.groups, source.groups)
   claim every search in source.samples {
@@ -69,6 +79,9 @@ pub fn write(source: Campaign, plan: Plan, is_verbose: Bool) -> Text {
   }
 
   claim tells_of_overlaps(result, plan.groups, is_verbose)
+  claim every group in plan.groups {
+    if sheet.is_oversized(group) { has_line(result, size_line(group)) }
+  }
 
   report = Report {
     plan,
@@ -240,6 +253,12 @@ fn Report.unreachable(self) -> List<Text> {
 }
 
 fn Report.oversized(self) -> List<Text> {
+  claim every group in @plan.groups {
+    if sheet.is_oversized(group) {
+      any line in result { line == size_line(group) }
+    }
+  }
+
   sheet.oversized(@plan.groups).map(at => {
     group = @plan.groups[at]
     limit = group.limit else panic("an oversized group has a limit")

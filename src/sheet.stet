@@ -18,11 +18,13 @@ pub fn size(group: Group) -> Int {
   group.keywords.size + group.exclusions.size
 }
 
+pub spec fn is_oversized(group: Group) -> Bool {
+  group.limit is some(limit) and rows(group).size > limit
+}
+
 // Returns the position of each group that has more rows than its limit.
 pub fn oversized(groups: [Group]) -> List<Int> {
-  claim every at in 0..groups.size {
-    result.has(at) == (groups[at].limit is some(limit) and rows(groups[at]).size > limit)
-  }
+  claim every at in 0..groups.size { result.has(at) == is_oversized(groups[at]) }
 
   var found = List<Int>()
   for at, group in groups {
