@@ -20,25 +20,75 @@ pub spec fn are_families_of(families: [Family], keywords: [Keyword]) -> Bool {
 pub fn families_of(keywords: [Keyword]) -> List<Family> {
   claim are_families_of(result, keywords)
 
-  var counts = Map<Word, Int>()
-  for keyword in keywords {
-    for word in keyword.words { counts.increment(word) }
+  counts = word_counts(keywords)
+  var families = List<Family>()
+  by_word = keywords.group_by(keyword => commonest(keyword.words, counts))
+  prove every keyword in keywords {
+    any _, members in by_word { members.has(keyword) }
   }
 
-  var families = List<Family>()
-  for _, members in keywords.group_by(keyword => commonest(keyword.words, counts)) {
+  prove every _, members in by_word {
+    every member in members { keywords.has(member) }
+  }
+
+  prove every common, members in by_word {
+    members.size > 0 and every member in members { member.words.has(common) }
+  }
+
+  for common, members in by_word {
+    invariant every family in families {
+      every member in family.members { keywords.has(member) }
+    }
+
+    invariant every word, done in by_word {
+      _rest.has(word) or any family in families {
+        family.members == done and every member in done { has_all_searches(family.stem, member) }
+      }
+    }
+
+    prove every member in members { member.words.has(common) }
     families.push(Family { stem: stem_of(members), members })
   }
 
   families
 }
 
+spec fn are_counted(words: [Word], counts: Map<Word, Int>) -> Bool {
+  every word in words { counts.has(word) }
+}
+
+fn word_counts(keywords: [Keyword]) -> Map<Word, Int> {
+  claim every keyword in keywords { are_counted(keyword.words, result) }
+
+  var counts = Map<Word, Int>()
+  for done, keyword in keywords {
+    invariant every earlier in keywords[..done] { are_counted(earlier.words, counts) }
+
+    for at, word in keyword.words {
+      invariant every earlier in keywords[..done] { are_counted(earlier.words, counts) }
+      invariant are_counted(keyword.words[..at], counts)
+
+      counts.increment(word)
+    }
+  }
+
+  counts
+}
+
 fn commonest(words: [Word], counts: Map<Word, Int>) -> Word {
+  proved require words.size > 0 and are_counted(words, counts)
+  claim never panics
+  claim words.has(result)
+
   words.max_by(word => counts[word]) else panic("a keyword has a word")
 }
 
-// The members have to share a word.
 fn stem_of(members: [Keyword]) -> Keyword {
+  proved require members.size > 0 and any word in members[0].words {
+    every member in members { member.words.has(word) }
+  }
+
+  claim never panics
   claim every member in members { has_all_searches(result, member) }
 
   words = members[0].words.filter(word => members.all(member => member.words.has(word)))

@@ -62,6 +62,8 @@ pub spec fn is_real(overlap: Overlap, groups: [Group]) -> Bool {
 // `router` is that of the compiled groups.
 pub fn find(router: Router, written: [Group]) -> List<Overlap> {
   proved require is_compiled_from(router.groups, written)
+  claim never panics except ["deep recursion"]
+  claim terminates
   claim lists_every_overlap(result, router.groups)
   claim every overlap in result { is_real(overlap, router.groups) }
 

@@ -108,6 +108,8 @@ pub spec fn is_compiled_from(compiled: [Group], written: [Group]) -> Bool {
 }
 
 pub fn compile(written: [Group]) -> Plan {
+  claim never panics except ["deep recursion"]
+  claim terminates
   claim result.groups.size == written.size
   claim every at in 0..written.size { is_faithful(result.groups[at], written[at]) }
   claim every at in 0..written.size { only_gives_way(result.groups[at], written[at], written) }
@@ -125,8 +127,17 @@ pub fn compile(written: [Group]) -> Plan {
   pruned = written.map(group => without_redundancy(group))
   lean = pruned.map(((group, _)) => group)
   added = steering.steer(lean)
-  groups = List.filled_by(lean.size, at => with_exclusions(lean[at], added[at]))
-  changes = List.filled_by(lean.size, at => Changes { dropped: pruned[at].1, added: added[at] })
+  var groups = List<Group>(), changes = List<Changes>()
+  for at, group in lean {
+    invariant groups.size == at and changes.size == at and every done in 0..at {
+      is_narrowed(groups[done], lean[done], added[done])
+        and is_faithful(groups[done], written[done])
+        and is_account_of(changes[done], groups[done], written[done])
+    }
+
+    groups.push(with_exclusions(group, added[at]))
+    changes.push(Changes { dropped: pruned[at].1, added: added[at] })
+  }
 
   prove every at in 0..written.size { only_gives_way(groups[at], written[at], written) } by {
     safe_exclusions_give_way(groups[at], added[at], at, lean, written)

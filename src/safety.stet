@@ -29,7 +29,7 @@ spec fn are_all_gaps(gaps: [Keyword], rival: Group, own: Group) -> Bool {
     if any_matches(rival.exclusions, search) {
       any_matches(gaps, search) or any_matches(own.exclusions, search)
     }
-  }
+  } and every gap in gaps { rival.exclusions.has(gap) }
 }
 
 pub type Safety {
@@ -61,6 +61,7 @@ pub fn Safety.new(own: Group, router: Router) -> Safety {
 }
 
 fn uncovered(keywords: [Keyword], covers: KeywordSet) -> List<Keyword> {
+  claim every keyword in result { keywords.has(keyword) }
   claim every search: [Word] {
     if any_matches(keywords, search) {
       any_matches(result, search) or any_matches(covers.keywords, search)
@@ -113,6 +114,7 @@ fn Safety.lost_by_family(self, exclusion: Keyword, family: Family) -> List<Word>
 // Returns a search that meets the conditions, and that the group doesn't exclude and no higher
 // group accepts.
 fn Safety.unwanted_search(self, conditions: [Keyword]) -> List<Word>? {
+  decreases open_count(@groups, conditions)
   claim if result is some(search) {
     all_match(conditions, search)
       and not any_matches(@own.exclusions, search)
@@ -131,7 +133,18 @@ fn Safety.unwanted_search(self, conditions: [Keyword]) -> List<Word>? {
   // The rival takes all of these searches but those in its gaps. It no longer accepts the typical
   // search once a gap is a condition, so it isn't chosen again and the recursion ends.
   rival = @best_rival(typical) else return typical
-  for gap in @gaps[rival] {
+  prove every search: [Word] {
+    if all_match(conditions, search) { any_matches(@groups[rival].keywords, search) }
+  }
+
+  for done, gap in @gaps[rival] {
+    invariant every search: [Word] {
+      if all_match(conditions, search) and any_matches(@gaps[rival][..done], search) {
+        is_spare(search, @own, @groups)
+      }
+    }
+
+    proof gap_closes_group(@groups, rival, conditions, gap)
     if @unwanted_search(conditions + [gap]) is some(search) { return search }
   }
 
@@ -151,4 +164,23 @@ fn Safety.best_rival(self, search: [Word]) -> Size? {
     .filter(place => @groups[place.group].priority > @own.priority)
     .min_by(place => @gaps[place.group].size)
   place.group
+}
+
+// None of the conditions is one of the group's exclusions.
+spec fn is_open(group: Group, conditions: [Keyword]) -> Bool {
+  every condition in conditions { not group.exclusions.has(condition) }
+}
+
+spec fn open_count(groups: [Group], conditions: [Keyword]) -> Int {
+  groups.count(group => is_open(group, conditions))
+}
+
+proof fn gap_closes_group(groups: [Group], rival: Size, conditions: [Keyword], gap: Keyword) {
+  require rival < groups.size, is_open(groups[rival], conditions), groups[rival].exclusions.has(gap)
+  claim open_count(groups, conditions + [gap]) < open_count(groups, conditions)
+
+  prove not is_open(groups[rival], conditions + [gap])
+  prove every group in groups {
+    if is_open(group, conditions + [gap]) { is_open(group, conditions) }
+  }
 }

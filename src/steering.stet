@@ -4,7 +4,7 @@ part proofs/steering
 import ./conditions { all_match, typical_search }
 import ./group { Group, accepts, is_accepted_above }
 import ./index { KeywordSet }
-import ./keyword { Keyword, Word, any_matches, has_all_searches, matches }
+import ./keyword { Keyword, Word, any_matches, has_all_searches, matches, other_word }
 import ./redundancy { prune }
 import ./router { Router }
 import ./safety { Safety, is_safe }
@@ -85,7 +85,7 @@ fn stray_searches(router: Router) -> List<Set<List<Word>>> {
 }
 
 fn note_stray(search: List<Word>, router: Router, edit strays: List<Set<List<Word>>>) {
-  proved require only_has_strays(strays, router.groups)
+  proved require can_be_keyword(search) and only_has_strays(strays, router.groups)
   claim only_has_strays(strays, router.groups) and is_noted(search, strays, router.groups)
   claim every at in 0..strays.size {
     every other in (old strays)[at] { strays[at].has(other) }

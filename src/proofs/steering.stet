@@ -1,17 +1,22 @@
 // Why steering leaves out no exclusion that's both needed and safe.
 part of steering
 
+spec fn can_be_keyword(words: [Word]) -> Bool { words.size > 0 and not words.has(other_word) }
+
 spec fn are_strays_of(strays: Set<List<Word>>, own: Group, groups: [Group]) -> Bool {
-  (every search in strays { is_stray(search, own, groups) }) and every group in groups {
-    every keyword in group.keywords {
-      if is_stray(keyword.words, own, groups) { strays.has(keyword.words) }
+  (every search in strays { can_be_keyword(search) and is_stray(search, own, groups) })
+    and every group in groups {
+      every keyword in group.keywords {
+        if is_stray(keyword.words, own, groups) { strays.has(keyword.words) }
+      }
     }
-  }
 }
 
 spec fn only_has_strays(strays: [Set<List<Word>>], groups: [Group]) -> Bool {
   strays.size == groups.size and every at in 0..groups.size {
-    every search in strays[at] { is_stray(search, groups[at], groups) }
+    every search in strays[at] {
+      can_be_keyword(search) and is_stray(search, groups[at], groups)
+    }
   }
 }
 
