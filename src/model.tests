@@ -7,7 +7,7 @@ import ./report
 import ./sheet
 
 data Term { kind: Text, words: Text }
-data Ad { name: Text, priority: Int, limit: Int, keywords: List<Term>, exclusions: List<Term> }
+data Ad { name: Text, priority: Int, limit: Int?, keywords: List<Term>, exclusions: List<Term> }
 
 fn Term.hits(self, search: Str) -> Bool {
   match @kind {
@@ -33,30 +33,95 @@ fn short_searches() -> List<Text> {
 
 const searches = short_searches()
 
-fn random_term(edit rng: random.Rng) -> Term {
-  words = List.filled_by(1 + rng.below(3), _ => ["a", "b", "c", "d"][rng.below(4)])
-  Term { kind: ["exact", "phrase", "any-order", "any-order"][rng.below(4)], words: words.join(" ") }
+// A pattern is drawn together with the phrases that it stands for, so the model never parses one.
+data Pattern { text: Text, phrases: List<Text> }
+
+// Draws a campaign file, and notes what it means. Without `has_shorthand`, every pattern is plain
+// words, and each group has its own settings.
+type Author {
+  rng: random.Rng,
+  has_shorthand: Bool,
+  text: Text = "campaign C\n",
+  lists: List<List<Text>> = [],  // The first is called l0.
 }
 
-fn random_ads(edit rng: random.Rng) -> List<Ad> {
-  List.filled_by(2 + rng.below(4), number => Ad {
-    name: "G{number}",
-    priority: rng.below(4) - 1,
-    limit: rng.below(8),
-    keywords: List.filled_by(1 + rng.below(4), _ => random_term(edit rng)),
-    exclusions: List.filled_by(max(rng.below(5) - 2, 0), _ => random_term(edit rng)),
-  })
+fn Author.words(edit self, most: Int) -> Pattern {
+  words = List.filled_by(1 + @rng.below(most), _ => ["a", "b", "c", "d"][@rng.below(4)]).join(" ")
+  is_shouted = @has_shorthand and @rng.below(8) == 0
+  Pattern { text: if is_shouted { words.upper_ascii() } else { words }, phrases: [words] }
 }
 
-fn campaign_text(ads: [Ad], samples: [Text]) -> Text {
-  var text = "campaign C\n"
-  for ad in ads {
-    text += "group {ad.name}\n priority {ad.priority}\n limit {ad.limit}\n"
-    for term in ad.keywords { text += " {term.kind} {term.words}\n" }
-    for term in ad.exclusions { text += " exclude {term.kind} {term.words}\n" }
+fn Author.braces(edit self) -> Pattern {
+  var inside = if @lists.size > 0 and @rng.below(2) == 0 {
+    number = @rng.below(@lists.size)
+    Pattern { text: "{["l", "L"][@rng.below(2)]}{number}", phrases: @lists[number] }
+  } else {
+    first = @words(1)
+    second = if @rng.below(4) == 0 { Pattern { text: "", phrases: [""] } } else { @words(2) }
+    Pattern { text: "{first.text}|{second.text}", phrases: first.phrases + second.phrases }
   }
 
-  text + samples.map(search => "search {search}\n").join("")
+  if @rng.below(3) == 0 {
+    inside = Pattern { text: "{inside.text}?", phrases: [""] + inside.phrases }
+  }
+
+  Pattern { text: "\{{inside.text}}", phrases: inside.phrases }
+}
+
+fn Author.pattern(edit self, most_parts: Int) -> Pattern {
+  if not @has_shorthand { return @words(3) }
+  var text = "", phrases: List<Text> = [""]
+  for _ in 0..=@rng.below(most_parts) {
+    part = if @rng.below(2) == 0 { @words(1) } else { @braces() }
+    text += " {part.text}"
+    phrases = phrases.flat_map(start => part.phrases.map(end => Text("{start} {end}".trim())))
+  }
+
+  Pattern { text, phrases: phrases.filter(phrase => not phrase.is_empty()) }
+}
+
+fn Author.write_list(edit self) {
+  entries = List.filled_by(1 + @rng.below(2), _ => @pattern(1))
+  comma = [",", ", # and\n  "][@rng.below(2)]
+  @text += "list l{@lists.size} = {entries.map(entry => entry.text).join(comma)}\n"
+  @lists.push(entries.flat_map(entry => entry.phrases))
+}
+
+fn Author.write_terms(edit self, start: Str, line_count: Int) -> List<Term> {
+  var terms = List<Term>()
+  for _ in 0..line_count {
+    kind = ["exact", "phrase", "any-order", "any-order"][@rng.below(4)]
+    pattern = @pattern(3)
+    @text += "{start}{kind} {pattern.text}\n"
+    terms.extend(pattern.phrases.map(words => Term { kind, words }))
+  }
+
+  terms
+}
+
+fn Author.write_setting(edit self, start: Str, value: Int) -> Int? {
+  if @has_shorthand and @rng.below(2) == 0 { return none }
+  @text += "{start} {value}\n"
+  value
+}
+
+// Returns what a group is like unless it says otherwise.
+fn Author.write_top(edit self) -> Ad {
+  plain = Ad { name: "", priority: 0, limit: none, keywords: [], exclusions: [] }
+  if not @has_shorthand { return plain }
+  for _ in 0..@rng.below(3) { @write_list() }
+  priority = @write_setting("priority", @rng.below(4) - 1) else 0
+  limit = @write_setting("limit", @rng.below(12))
+  Ad { ..plain, priority, limit, exclusions: @write_terms("exclude ", @rng.below(4) - 1) }
+}
+
+fn Author.write_group(edit self, name: Str, top: Ad) -> Ad {
+  @text += "group {name}\n"
+  priority = @write_setting(" priority", @rng.below(4) - 1) else top.priority
+  limit = @write_setting(" limit", @rng.below(8)) else top.limit
+  keywords = @write_terms(" ", 1 + @rng.below(4))
+  exclusions = top.exclusions + @write_terms(" exclude ", @rng.below(5) - 2)
+  Ad { name, priority, limit, keywords, exclusions }
 }
 
 fn read_back(ad: Ad, csv: Str) -> Ad {
@@ -78,11 +143,13 @@ fn read_back(ad: Ad, csv: Str) -> Ad {
 
 data Run { written: List<Ad>, uploaded: List<Ad>, samples: List<Text>, report: Text }
 
+// Each test is run both with and without shorthand.
 fn run(seed: u64) -> Run {
-  var rng = random.new(seed)
-  written = random_ads(edit rng)
-  samples = List.filled_by(10, _ => searches[rng.below(searches.size)])
-  source = campaign.parse(campaign_text(written, samples))
+  var author = Author { rng: random.new(seed), has_shorthand: each(false, true) }
+  top = author.write_top()
+  written = List.filled_by(2 + author.rng.below(4), number => author.write_group("G{number}", top))
+  samples = List.filled_by(10, _ => searches[author.rng.below(searches.size)])
+  source = campaign.parse(author.text + samples.map(search => "search {search}\n").join(""))
   compiled = plan.compile(source.groups)
   csv = sheet.to_csv(source.name, compiled.groups, source.vocabulary)
   uploaded = written.map(ad => read_back(ad, csv))
@@ -106,7 +173,7 @@ test "a keyword is missing only if one that's in the sheet has all its searches"
   Run { written, uploaded, .. } = run(seed)
   for at, ad in written {
     for term in ad.keywords {
-      wanted = searches.filter(search => term.hits(search))
+      wanted = [term.words] + searches.filter(search => term.hits(search))
       expect uploaded[at].keywords.any(kept => wanted.all(search => kept.hits(search)))
     }
   }
@@ -140,7 +207,8 @@ test "a group is reported just when it has more rows than its limit" (seed: u64)
   Run { uploaded, report: printed, .. } = run(seed)
   for ad in uploaded {
     rows = ad.keywords.size + ad.exclusions.size
-    expect printed.contains("\n  {ad.name} has {rows} row") == (rows > ad.limit)
+    expect printed.contains("\n  {ad.name} has {rows} row")
+      == (ad.limit is some(limit) and rows > limit)
   }
 }
 
