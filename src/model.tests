@@ -141,19 +141,26 @@ fn read_back(ad: Ad, csv: Str) -> Ad {
   uploaded
 }
 
-data Run { written: List<Ad>, uploaded: List<Ad>, samples: List<Text>, report: Text }
+data Run { written: List<Ad>, uploaded: List<Ad>, samples: List<Text>, report: Text, brief: Text }
 
 // Each test is run both with and without shorthand.
-fn run(seed: u64) -> Run {
+fn run(seed: u64, most_groups: Int = 5) -> Run {
   var author = Author { rng: random.new(seed), has_shorthand: each(false, true) }
   top = author.write_top()
-  written = List.filled_by(2 + author.rng.below(4), number => author.write_group("G{number}", top))
+  count = 2 + author.rng.below(most_groups - 1)
+  written = List.filled_by(count, number => author.write_group("G{number}", top))
   samples = List.filled_by(10, _ => searches[author.rng.below(searches.size)])
   source = campaign.parse(author.text + samples.map(search => "search {search}\n").join(""))
   compiled = plan.compile(source.groups)
   csv = sheet.to_csv(source.name, compiled.groups, source.vocabulary)
   uploaded = written.map(ad => read_back(ad, csv))
-  Run { written, uploaded, samples, report: report.write(source, compiled, true) }
+  Run {
+    written,
+    uploaded,
+    samples,
+    report: report.write(source, compiled, true),
+    brief: report.write(source, compiled, false),
+  }
 }
 
 test "a group gains no search, and only loses one to a higher group that gets it" (seed: u64) {
@@ -220,4 +227,180 @@ test "a trace names the groups that the sheet sends the search to" (seed: u64) {
     warning = if names.size > 1 { " (overlap)" } else { "" }
     expect printed.contains("\n  \"{search}\" -> {outcome}{warning}\n")
   }
+}
+
+fn lines_under(title: Str, printed: Str) -> List<Text> {
+  (_, some(rest)) = printed.cut_text("\n{title}\n") else return []
+  rest.cut_text("\n\n").0.lines().map(line => Text(line.trim_prefix("  ")))
+}
+
+// What follows the group's name, in each line that's about it.
+fn Ad.lines_under(self, title: Str, printed: Str) -> List<Text> {
+  lines_under(title, printed)
+    .filter_map(line => line.strip_prefix("{@name}: ").map(rest => Text(rest)))
+}
+
+fn Term.shown(self) -> Text { "{@kind} \"{@words}\"" }
+
+fn read_term(shown: Str) -> Term {
+  [kind, words, _] = shown.split('"').list() else panic("a keyword is shown in quotes")
+  Term { kind: kind.trim(), words }
+}
+
+// The search that has the term's words and as little else as its kind allows. An exclusion that
+// matches it matches all of the term's searches.
+fn Term.loosest_search(self) -> Text {
+  match @kind {
+    "exact" => @words
+    "phrase" => "z {@words} z"
+    else => "z {@words.replace(" ", " z ")} z"
+  }
+}
+
+test "the keywords in the sheet and those listed as dropped are just those written" (seed: u64) {
+  Run { written, uploaded, report: printed, .. } = run(seed)
+  for at, ad in uploaded {
+    var accounted = ad.keywords.map(term => term.shown())
+    for line in ad.lines_under("Dropped keywords", printed) {
+      (dropped, some(cover)) = line.cut_text(" is covered by ") else panic("it names a cover")
+      expect ad.keywords.has(read_term(cover))
+      expect read_term(cover).hits(read_term(dropped).loosest_search())
+      accounted.push(dropped)
+    }
+
+    expect accounted.sorted() == written[at].keywords.map(term => term.shown()).sorted()
+    for term in ad.keywords {
+      expect ad.keywords.count(other => other.hits(term.loosest_search())) == 1
+    }
+  }
+}
+
+// The exclusions in the sheet that nobody wrote.
+fn added_to(uploaded: Ad, written: Ad) -> List<Term> {
+  uploaded.exclusions.filter(term => not written.exclusions.has(term))
+}
+
+test "the summary and the added exclusions agree with the sheet" (seed: u64) {
+  Run { written, uploaded, report: printed, .. } = run(seed)
+  for at, ad in uploaded {
+    added = added_to(ad, written[at])
+    expect ad.lines_under("Added exclusions", printed) == added.map(term => term.shown())
+    expect ad.exclusions.last_items(added.size) == added
+
+    sizes = "{ad.keywords.size} {ad.exclusions.size} {ad.keywords.size + ad.exclusions.size}"
+    limit = if ad.limit is some(rows) { "{rows}" } else { "-" }
+    dropped = written[at].keywords.size - ad.keywords.size
+    expect printed.lines()[at + 1].replace(",", "").words().list().join(" ")
+      == "{ad.name} {ad.priority} {sizes} {limit} {dropped} {added.size}"
+  }
+}
+
+// Each true way of saying why the group turns the search away.
+fn reasons(search: Str, uploaded: Ad, written: Ad) -> List<Text> {
+  uploaded.exclusions.filter(term => term.hits(search)).map(term => {
+    origin = if written.exclusions.has(term) { "its own" } else { "added" }
+    "blocked by {origin} {term.shown()}"
+  })
+}
+
+test "a trace shows each group's first matching keyword, and what blocks it" (seed: u64) {
+  Run { written, uploaded, samples, report: printed, .. } = run(seed)
+  var lines = lines_under("Sample searches", printed).reversed()
+  for search in samples {
+    expect lines.pop() is some(headline) and headline.starts_with("\"{search}\" -> ")
+    for at, ad in uploaded {
+      term = ad.keywords.first_where(keyword => keyword.hits(search)) else continue
+      matched = "  {ad.name}: matches {term.shown()}"
+      line = lines.pop() else ""
+      if ad.takes(search) {
+        expect line == matched
+      } else {
+        expect reasons(search, ad, written[at]).any(reason => line == "{matched}, {reason}")
+      }
+    }
+  }
+
+  expect lines == []
+}
+
+const unreachable_title = "Keywords that no search can reach"
+const overlaps_title = "Overlaps that couldn't be separated"
+
+test "a keyword is pointed out just when all its searches are blocked" (seed: u64) {
+  Run { written, uploaded, report: printed, .. } = run(seed)
+  for at, ad in uploaded {
+    lines = ad.lines_under(unreachable_title, printed)
+    blocked = ad.keywords.filter(term => not ad.takes(term.loosest_search()))
+    expect lines.size == blocked.size
+    for position, term in blocked {
+      expect reasons(term.loosest_search(), ad, written[at])
+        .any(reason => lines[position] == "{term.shown()} is {reason}")
+    }
+  }
+}
+
+// The two groups that an overlap's line starts with.
+fn pair_in(line: Str, ads: [Ad]) -> (Ad, Ad) {
+  [first, _, second, ..] = line.words().list() else panic("the line names two groups")
+  (ads[first[1..].to_int() else -1], ads[second[1..].to_int() else -1])
+}
+
+test "the reason that's given for an overlap is true" (seed: u64) {
+  Run { uploaded, report: printed, .. } = run(seed)
+  var lines = lines_under(overlaps_title, printed).reversed()
+  while lines.pop() is some(line) {
+    (first, second) = pair_in(line, uploaded)
+    reason = line.cut_text("\": ").1 else ""
+    if first.priority == second.priority {
+      expect reason == "both have priority {first.priority}"
+      continue
+    }
+
+    needed = read_term(reason.trim_prefix("{second.name} can't exclude "))
+    expect first.keywords.has(needed)
+    loss = lines.pop() else ""
+    lost = loss.split('"').get(1) else ""
+    expect loss == "  It would lose \"{lost}\", which {first.name} excludes."
+    expect needed.hits(lost) and second.takes(lost)
+    expect not uploaded.any(ad => ad.priority > second.priority and ad.takes(lost))
+  }
+}
+
+// Whether the line is about a tie that no keyword's own words would show.
+fn is_mixed_tie(line: Str, ads: [Ad]) -> Bool {
+  if not line.contains("both have priority") { return false }
+  (first, second) = pair_in(line, ads)
+  not ads.any(ad => ad.keywords.any(term => first.takes(term.words) and second.takes(term.words)))
+}
+
+fn first_twenty(lines: [Text], noun: Str, owner: Str) -> List<Text> {
+  if lines.size <= 20 { return lines }
+  plural = if lines.size == 21 { "" } else { "s" }
+  lines[..20] + ["and {lines.size - 20} more {noun}{plural} of {owner}, which --verbose lists"]
+}
+
+// The tests above read the verbose report. This one carries what they found over to the brief one.
+test "the brief report only lacks the changes, and the ends of long lists" (seed: u64) {
+  Run { uploaded, report: full, brief, .. } = run(seed, most_groups: each(5, 16))
+  overlaps = lines_under(overlaps_title, full)
+  mixed = overlaps.filter(line => is_mixed_tie(line, uploaded))
+  unreachable = uploaded.flat_map(ad => {
+    lines = ad.lines_under(unreachable_title, full).map(rest => "{ad.name}: {rest}")
+    first_twenty(lines, "keyword", ad.name)
+  })
+
+  var expected = Text(full.cut_text("\n\n").0) + "\n"
+  for (title, lines) in [
+    ("Sample searches", lines_under("Sample searches", full)),
+    (
+      overlaps_title,
+      overlaps.filter(line => not mixed.has(line)) + first_twenty(mixed, "pair", "equal priority"),
+    ),
+    (unreachable_title, unreachable),
+    ("Over the size limit", lines_under("Over the size limit", full)),
+  ] {
+    if lines.size > 0 { expected += "\n{title}\n  {lines.join("\n  ")}\n" }
+  }
+
+  expect brief == expected
 }
