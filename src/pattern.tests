@@ -27,6 +27,7 @@ test "a mistake in a pattern is refused" {
   expect expanded(`{a|{colour} }`) fails :bad_character('{')
   expect expanded("[red shoes]") fails :bad_character('[')
   expect expanded("“red shoes”") fails :bad_character('“')
+  expect expanded("shoes\u{37e}") fails :bad_character('\u{37e}')
   expect expanded("red *") fails :bad_character('*')
   expect expanded("shoes -free") fails :bad_start("-free")
 }

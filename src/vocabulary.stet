@@ -16,6 +16,7 @@ pub fn Vocabulary.word(edit self, typed: Str) -> Word {
 // Punctuation that no keyword can contain. In a search, it's as good as a space.
 pub fn is_punctuation(c: Char) -> Bool {
   c is ',' | ';' | '?' | '!' | '"' | '“' | '”' | '|' | '(' | ')' | '[' | ']' | '{' | '}'
+    or c == '\u{37e}'  // A Greek question mark, which `word` would turn into a semicolon.
 }
 
 // These are refused, since a word that has one looks like another word and doesn't match it.
@@ -49,4 +50,5 @@ test "a search is read without its case, spacing or punctuation" {
   search = vocabulary.search(" Men's\u{a0}CAFE\u{301}  shoes, (c++)? *")
   expect vocabulary.spell(search) == "men's caf\u{e9} shoes c++ *"
   expect search.last() == other_word
+  expect vocabulary.search("red\u{37e}shoes") == vocabulary.search("red;shoes")
 }
