@@ -53,6 +53,15 @@ test "a mistake is reported with its line, and leaves the earlier sheet alone" w
   })
 }
 
+test "a mistake in the whole file or on the command line ends with 2 as well" with scenarios {
+  with_campaign("campaign A", () => {
+    expect run_command("in -o out")
+      == CommandResult { exit_code: 2, stderr: "keywords: in: the campaign has no groups\n" }
+    expect run_command(each("in --sheet out", "-o out")).exit_code == 2
+    expect read_file("out") == "earlier"
+  })
+}
+
 test "a file that can't be read or written is reported" with scenarios {
   with_campaign(one_group, () => {
     expect run_command("x")
@@ -189,5 +198,25 @@ test "a group that an added exclusion takes past its limit is reported, and isn'
     }
 
     expect sheet_rows().size == 6
+  })
+}
+
+test "every oversized group is named, even if the sheet can't be saved" with scenarios {
+  text = """
+    campaign C
+    limit 0
+    group First
+      exact a
+    group Fits
+      limit 1
+      exact b
+    group Last
+      exact c
+    """
+  with_campaign(text, () => {
+    expect run_command("in -o x/out") == CommandResult {
+      exit_code: 3,
+      stderr: "keywords: over the size limit: First, Last\nkeywords: x/out: no such file or folder\n",
+    }
   })
 }

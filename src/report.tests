@@ -59,3 +59,16 @@ test "a keyword whose searches are all blocked is pointed out" {
       `Red: exact "free hats" is blocked by its own any-order "free"`,
     ]
 }
+
+test "a list of twenty is shown whole, and a longer one says how many are left out" {
+  count = each(20, 21, 22)
+  words = List.filled_by(count, number => "w{number}").join("|")
+  lines =
+    lines_under("Keywords that no search can reach", ["A; phrase \{{words}} a; exclude phrase a"])
+  expect lines[19] == `A: phrase "w19 a" is blocked by its own phrase "a"`
+  expect lines[20..].join("\n") == match count {
+    20 => ""
+    21 => "and 1 more keyword of A, which --verbose lists"
+    else => "and 2 more keywords of A, which --verbose lists"
+  }
+}

@@ -47,3 +47,10 @@ test "an exclusion that a later one covers is left out" {
     "B; priority 1; phrase red",
   ]) == `phrase "red"`
 }
+
+test "the most extreme priorities steer like any others" {
+  expect added([
+    "All; priority {Int.min_value()}; any-order shoes",
+    "Red; priority {Int.max_value()}; any-order red shoes",
+  ]) == `any-order "red"`
+}
