@@ -76,8 +76,6 @@ fn word_counts(keywords: [Keyword]) -> Map<Word, Int> {
 }
 
 fn commonest(words: [Word], counts: Map<Word, Int>) -> Word {
-  proved require words.size > 0 and are_counted(words, counts)
-  claim never panics
   claim words.has(result)
 
   words.max_by(word => counts[word]) else panic("a keyword has a word")

@@ -112,7 +112,15 @@ fn report_oversized(groups: [Group]) -> u8 {
 
   names = sheet.oversized(groups).map(at => groups[at].name)
   if names.is_empty() { return 0 }
-  report_error(1, "over the size limit: {names.join(", ")}")
+  message = "over the size limit: {names.join(", ")}"
+
+  // The proof is much slower without these steps.
+  prove every group in groups {
+    if sheet.is_oversized(group) { names.has(group.name) }
+  }
+
+  prove every name in names { message.contains(name) }
+  report_error(1, message)
 }
 
 fn report_error(exit_code: u8, message: Str) -> u8 {
