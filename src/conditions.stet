@@ -42,19 +42,17 @@ pub fn typical_search(conditions: [Keyword]) -> List<Word>? {
   var search: List<Word> = [other_word]
   for done, condition in conditions {
     invariant search.last() == other_word and has_no_accident(search, conditions)
-    invariant all_match(conditions[..done], search)
 
     spec before = search
 
     if condition.kind == :phrase {
+      // A phrase is one piece, where each word of an any-order keyword is a piece of its own.
       proof piece_adds_no_accident(search, condition, conditions)
       search.extend(condition.words)
       search.push(other_word)
       prove occurs_at(condition.words, search, before.size)
     } else {
       for at, word in condition.words {
-        invariant search.last() == other_word and has_no_accident(search, conditions)
-        invariant before.is_prefix_of(search)
         invariant every earlier in condition.words[..at] { search.has(earlier) }
 
         proof piece_adds_no_accident(search, Keyword { kind: :phrase, words: [word] }, conditions)

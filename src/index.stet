@@ -95,8 +95,6 @@ pub fn Index.matching<T: Copy + Owned>(self, search: [Word]) -> List<T> {
   @collect_subsets(root(:any_order), distinct_words(search), proof_only(search), edit found)
   prove has_matches_of(:any_order, found, @entries, search)
   for start in 0..search.size {
-    invariant only_has_matches(found, @entries, search)
-    invariant has_matches_of(:any_order, found, @entries, search)
     invariant every entry in @entries {
       every earlier in 0..start {
         if entry.keyword.kind == :phrase and occurs_at(entry.keyword.words, search, earlier) {
@@ -137,7 +135,6 @@ fn Index.collect_subsets<T: Copy + Owned>(
 
   for at, word in words {
     invariant only_has_matches(found, @entries, search)
-    invariant every value in old found { found.has(value) }
     invariant every i in 0..@entries.size {
       every depth in 0..@trails[i].words.size {
         if @entries[i].keyword.kind == :any_order
@@ -179,8 +176,6 @@ fn Index.collect_phrases<T: Copy + Owned>(self, search: [Word], start: Size, edi
     invariant node < @labels.size
       and @labels[node].kind == :phrase
       and @labels[node].words == search[start..start + depth]
-    invariant only_has_matches(found, @entries, search)
-    invariant every value in old found { found.has(value) }
     invariant every i in 0..@entries.size {
       if @entries[i].keyword.kind == :phrase
           and occurs_at(@entries[i].keyword.words, search, start) {

@@ -72,19 +72,12 @@ pub fn find(router: Router, written: [Group]) -> List<Overlap> {
   written_router = Router(written)
   var overlaps = List<Overlap>()
   for second, lower in compiled {
-    invariant every overlap in overlaps { is_real(overlap, compiled) }
-    invariant every done in 0..second {
-      every one in 0..compiled.size { is_dealt_with(one, done, overlaps, compiled) }
-    }
-
     safety = Safety(written[second], written_router)
     for first, higher in compiled {
       invariant every overlap in overlaps { is_real(overlap, compiled) }
       invariant every done in 0..second {
         every one in 0..compiled.size { is_dealt_with(one, done, overlaps, compiled) }
       }
-
-      invariant every one in 0..first { is_dealt_with(one, second, overlaps, compiled) }
 
       is_tie = higher.priority == lower.priority
       if higher.priority < lower.priority or (is_tie and first >= second) { continue }
@@ -99,7 +92,6 @@ pub fn find(router: Router, written: [Group]) -> List<Overlap> {
         Cause.direct_tie
       }
 
-      prove is_real(Overlap { first, second, search, cause }, compiled)
       overlaps.push(Overlap { first, second, search, cause })
     }
   }
@@ -155,9 +147,6 @@ fn add_example(search: List<Word>, reached: [Size], edit examples: Examples) {
   claim has_pairs_of(reached, examples) and only_gains(examples, old examples, search, reached)
 
   for at, later in reached {
-    invariant has_pairs_of(reached[..at], examples)
-      and only_gains(examples, old examples, search, reached)
-
     for done, earlier in reached[..at] {
       invariant has_pairs_of(reached[..at], examples)
         and only_gains(examples, old examples, search, reached)
@@ -200,7 +189,6 @@ fn mixed_example(first: Size, second: Size, router: Router) -> List<Word>? {
 
       if other.kind == :exact { continue }
       search = unblocked_search([copy keyword, other], first, second, router) else continue
-      prove both_accept(router.groups, first, second, search)
       return shortened(search, shorter => {
         reached = router.destinations(shorter)
         reached.any(place => place.group == first) and reached.any(place => place.group == second)
@@ -263,7 +251,6 @@ fn obstacle(exclusion: Keyword, lower: Size, safety: Safety, router: Router) -> 
     and is_lost(search, exclusion, router.groups[lower], router.groups)
 
   lost = safety.lost_search(exclusion) else panic("steering adds each safe exclusion that's needed")
-  prove is_lost(lost, exclusion, router.groups[lower], router.groups)
   search = shortened(lost, shorter => {
     reached = router.destinations(shorter)
     exclusion.is_match(shorter)

@@ -215,13 +215,6 @@ proof fn steering_carries_over(
 
   claim sends_plain_searches_up(compiled, written)
 
-  prove every search: [Word] {
-    every at in 0..written.size {
-      is_accepted_above(lean, lean[at].priority, search)
-        == is_accepted_above(written, lean[at].priority, search)
-    }
-  }
-
   prove every at in 0..written.size {
     every keyword: Keyword {
       if is_safe(keyword, written[at], written) { is_safe(keyword, lean[at], lean) }
@@ -247,10 +240,6 @@ proof fn shared_exclusions_separate(
     is_narrowed(compiled, own, added),
     leaves_nothing_safe(added, own, groups)
   claim keeps_out_of(compiled, own, higher)
-
-  if higher.priority > own.priority and shares_exclusions(own, higher) {
-    prove every keyword in higher.keywords { is_safe(keyword, own, groups) }
-  }
 }
 
 // Nothing is above the highest group that accepts a search, so that one keeps it.

@@ -113,13 +113,7 @@ fn section(title: Str, lines: [Text]) -> Text {
 
   if lines.is_empty() { return "" }
   var text = "\n{title}\n"
-  for done, line in lines {
-    invariant text.ends_with("\n") and every earlier in lines[..done] { has_line(text, earlier) }
-
-    spec before = text
-    text.add("  {line}\n")
-    prove appears_at(text, "\n  " + line + "\n", before.size - 1)
-  }
+  for line in lines { text.add("  {line}\n") }
 
   text
 }

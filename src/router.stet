@@ -47,16 +47,8 @@ pub fn Router.new(groups: [Group]) -> Router {
 
   var places = Index<Place>()
   for at, group in groups {
-    invariant every entry in places.entries { is_at(entry.keyword, entry.value, groups) }
-    invariant every done in 0..at {
-      every position in 0..groups[done].keywords.size { has_place(places.entries, done, position) }
-    }
-
     for position, keyword in group.keywords {
       invariant every entry in places.entries { is_at(entry.keyword, entry.value, groups) }
-      invariant every done in 0..at {
-        every earlier in 0..groups[done].keywords.size { has_place(places.entries, done, earlier) }
-      }
 
       invariant every earlier in 0..position { has_place(places.entries, at, earlier) }
 
@@ -98,7 +90,6 @@ pub fn Router.destinations(self, search: [Word]) -> List<Place> {
   claim every at in 0..@groups.size { has_group(result, at) == accepts(@groups[at], search) }
   claim result.map(place => Int(place.group)) == acceptors(@groups, search) by {
     prove every at in acceptors(@groups, search) { has_group(result, at) }
-    prove every at in acceptors(@groups, search) { result.map(place => Int(place.group)).has(at) }
     prove every at in result.map(place => Int(place.group)) { acceptors(@groups, search).has(at) }
     same_members_sorted(
       result.map(place => Int(place.group)),

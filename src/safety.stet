@@ -133,9 +133,6 @@ fn Safety.unwanted_search(self, conditions: [Keyword]) -> List<Word>? {
   // The rival takes all of these searches but those in its gaps. It no longer accepts the typical
   // search once a gap is a condition, so it isn't chosen again and the recursion ends.
   rival = @best_rival(typical) else return typical
-  prove every search: [Word] {
-    if all_match(conditions, search) { any_matches(@groups[rival].keywords, search) }
-  }
 
   for done, gap in @gaps[rival] {
     invariant every search: [Word] {
@@ -144,7 +141,6 @@ fn Safety.unwanted_search(self, conditions: [Keyword]) -> List<Word>? {
       }
     }
 
-    proof gap_closes_group(@groups, rival, conditions, gap)
     if @unwanted_search(conditions + [gap]) is some(search) { return search }
   }
 
@@ -173,14 +169,4 @@ spec fn is_open(group: Group, conditions: [Keyword]) -> Bool {
 
 spec fn open_count(groups: [Group], conditions: [Keyword]) -> Int {
   groups.count(group => is_open(group, conditions))
-}
-
-proof fn gap_closes_group(groups: [Group], rival: Size, conditions: [Keyword], gap: Keyword) {
-  require rival < groups.size, is_open(groups[rival], conditions), groups[rival].exclusions.has(gap)
-  claim open_count(groups, conditions + [gap]) < open_count(groups, conditions)
-
-  prove not is_open(groups[rival], conditions + [gap])
-  prove every group in groups {
-    if is_open(group, conditions + [gap]) { is_open(group, conditions) }
-  }
 }

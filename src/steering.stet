@@ -70,7 +70,6 @@ fn stray_searches(router: Router) -> List<Set<List<Word>>> {
     }
 
     for position, keyword in group.keywords {
-      invariant strays.size == groups.size and only_has_strays(strays, groups)
       invariant every earlier in groups[..done] {
         every other in earlier.keywords { is_noted(other.words, strays, groups) }
       }
@@ -142,6 +141,9 @@ fn steer_group(own: Group, router: Router, strays: Set<List<Word>>) -> List<Keyw
   }
 
   prove steers_plain_searches(steering.added, own, router.groups)
+
+  // The first pass dealt with the phrase and any-order keywords, and the second with the exact
+  // ones.
   proof both_passes_suffice(steering, open_keywords.keywords)
   prune(steering.added).kept
 }

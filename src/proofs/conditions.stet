@@ -35,12 +35,6 @@ proof fn keyword_follows(keyword: Keyword, search: [Word], piece: Keyword, condi
             and follows_from(Keyword { kind: :any_order, words: [word] }, conditions)
         }
       }
-
-      prove every word in keyword.words {
-        every other: [Word] {
-          if all_match(conditions, other) { other.has(word) }
-        }
-      }
     }
     :phrase => {
       prove every start in 0..longer.size {
@@ -48,8 +42,6 @@ proof fn keyword_follows(keyword: Keyword, search: [Word], piece: Keyword, condi
           occurs_at(keyword.words, search, start)
             or occurs_at(keyword.words, piece.words, start - search.size)
         }
-      } by {
-        phrase_is_on_one_side(keyword.words, search, piece.words, start)
       }
 
       if not matches(keyword, search) {
@@ -60,17 +52,5 @@ proof fn keyword_follows(keyword: Keyword, search: [Word], piece: Keyword, condi
         }
       }
     }
-  }
-}
-
-proof fn phrase_is_on_one_side(phrase: [Word], search: [Word], piece: [Word], start: Int) {
-  require search.last() == other_word, phrase.size > 0, not phrase.has(other_word)
-  require occurs_at(phrase, search + piece + [other_word], start)
-  claim occurs_at(phrase, search, start) or occurs_at(phrase, piece, start - search.size)
-
-  prove phrase[phrase.size - 1] != other_word
-
-  if start < search.size < start + phrase.size {
-    prove phrase[search.size - 1 - start] == other_word
   }
 }

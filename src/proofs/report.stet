@@ -22,40 +22,4 @@ proof fn told_in_text(
   }
 
   claim tells_of_overlaps(text, groups, is_verbose)
-
-  prove every line in lines {
-    if line.ends_with(ties_left_out) { text.contains(ties_left_out) }
-  } by {
-    has_end(text, line, ties_left_out)
-  }
-
-  prove every overlap in found {
-    every line in lines {
-      if line.starts_with(pair_words(groups[overlap.first], groups[overlap.second])) {
-        names_pair(text, groups[overlap.first], groups[overlap.second])
-      }
-    }
-  } by {
-    has_start(text, line, pair_words(groups[overlap.first], groups[overlap.second]))
-  }
-}
-
-proof fn has_start(text: [u8], line: [u8], start: [u8]) {
-  require has_line(text, line), line.starts_with(start)
-  claim text.contains("\n  " + start)
-
-  prove every at in 0..=text.size {
-    if appears_at(text, "\n  " + line + "\n", at) { appears_at(text, "\n  " + start, at) }
-  }
-}
-
-proof fn has_end(text: [u8], line: [u8], end: [u8]) {
-  require has_line(text, line), line.ends_with(end)
-  claim text.contains(end)
-
-  prove every at in 0..=text.size {
-    if appears_at(text, "\n  " + line + "\n", at) {
-      appears_at(text, end, at + 3 + line.size - end.size)
-    }
-  }
 }
