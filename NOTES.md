@@ -9,6 +9,9 @@
   written in full, since cutting it would break one of the rules below.
 - **Which platform is the sheet for?** The spec names none. Matching is literal, with no plurals,
   misspellings or synonyms, and any-order keywords are written as "Broad".
+- **Must every overlap be named without `--verbose`?** Rule 5 is taken to be met if the report counts
+  the ties that it leaves out, and says how to list them. Almost any two groups of one priority share
+  some search that joins a keyword of each, so a large campaign has thousands of these.
 
 ## Rules that must always hold
 1. An added exclusion never blocks a search unless a higher-priority group accepts it.
@@ -33,7 +36,8 @@
   priority that only share searches that join a keyword of each. It counts the rest.
 - A repeated word in an any-order keyword is only needed once in the search.
 - A keyword can't contain `, ; ? ! " “ ” | ( ) [ ] { } *`, and none of its words can start with
-  `- + = @`. In a sample search, that punctuation separates words, apart from `*`.
+  `- + = @`. In a sample search, that punctuation separates words, apart from `*`. A Greek question
+  mark counts as `;`.
 - Control characters and zero-width spaces are refused, in the file and in `--search`.
 - `#` starts a comment at the start of a line or when it stands alone, so `c#` and `#1` are words.
 - Names of groups and lists ignore case, and can't be used twice. A group needs at least one keyword.

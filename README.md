@@ -78,17 +78,49 @@ out. Matching ignores case, and is otherwise literal: "shoe" doesn't match "shoe
 
 ## What's proved, and what's tested
 
-These are proved, for every set of expanded groups and every search:
+The proofs start from the expanded groups, and hold for every campaign and every search. They take
+matching to mean what the table above says.
+
+**Proved**
 
 - An added exclusion never takes a search from a group unless a higher-priority group accepts it.
   Each candidate goes through a proved check as the program runs, and is left out if it fails.
 - A search that a group accepted still reaches a group of at least that priority, and no group gains
   a search.
-- A keyword is dropped only when one that stays in the same group matches all its searches.
-- The groups that are found to be too large are exactly those with more rows than their limit.
+- A group gets none of a higher group's searches, if it excludes all that the higher one does. If it
+  does keep one, the higher group's keywords for it couldn't be excluded without losing a search. A
+  search for just the words of a keyword in the sheet always goes to the highest groups that accept it.
+- Each keyword is either kept or recorded as dropped, along with one that stays in the same group and
+  matches all its searches. The exclusions that are recorded as added are just those that follow the
+  group's own. Printing these records and their counts is only tested.
+- After its header, the sheet's text is one row for each keyword and exclusion of each group, with
+  the right type, and nothing else. Those are the rows that count toward a limit.
+- Each group with more rows than its limit is in the report, with both numbers. It's also named in an
+  error message before the sheet is saved. A run that has no other error ends with 1 just when there's
+  such a group.
+- If a search reaches two groups, the report names them together. Without `--verbose`, a pair of
+  equal priority may be left out, and then the report says that there are more. Each overlap that's
+  found has an example that reaches both groups, and a true reason. Printing those is only tested.
+- The first line of a trace names just the groups that accept the search. The lines below it are only
+  tested.
+- The sheet that's saved and the report that's printed are of the same compiled groups.
+- Compiling and finding the overlaps always end, and can't crash unless they run out of memory or
+  stack. That says nothing of how long they take.
 
-The rest is only tested: reading the file and expanding its patterns, writing the rows as CSV,
-printing the report, that every redundant keyword is dropped, that traces are right, and that any two
-groups that share a search are either separated or listed. Thousands of generated campaigns are
-checked against a brute-force model that reads the sheet back. No sheet has been uploaded to a real
-advertising platform.
+**Checked as the program runs**
+
+- A keyword has at least one word, and none is the `*` that stands for any other word. The proofs
+  rely on this. A pattern that would break it is refused as a mistake, which is only tested.
+
+**Only tested**
+
+- Reading the file and the command line, expanding patterns, applying the settings at the top of the
+  file, and telling which spellings are the same word.
+- That every redundant keyword is dropped, that exclusions are shortened, and the order of the rows.
+- The rest of the report: the summary, the keywords that no search can reach, which ties are left out
+  without `--verbose`, and that it has no other lines.
+- That `--out` saves the sheet, whole or not at all, and the exit codes for errors.
+
+Generated campaigns, with and without lists, choices, optional parts and settings at the top, are
+checked against a brute-force model. It reads back the sheet and every section of the report, both
+verbose and brief. No sheet has been uploaded to a real advertising platform.
