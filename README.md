@@ -89,15 +89,16 @@ matching to mean what the table above says.
   a search.
 - A group gets none of a higher group's searches, if it excludes all that the higher one does. If it
   does keep one, the higher group's keywords for it couldn't be excluded without losing a search. A
-  search for just the words of a keyword in the sheet always goes to the highest groups that accept it.
+  search for just the words of a keyword in the sheet always goes to the highest groups that accept
+  it.
 - Each keyword is either kept or recorded as dropped, along with one that stays in the same group and
   matches all its searches. The exclusions that are recorded as added are just those that follow the
   group's own. Printing these records and their counts is only tested.
 - After its header, the sheet's text is one row for each keyword and exclusion of each group, with
   the right type, and nothing else. Those are the rows that count toward a limit.
 - Each group with more rows than its limit is in the report, with both numbers. It's also named in an
-  error message before the sheet is saved. A run that has no other error ends with 1 just when there's
-  such a group.
+  error message before the sheet is saved. A run that has no other error ends with 1 just when
+  there's such a group.
 - If a search reaches two groups, the report names them together. Without `--verbose`, a pair of
   equal priority may be left out, and then the report says that there are more. Each overlap that's
   found has an example that reaches both groups, and a true reason. Printing those is only tested.
