@@ -72,3 +72,18 @@ test "a list of twenty is shown whole, and a longer one says how many are left o
     else => "and 2 more keywords of A, which --verbose lists"
   }
 }
+
+test "a dropped keyword's own words still go to the highest group" {
+  expect lines_under("Sample searches", [
+    "All; any-order shoes",
+    "Red; priority 1; any-order red shoes; exact red running shoes; exclude any-order cheap",
+    "Hats; exact hats; search red running shoes",
+  ])[0] == `"red running shoes" -> Red`
+}
+
+test "a tie over a dropped keyword's own words isn't left out of the brief report" {
+  texts = List.filled_by(7, number => "G{number}; phrase w{number}")
+    + ["Red; any-order red; exact red shoes", "Shoes; any-order shoes; exact red shoes"]
+  expect lines_under(overlaps_title, texts.map(text => text[..]))
+    .has(`Red and Shoes both get "red shoes": both have priority 0`)
+}
