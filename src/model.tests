@@ -176,6 +176,14 @@ test "a group gains no search, and only loses one to a higher group that gets it
   }
 }
 
+test "the words of any keyword that was written only reach the highest groups" (seed: u64) {
+  Run { written, uploaded, .. } = run(seed)
+  for term in written.flat_map(ad => ad.keywords) {
+    top = written.filter(ad => ad.takes(term.words)).map(ad => ad.priority).max()
+    expect uploaded.all(ad => ad.priority == top or not ad.takes(term.words))
+  }
+}
+
 test "a keyword is missing only if one that's in the sheet has all its searches" (seed: u64) {
   Run { written, uploaded, .. } = run(seed)
   for at, ad in written {
@@ -366,11 +374,13 @@ test "the reason that's given for an overlap is true" (seed: u64) {
   }
 }
 
-// Whether the line is about a tie that no keyword's own words would show.
-fn is_mixed_tie(line: Str, ads: [Ad]) -> Bool {
+// Whether the line is about a tie that no written keyword's own words would show.
+fn is_mixed_tie(line: Str, uploaded: [Ad], written: [Ad]) -> Bool {
   if not line.contains("both have priority") { return false }
-  (first, second) = pair_in(line, ads)
-  not ads.any(ad => ad.keywords.any(term => first.takes(term.words) and second.takes(term.words)))
+  (first, second) = pair_in(line, uploaded)
+  not written.any(
+    ad => ad.keywords.any(term => first.takes(term.words) and second.takes(term.words))
+  )
 }
 
 fn first_twenty(lines: [Text], noun: Str, owner: Str) -> List<Text> {
@@ -381,9 +391,9 @@ fn first_twenty(lines: [Text], noun: Str, owner: Str) -> List<Text> {
 
 // The tests above read the verbose report. This one carries what they found over to the brief one.
 test "the brief report only lacks the changes, and the ends of long lists" (seed: u64) {
-  Run { uploaded, report: full, brief, .. } = run(seed, most_groups: each(5, 16))
+  Run { written, uploaded, report: full, brief, .. } = run(seed, most_groups: each(5, 16))
   overlaps = lines_under(overlaps_title, full)
-  mixed = overlaps.filter(line => is_mixed_tie(line, uploaded))
+  mixed = overlaps.filter(line => is_mixed_tie(line, uploaded, written))
   unreachable = uploaded.flat_map(ad => {
     lines = ad.lines_under(unreachable_title, full).map(rest => "{ad.name}: {rest}")
     first_twenty(lines, "keyword", ad.name)

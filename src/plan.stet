@@ -76,10 +76,10 @@ spec fn shares_exclusions(group: Group, other: Group) -> Bool {
   }
 }
 
-// Whatever the exclusions, a search for just the words of a keyword in the sheet only reaches the
-// highest groups that accept it.
+// Whatever the exclusions, a search for just the words of a keyword only reaches the highest groups
+// that accept it, even if that keyword was dropped.
 spec fn sends_plain_searches_up(compiled: [Group], written: [Group]) -> Bool {
-  every owner in compiled {
+  every owner in written {
     every keyword in owner.keywords {
       every group in compiled {
         not (accepts(group, keyword.words)
