@@ -88,9 +88,10 @@ matching to mean what the table above says.
 - A search that a group accepted still reaches a group of at least that priority, and no group gains
   a search.
 - A group gets none of a higher group's searches, if it excludes all that the higher one does. If it
-  does keep one, the higher group's keywords for it couldn't be excluded without losing a search. A
-  search for just the words of a keyword in the sheet always goes to the highest groups that accept
-  it.
+  does keep one, the higher group's keywords for it in the sheet couldn't be excluded without losing
+  a search.
+- A search for just the words of a keyword, even a dropped one, always goes to the highest groups that
+  accept it.
 - Each keyword is either kept or recorded as dropped, along with one that stays in the same group and
   matches all its searches. The exclusions that are recorded as added are just those that follow the
   group's own. Printing these records and their counts is only tested.

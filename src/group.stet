@@ -25,3 +25,10 @@ pub spec fn acceptors(groups: [Group], search: [Word]) -> [Int] {
 
   range_list(0, groups.size).filter(at => accepts(groups[at], search))
 }
+
+// Each of the groups only has keywords that were written for it.
+pub spec fn has_written_keywords(groups: [Group], written: [Group]) -> Bool {
+  groups.size == written.size and every at in 0..groups.size {
+    every keyword in groups[at].keywords { written[at].keywords.has(keyword) }
+  }
+}

@@ -17,7 +17,7 @@ pub data Overlap {
 }
 
 pub type Cause =
-  | direct_tie  // The priorities are equal, and the example is a keyword's own words.
+  | direct_tie  // The priorities are equal, and the example is a written keyword's own words.
   | mixed_tie  // The priorities are equal, and the example joins a keyword of each group.
   | would_lose(exclusion: Keyword, search: List<Word>)  // The exclusion that's needed isn't safe.
 
@@ -68,7 +68,7 @@ pub fn find(router: Router, written: [Group]) -> List<Overlap> {
   claim every overlap in result { is_real(overlap, router.groups) }
 
   compiled = router.groups
-  direct = direct_examples(router)
+  direct = direct_examples(router, written)
   written_router = Router(written)
   var overlaps = List<Overlap>()
   for second, lower in compiled {
@@ -102,23 +102,24 @@ pub fn find(router: Router, written: [Group]) -> List<Overlap> {
 // An example for each pair of groups, with the earlier group first.
 type Examples = Map<(Size, Size), List<Word>>
 
-// Tries the words of every keyword as a search, which settles all that exact keywords can share.
-fn direct_examples(router: Router) -> Examples {
+// Tries the words of every written keyword as a search, which settles all that exact keywords can
+// share.
+fn direct_examples(router: Router, written: [Group]) -> Examples {
   claim are_examples(result, router.groups)
-  claim every group in router.groups { has_tried(group.keywords, result, router.groups) }
+  claim every group in written { has_tried(group.keywords, result, router.groups) }
 
   var examples = Examples(), seen = Set<List<Size>>()
-  for done, group in router.groups {
+  for done, group in written {
     invariant are_examples(examples, router.groups)
       and every reached in seen { has_pairs_of(reached, examples) }
-    invariant every earlier in router.groups[..done] {
+    invariant every earlier in written[..done] {
       has_tried(earlier.keywords, examples, router.groups)
     }
 
     for position, keyword in group.keywords {
       invariant are_examples(examples, router.groups)
         and every reached in seen { has_pairs_of(reached, examples) }
-      invariant every earlier in router.groups[..done] {
+      invariant every earlier in written[..done] {
         has_tried(earlier.keywords, examples, router.groups)
       }
 

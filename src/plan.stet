@@ -1,7 +1,7 @@
 // Turns the groups that were written into those of the sheet.
 part proofs/plan
 
-import ./group { Group, accepts, is_accepted_above }
+import ./group { Group, accepts, has_written_keywords, is_accepted_above }
 import ./keyword { Keyword, Word, any_matches, matches }
 import ./redundancy { Dropped, is_covered, is_split_into, prune }
 import ./safety { is_safe }
@@ -103,10 +103,12 @@ spec fn is_account_of(changes: Changes, compiled: Group, written: Group) -> Bool
 
 // What has to be known of the compiled groups in order to explain an overlap.
 pub spec fn is_compiled_from(compiled: [Group], written: [Group]) -> Bool {
-  is_steered(compiled, written) and every at in 0..written.size {
-    compiled[at].priority == written[at].priority
-      and only_gives_way(compiled[at], written[at], written)
-  }
+  is_steered(compiled, written)
+    and has_written_keywords(compiled, written)
+    and every at in 0..written.size {
+      compiled[at].priority == written[at].priority
+        and only_gives_way(compiled[at], written[at], written)
+    }
 }
 
 pub fn compile(written: [Group]) -> Plan {
@@ -128,7 +130,7 @@ pub fn compile(written: [Group]) -> Plan {
 
   pruned = written.map(group => without_redundancy(group))
   lean = pruned.map(((group, _)) => group)
-  added = steering.steer(lean)
+  added = steering.steer(lean, written)
   var groups = List<Group>(), changes = List<Changes>()
   for at, group in lean {
     invariant groups.size == at and changes.size == at and every done in 0..at {

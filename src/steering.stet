@@ -2,7 +2,7 @@
 part proofs/steering
 
 import ./conditions { all_match, typical_search }
-import ./group { Group, accepts, is_accepted_above }
+import ./group { Group, accepts, has_written_keywords, is_accepted_above }
 import ./index { KeywordSet }
 import ./keyword { Keyword, Word, any_matches, has_all_searches, matches, other_word }
 import ./redundancy { prune }
@@ -31,46 +31,57 @@ spec fn is_stray(search: [Word], own: Group, groups: [Group]) -> Bool {
   accepts(own, search) and is_accepted_above(groups, own.priority, search)
 }
 
-// A search for just the words of a keyword always goes to the highest group that accepts it.
-pub spec fn steers_plain_searches(added: [Keyword], own: Group, groups: [Group]) -> Bool {
-  every group in groups {
+// A search for just the words of a written keyword goes to the highest group that accepts it.
+pub spec fn steers_plain_searches(
+  added: [Keyword],
+  own: Group,
+  groups: [Group],
+  written: [Group],
+) -> Bool {
+  every group in written {
     every keyword in group.keywords {
       if is_stray(keyword.words, own, groups) { any_matches(added, keyword.words) }
     }
   }
 }
 
-// Returns the exclusions to add to each group.
-pub fn steer(groups: [Group]) -> List<List<Keyword>> {
+// Returns the exclusions to add to each group. `written` are the same groups, with the keywords
+// that were dropped too.
+pub fn steer(groups: [Group], written: [Group]) -> List<List<Keyword>> {
+  proved require has_written_keywords(groups, written)
   claim result.size == groups.size
   claim every at in 0..groups.size {
     every exclusion in result[at] { is_safe(exclusion, groups[at], groups) }
   }
 
   claim every at in 0..groups.size { leaves_nothing_safe(result[at], groups[at], groups) }
-  claim every at in 0..groups.size { steers_plain_searches(result[at], groups[at], groups) }
+  claim every at in 0..groups.size {
+    steers_plain_searches(result[at], groups[at], groups, written)
+  }
 
   router = Router(groups)
-  strays = stray_searches(router)
-  List.filled_by(groups.size, at => steer_group(groups[at], router, strays[at]))
+  strays = stray_searches(router, written)
+  List.filled_by(groups.size, at => steer_group(groups[at], router, strays[at], written))
 }
 
-// Tries the words of every keyword as a search. Returns, for each group, those that it accepts
-// although a higher group does too.
-fn stray_searches(router: Router) -> List<Set<List<Word>>> {
+// Tries the words of every written keyword as a search. Returns, for each group, those that it
+// accepts although a higher group does too.
+fn stray_searches(router: Router, written: [Group]) -> List<Set<List<Word>>> {
   claim result.size == router.groups.size
-  claim every at in 0..result.size { are_strays_of(result[at], router.groups[at], router.groups) }
+  claim every at in 0..result.size {
+    are_strays_of(result[at], router.groups[at], router.groups, written)
+  }
 
   groups = router.groups
   var strays = List.filled(groups.size, Set<List<Word>>())
-  for done, group in groups {
+  for done, group in written {
     invariant strays.size == groups.size and only_has_strays(strays, groups)
-    invariant every earlier in groups[..done] {
+    invariant every earlier in written[..done] {
       every other in earlier.keywords { is_noted(other.words, strays, groups) }
     }
 
     for position, keyword in group.keywords {
-      invariant every earlier in groups[..done] {
+      invariant every earlier in written[..done] {
         every other in earlier.keywords { is_noted(other.words, strays, groups) }
       }
 
@@ -106,11 +117,17 @@ fn note_stray(search: List<Word>, router: Router, edit strays: List<Set<List<Wor
   }
 }
 
-fn steer_group(own: Group, router: Router, strays: Set<List<Word>>) -> List<Keyword> {
-  proved require router.groups.has(own) and are_strays_of(strays, own, router.groups)
+fn steer_group(
+  own: Group,
+  router: Router,
+  strays: Set<List<Word>>,
+  written: [Group],
+) -> List<Keyword> {
+  proved require router.groups.has(own) and are_strays_of(strays, own, router.groups, written)
+  proved require has_written_keywords(router.groups, written)
   claim every exclusion in result { is_safe(exclusion, own, router.groups) }
   claim leaves_nothing_safe(result, own, router.groups)
-  claim steers_plain_searches(result, own, router.groups)
+  claim steers_plain_searches(result, own, router.groups, written)
 
   var steering = Steering { safety: Safety(own, router), blockers: KeywordSet.of(own.exclusions) }
 
@@ -140,7 +157,8 @@ fn steer_group(own: Group, router: Router, strays: Set<List<Word>>) -> List<Keyw
     }
   }
 
-  prove steers_plain_searches(steering.added, own, router.groups)
+  prove steers_plain_searches(steering.added, own, router.groups, written)
+  prove steers_plain_searches(steering.added, own, router.groups, router.groups)
 
   // The first pass dealt with the phrase and any-order keywords, and the second with the exact
   // ones.

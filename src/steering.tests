@@ -3,7 +3,9 @@ import ./samples { campaign_of }
 // The exclusions that are added to the first group.
 fn added(groups: [Str]) -> Text {
   source = campaign_of(groups)
-  steer(source.groups)[0].map(exclusion => source.vocabulary.describe(exclusion)).join(", ")
+  steer(source.groups, source.groups)[0]
+    .map(exclusion => source.vocabulary.describe(exclusion))
+    .join(", ")
 }
 
 test "one blocking word stands in for many keywords" {

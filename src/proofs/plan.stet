@@ -41,7 +41,7 @@ proof fn steering_carries_over(
     is_equivalent(lean[at], written[at])
       and is_narrowed(compiled[at], lean[at], added[at])
       and leaves_nothing_safe(added[at], lean[at], lean)
-      and steers_plain_searches(added[at], lean[at], lean)
+      and steers_plain_searches(added[at], lean[at], lean, written)
   }
 
   claim is_steered(compiled, written)

@@ -3,9 +3,14 @@ part of steering
 
 spec fn can_be_keyword(words: [Word]) -> Bool { words.size > 0 and not words.has(other_word) }
 
-spec fn are_strays_of(strays: Set<List<Word>>, own: Group, groups: [Group]) -> Bool {
+spec fn are_strays_of(
+  strays: Set<List<Word>>,
+  own: Group,
+  groups: [Group],
+  written: [Group],
+) -> Bool {
   (every search in strays { can_be_keyword(search) and is_stray(search, own, groups) })
-    and every group in groups {
+    and every group in written {
       every keyword in group.keywords {
         if is_stray(keyword.words, own, groups) { strays.has(keyword.words) }
       }
@@ -64,7 +69,7 @@ proof fn both_passes_suffice(steering: Steering, open: [Keyword]) {
   groups = steering.safety.groups
 
   require every keyword in own.keywords { keyword.kind == :exact or open.has(keyword) }
-  require groups.has(own), steers_plain_searches(steering.added, own, groups)
+  require groups.has(own), steers_plain_searches(steering.added, own, groups, groups)
   require every rival in groups {
     if rival.priority > own.priority { steering.has_given_way(rival.keywords, rival, open) }
   }
