@@ -87,3 +87,14 @@ test "a tie over a dropped keyword's own words isn't left out of the brief repor
   expect lines_under(overlaps_title, texts.map(text => text[..]))
     .has(`Red and Shoes both get "red shoes": both have priority 0`)
 }
+
+test "a search that a group turns away by itself isn't blamed on an added exclusion" {
+  expect lines_under("Sample searches", [
+    "All; any-order shoes; exclude phrase second hand",
+    "Red; priority 1; any-order red shoes; exclude phrase second hand; search second hand red shoes",
+  ])[..2]
+    == [
+      `"second hand red shoes" -> no ad`,
+      `All: matches any-order "shoes", blocked by its own phrase "second hand"`,
+    ]
+}
