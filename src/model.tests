@@ -303,12 +303,13 @@ test "the summary and the added exclusions agree with the sheet" (seed: u64) {
   }
 }
 
-// Each true way of saying why the group turns the search away.
+// Each true way of saying why the group turns the search away. An added exclusion is only the
+// reason if the group would have had the search without the added ones.
 fn reasons(search: Str, uploaded: Ad, written: Ad) -> List<Text> {
-  uploaded.exclusions.filter(term => term.hits(search)).map(term => {
-    origin = if written.exclusions.has(term) { "its own" } else { "added" }
-    "blocked by {origin} {term.shown()}"
-  })
+  origin = if written.takes(search) { "added" } else { "its own" }
+  uploaded.exclusions
+    .filter(term => term.hits(search) and written.exclusions.has(term) == (origin == "its own"))
+    .map(term => "blocked by {origin} {term.shown()}")
 }
 
 test "a trace shows each group's first matching keyword, and what blocks it" (seed: u64) {
