@@ -31,6 +31,7 @@
 - An added any-order exclusion loses each word that it doesn't need. Phrases are never shortened.
 - If a higher group's keyword can't safely be excluded as a whole, its own words are still excluded as
   an exact search. So are those of a keyword that was dropped.
+- The report only says that an added exclusion blocks a search if none of the group's own does.
 - A keyword whose searches are all blocked stays in the sheet, and the report points it out.
 - Without `--verbose`, the report shows 20 such keywords for each group, and 20 of the pairs of equal
   priority that only share searches that join a keyword of each. It counts the rest.

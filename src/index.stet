@@ -248,9 +248,10 @@ pub fn KeywordSet.first_cover(self, narrow: Keyword) -> Keyword? {
   none
 }
 
+// Of the keywords that match, returns the one that's earliest in the list.
 pub fn KeywordSet.first_match(self, search: [Word]) -> read Keyword? {
   claim if result is some(keyword) { @keywords.has(keyword) and matches(keyword, search) }
   claim (result is not none) == any_matches(@keywords, search)
 
-  @keywords[try @positions.matching(search).first()]
+  @keywords[try @positions.matching(search).min()]
 }

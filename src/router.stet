@@ -72,7 +72,8 @@ pub fn Router.matches(self, search: [Word]) -> List<Place> {
   found
 }
 
-// Returns an exclusion that keeps the search out of that group.
+// Returns the first exclusion that keeps the search out of that group. A group's own come before
+// those that were added, so an added one is only named if it made the difference.
 pub fn Router.blocker(self, group: Size, search: [Word]) -> read Keyword? {
   require group < @groups.size
   claim if result is some(exclusion) {
