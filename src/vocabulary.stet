@@ -52,3 +52,9 @@ test "a search is read without its case, spacing or punctuation" {
   expect search.last() == other_word
   expect vocabulary.search("red\u{37e}shoes") == vocabulary.search("red;shoes")
 }
+
+test "a Turkish capital I with a dot is the capital of a plain i" {
+  var vocabulary = Vocabulary()
+  expect vocabulary.spell(vocabulary.search("\u{130}stanbul I\u{307}ZM\u{130}R"))
+    == "istanbul izmir"
+}
