@@ -58,3 +58,15 @@ test "a Turkish capital I with a dot is the capital of a plain i" {
   expect vocabulary.spell(vocabulary.search("\u{130}stanbul I\u{307}ZM\u{130}R"))
     == "istanbul izmir"
 }
+
+test "every capital is the same word as its small letter, however its accents are typed" {
+  var vocabulary = Vocabulary()
+  for code in 0..0x110000 {
+    capital = Char.of(u32(code)) else continue
+    small = unicode.lower_char(capital)
+    if small == capital { continue }
+    for typed in ["{capital}", unicode.nfd("{capital}")] {
+      expect vocabulary.spell([vocabulary.word(typed)]) == unicode.nfc("{small}")
+    }
+  }
+}
