@@ -8,7 +8,8 @@ pub fn Vocabulary.new() -> Vocabulary { Vocabulary { spellings: Set.of(["*"]) } 
 
 // Spellings that differ only in case, or in how an accent was typed, are the same word.
 pub fn Vocabulary.word(edit self, typed: Str) -> Word {
-  spelling = unicode.nfc(unicode.lower(typed))
+  // `lower` would keep the dot of a Turkish capital I as an accent on the i.
+  spelling = unicode.nfc(unicode.lower(unicode.nfc(typed)).replace("i\u{307}", "i"))
   @spellings.add(spelling)
   @spellings.position(spelling) else panic("the word was just added")
 }
