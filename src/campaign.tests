@@ -83,3 +83,17 @@ test "a damaged file is read or refused, and never crashes" (position: u16, new_
   if new_byte is some(byte) { input[index] = byte } else { input.truncate(index) }
   _ = mistake(input.utf8_lossy())
 }
+
+test "a line break that isn't LF or CR LF can't hide a line or indent it" {
+  expect mistake("group A\n # Not these.\r exclude any-order free")
+    == "2: the line has an invisible character, U+000D"
+  expect mistake("group A\n exact a # Not these.\u{2028} exclude any-order free")
+    == "2: the line has an invisible character, U+2028"
+  expect mistake("group A\n exact a\n\rexclude any-order free")
+    == "3: the line has an invisible character, U+000D"
+}
+
+test "a joiner that was pasted with a word is refused" {
+  expect mistake("exclude any-order free\u{200d}")
+    == "1: the line has an invisible character, U+200D"
+}
