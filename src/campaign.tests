@@ -97,3 +97,16 @@ test "a joiner that was pasted with a word is refused" {
   expect mistake("exclude any-order free\u{200d}")
     == "1: the line has an invisible character, U+200D"
 }
+
+test "no invisible character is accepted anywhere in a line of English" {
+  for code in 0..0x110000 {
+    c = Char.of(u32(code)) else continue
+    is_hidden = unicode.is_default_ignorable(c) or unicode.category(c).label is "Cc" | "Zl" | "Zp"
+    if not is_hidden or c is '\t' | '\n' { continue }
+    line = "  exact 2 men's # note"
+    for at in 0..line.size {
+      expect mistake("group A\n{line[..at]}{c}{line[at..]}")
+        == "2: the line has an invisible character, U+{code.hex(4).upper_ascii()}"
+    }
+  }
+}
