@@ -39,7 +39,9 @@
 - A keyword can't contain `, ; ? ! " “ ” | ( ) [ ] { } *`, and none of its words can start with
   `- + = @`. In a sample search, that punctuation separates words, apart from `*`. A Greek question
   mark counts as `;`.
-- Control characters and zero-width spaces are refused, in the file and in `--search`.
+- Control characters and other invisible ones are refused, in `--search` and anywhere in the file, even
+  in a comment. A joiner or a variation selector is allowed, as Persian and emoji need, unless it
+  follows a space, an ASCII character, or a Latin, Greek or Cyrillic letter.
 - `#` starts a comment at the start of a line or when it stands alone, so `c#` and `#1` are words.
 - Names of groups and lists ignore case, and can't be used twice. A group needs at least one keyword.
 - Braces stand for whole words, so `{colour}s` is refused. A combination with no words is skipped.

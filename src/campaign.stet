@@ -53,16 +53,13 @@ pub fn parse(text: Str) -> Campaign {
 }
 
 fn Reader.read_line(edit self, line: Str, number: Int) {
-  content = unicode.trim(without_comment(line))
-  if content.is_empty() { return }
-  for c in content.chars {
-    if vocabulary.is_invisible(c) {
-      fail BadLine {
-        message: "the line has an invisible character, U+{Int(c).hex(4).upper_ascii()}",
-      }
-    }
+  // This covers comments and indentation too, where a lone CR would hide a line or indent it.
+  if vocabulary.first_invisible(line) is some(c) {
+    fail BadLine { message: "the line has an invisible character, U+{Int(c).hex(4).upper_ascii()}" }
   }
 
+  content = unicode.trim(without_comment(line))
+  if content.is_empty() { return }
   (indent, _) = unicode.split_prefix_where(line, c => c.is_space())
   is_indented = not indent.is_empty()
   if @open_list.take() is some(list) {

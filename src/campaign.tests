@@ -110,3 +110,12 @@ test "no invisible character is accepted anywhere in a line of English" {
     }
   }
 }
+
+test "a joiner is only accepted where it's part of the spelling" {
+  persian = "\u{6a9}\u{641}\u{634}\u{200c}\u{647}\u{627}"
+  emoji = "\u{1f3c3}\u{200d}\u{2640}\u{fe0f}"
+  expect mistake("campaign A\ngroup B\n exact {persian} {emoji}") == "none"
+  expect mistake("search {each("caf\u{e9}", "\u{3b1}", "\u{44f}", "a\u{a0}")}\u{200c}")
+    == "1: the line has an invisible character, U+200C"
+  expect mistake("search {persian}\u{200b}") == "1: the line has an invisible character, U+200B"
+}

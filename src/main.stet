@@ -78,7 +78,7 @@ fn run(options: Options) -> u8 {
   for typed in options.searches {
     search = source.vocabulary.search(typed)
     if search.is_empty() { fail Failure.bad_input("--search needs at least one word") }
-    if typed.chars.any(c => vocabulary.is_invisible(c)) {
+    if vocabulary.first_invisible(typed) is not none {
       fail Failure.bad_input("--search has an invisible character")
     }
 

@@ -21,8 +21,25 @@ pub fn is_punctuation(c: Char) -> Bool {
 }
 
 // These are refused, since a word that has one looks like another word and doesn't match it.
-pub fn is_invisible(c: Char) -> Bool {
-  c != '\t' and (c.is_unsafe_to_print() or c is '\u{ad}' | '\u{200b}' | '\u{2060}' | '\u{feff}')
+pub fn first_invisible(text: Str) -> Char? {
+  var previous = ' '
+  for c in text.chars {
+    is_invisible = c != '\t' and (c.is_unsafe_to_print() or unicode.is_default_ignorable(c))
+    if is_invisible and not shapes(c, previous) { return c }
+    previous = c
+  }
+
+  none
+}
+
+// Persian, the Indic scripts, emoji and others need invisible joiners and selectors to be spelled.
+fn shapes(c: Char, previous: Char) -> Bool {
+  is_shaper = c is '\u{180e}' | '\u{200c}' | '\u{200d}' | '\u{e0020}'..='\u{e007f}'
+    or unicode.category(c) == :nonspacing_mark
+  needs_none = Int(previous) < 128
+    or previous.is_space()
+    or unicode.script(previous) is :latin | :greek | :cyrillic
+  is_shaper and not needs_none
 }
 
 pub fn Vocabulary.search(edit self, typed: Str) -> List<Word> {
