@@ -119,3 +119,10 @@ test "a joiner is only accepted where it's part of the spelling" {
     == "1: the line has an invisible character, U+200C"
   expect mistake("search {persian}\u{200b}") == "1: the line has an invisible character, U+200B"
 }
+
+test "a list is found however the words of its name are spaced" {
+  defined = each(" ", "  ", "\t", "\u{a0}")
+  used = each(" ", "  ", "\t", "\u{a0}")
+  expect mistake("campaign A\nlist shoe{defined}kind = a\ngroup B\n exact \{shoe{used}kind}")
+    == "none"
+}
