@@ -43,6 +43,7 @@
   in a comment. A joiner or a variation selector is allowed, as Persian and emoji need, unless it
   follows a space, an ASCII character, or a Latin, Greek or Cyrillic letter.
 - `#` starts a comment at the start of a line or when it stands alone, so `c#` and `#1` are words.
-- Names of groups and lists ignore case, and can't be used twice. A group needs at least one keyword.
+- Names of groups and lists ignore case and spacing, and can't be used twice. A group needs at least
+  one keyword.
 - Braces stand for whole words, so `{colour}s` is refused. A combination with no words is skipped.
 - Only the first mistake in a file is reported.

@@ -146,7 +146,7 @@ fn Reader.start_list(edit self, text: Str) {
     fail BadLine { message: "a list's name can't contain punctuation" }
   }
 
-  key = unicode.name_key(name)
+  key = pattern.list_key(name)
   if @lists.has(key) {
     fail BadLine { message: "there's already a list called \"{name}\"" }
   }

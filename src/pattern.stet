@@ -5,8 +5,10 @@ import ./vocabulary { Vocabulary, is_punctuation }
 
 pub type Phrase = List<Word>
 
-// The word lists, by `unicode.name_key` of their names.
+// The word lists, by `list_key` of their names.
 pub type Lists = Map<Text, List<Phrase>>
+
+pub fn list_key(name: Str) -> Text { unicode.name_key(unicode.words(name).join(" ")) }
 
 pub type PatternError =
   | no_words
@@ -84,7 +86,7 @@ fn read_choices(inside: Str, lists: Lists, edit vocabulary: Vocabulary) -> List<
   if body.has('|') {
     for choice in body.split('|') { choices.push(read_words(choice, edit vocabulary)) }
   } else {
-    choices.extend(lists.get(unicode.name_key(body)) else fail PatternError.unknown_list(body))
+    choices.extend(lists.get(list_key(body)) else fail PatternError.unknown_list(body))
   }
 
   choices
