@@ -1,6 +1,6 @@
 #!/bin/sh
-# Runs the built program, $PROGRAM, on large campaigns. The last two took many times longer when
-# steering compared keywords pair by pair.
+# Runs the built program, $PROGRAM, on large campaigns. Most would take many times longer if
+# steering went through every pair or combination of keywords.
 set -eu
 
 list() { echo "list $1 = $(seq -f "$1%g" -s ', ' "$2")"; }
@@ -38,3 +38,15 @@ expect_rows() {
   group Kind 0 '{kind} shoes'
   echo '  any-order cheap kids trainers'
 } | expect_rows 102001 100000
+
+# Each tier leaves the next one's words to it, so a search can climb them in 40^6 ways.
+{
+  for tier in a b c d e f; do list $tier 40; done
+  group All 0 'shoes'
+  group A 1 '{a} shoes'; echo '  exclude any-order {b}'
+  group B 2 '{b} shoes'; echo '  exclude any-order {c}'
+  group C 3 '{c} shoes'; echo '  exclude any-order {d}'
+  group D 4 '{d} shoes'; echo '  exclude any-order {e}'
+  group E 5 '{e} shoes'; echo '  exclude any-order {f}'
+  group F 6 '{f} shoes'
+} | expect_rows 241 840
