@@ -84,6 +84,22 @@ pub fn Keyword.covers(self, narrow: Keyword) -> Bool {
   can_cover and @is_match(narrow.words)
 }
 
+// Returns what this keyword still asks of a search that matches `given`, if anything.
+pub fn Keyword.beyond(self, given: Keyword) -> Keyword? {
+  claim every search: [Word] {
+    if matches(given, search) and (if result is some(rest) { matches(rest, search) }) {
+      matches(self, search)
+    }
+  }
+
+  if @kind != :any_order {
+    return if @covers(given) { none } else { self }
+  }
+
+  words = @words.filter(word => not given.words.has(word))
+  if words.is_empty() { none } else { Keyword { kind: :any_order, words } }
+}
+
 pub proof fn match_carries_over(broad: Keyword, narrow: Keyword, search: [Word]) {
   require matches(broad, narrow.words), matches(narrow, search)
   require narrow.kind == :exact

@@ -7,7 +7,7 @@ import ./group { Group, accepts }
 import ./keyword { Keyword, Word, any_matches, matches }
 import ./plan { is_compiled_from }
 import ./router { Router }
-import ./safety { Safety, is_lost, is_safe }
+import ./safety { Memo, Safety, is_lost, is_safe }
 
 pub data Overlap {
   first: Size,  // a group's position. Its priority is at least that of the second.
@@ -73,7 +73,9 @@ pub fn find(router: Router, written: [Group]) -> List<Overlap> {
   var overlaps = List<Overlap>()
   for second, lower in compiled {
     safety = Safety(written[second], written_router)
+    var memo = Memo()
     for first, higher in compiled {
+      invariant safety.is_sound(memo)
       invariant every overlap in overlaps { is_real(overlap, compiled) }
       invariant every done in 0..second {
         every one in 0..compiled.size { is_dealt_with(one, done, overlaps, compiled) }
@@ -85,7 +87,7 @@ pub fn find(router: Router, written: [Group]) -> List<Overlap> {
       proof examples_suffice(first, second, direct, compiled)
       search = example else mixed_example(first, second, router) else continue
       cause = if not is_tie {
-        obstacle(matched_keyword(first, search, router), second, safety, router)
+        obstacle(matched_keyword(first, search, router), second, safety, edit memo, router)
       } else if example is none {
         Cause.mixed_tie
       } else {
@@ -243,15 +245,23 @@ fn matched_keyword(group: Size, search: [Word], router: Router) -> Keyword {
 }
 
 // Says why the higher group's keyword wasn't excluded from the lower one.
-fn obstacle(exclusion: Keyword, lower: Size, safety: Safety, router: Router) -> Cause {
+fn obstacle(
+  exclusion: Keyword,
+  lower: Size,
+  safety: Safety,
+  edit memo: Memo,
+  router: Router,
+) -> Cause {
   proved require is_compiled_from(router.groups, safety.groups)
   proved require lower < safety.groups.size and safety.own == safety.groups[lower]
-  proved require not is_safe(exclusion, safety.own, safety.groups)
+  proved require not is_safe(exclusion, safety.own, safety.groups) and safety.is_sound(memo)
+  claim safety.is_sound(memo)
   claim result is :would_lose(named, search)
     and named == exclusion
     and is_lost(search, exclusion, router.groups[lower], router.groups)
 
-  lost = safety.lost_search(exclusion) else panic("steering adds each safe exclusion that's needed")
+  lost = safety.lost_search(exclusion, edit memo)
+    else panic("steering adds each safe exclusion that's needed")
   search = shortened(lost, shorter => {
     reached = router.destinations(shorter)
     exclusion.is_match(shorter)

@@ -4,7 +4,7 @@ import ./families { Family, are_families_of, families_of }
 import ./group { Group, accepts, is_accepted_above }
 import ./index { KeywordSet }
 import ./keyword { Keyword, Word, any_matches, has_all_searches, matches }
-import ./router { Router }
+import ./router { Place, Router }
 
 // The exclusion takes no search from `own`, unless a group with a higher priority accepts it.
 pub spec fn is_safe(exclusion: Keyword, own: Group, groups: [Group]) -> Bool {
@@ -76,90 +76,150 @@ fn uncovered(keywords: [Keyword], covers: KeywordSet) -> List<Keyword> {
   left
 }
 
+// The group can do without any search that matches all these keywords.
+spec fn are_spare(keywords: [Keyword], own: Group, groups: [Group]) -> Bool {
+  every search: [Word] {
+    if all_match(keywords, search) { is_spare(search, own, groups) }
+  }
+}
+
+// Keywords that between them make a search spare.
+type Reason = List<Keyword>
+
+// The latest reason that was found for each keyword of a rival. Without these, every combination of
+// the rivals' gaps would be tried.
+pub type Memo = Map<Place, Reason>
+
+pub spec fn Safety.is_sound(self, memo: Memo) -> Bool {
+  every _, reason in memo { are_spare(reason, @own, @groups) }
+}
+
 // Returns a search that the exclusion would take from the group, and that no higher group accepts.
-pub fn Safety.lost_search(self, exclusion: Keyword) -> List<Word>? {
+pub fn Safety.lost_search(self, exclusion: Keyword, edit memo: Memo) -> List<Word>? {
+  proved require @is_sound(memo)
+  claim @is_sound(memo)
   claim (result is none) == is_safe(exclusion, @own, @groups)
   claim if result is some(search) { is_lost(search, exclusion, @own, @groups) }
 
   // This settles most cases, without going through the group's keywords.
-  if @unwanted_search([exclusion]) is none { return none }
-  for family in @own_families {
-    if @lost_by_family(exclusion, family) is some(search) { return search }
+  if @explore([exclusion], edit memo) is :spare(_) { return none }
+  for done, family in @own_families {
+    invariant @is_sound(memo)
+    invariant every earlier in @own_families[..done] {
+      loses_none_of(exclusion, earlier, @own, @groups)
+    }
+
+    if @lost_by_family(exclusion, family, edit memo) is some(search) { return search }
   }
 
   none
 }
 
-fn Safety.lost_by_family(self, exclusion: Keyword, family: Family) -> List<Word>? {
-  proved require @own_families.has(family)
-  claim if result is some(search) { is_lost(search, exclusion, @own, @groups) }
-  claim if result is none {
-    every search: [Word] {
-      if matches(exclusion, search)
-          and matches(family.stem, search)
-          and any_matches(family.members, search) {
-        is_spare(search, @own, @groups)
-      }
+spec fn loses_none_of(exclusion: Keyword, family: Family, own: Group, groups: [Group]) -> Bool {
+  every search: [Word] {
+    if matches(exclusion, search)
+        and matches(family.stem, search)
+        and any_matches(family.members, search) {
+      is_spare(search, own, groups)
     }
   }
+}
 
-  if @unwanted_search([exclusion, family.stem]) is none { return none }
+fn Safety.lost_by_family(self, exclusion: Keyword, family: Family, edit memo: Memo) -> List<Word>? {
+  proved require @own_families.has(family) and @is_sound(memo)
+  claim @is_sound(memo)
+  claim if result is some(search) { is_lost(search, exclusion, @own, @groups) }
+  claim if result is none { loses_none_of(exclusion, family, @own, @groups) }
+
+  if @explore([exclusion, family.stem], edit memo) is :spare(_) { return none }
   for member in family.members {
-    if @unwanted_search([copy exclusion, member]) is some(search) { return search }
+    if @explore([copy exclusion, member], edit memo) is :unwanted(search) { return search }
   }
 
   none
 }
 
-// Returns a search that meets the conditions, and that the group doesn't exclude and no higher
-// group accepts.
-fn Safety.unwanted_search(self, conditions: [Keyword]) -> List<Word>? {
+type Finding = unwanted(List<Word>) | spare(Reason)
+
+// Finds a search that meets the conditions, and that the group doesn't exclude and no higher group
+// accepts. If there's none, says why, in as few keywords as it easily can.
+fn Safety.explore(self, conditions: [Keyword], edit memo: Memo) -> Finding {
+  proved require @is_sound(memo)
   decreases open_count(@groups, conditions)
-  claim if result is some(search) {
+  claim @is_sound(memo)
+  claim if result is :unwanted(search) {
     all_match(conditions, search)
       and not any_matches(@own.exclusions, search)
       and not is_accepted_above(@groups, @own.priority, search)
   }
 
-  claim if result is none {
-    every search: [Word] {
-      if all_match(conditions, search) { is_spare(search, @own, @groups) }
-    }
+  claim if result is :spare(reason) {
+    are_spare(conditions, @own, @groups) and are_spare(reason, @own, @groups)
   }
 
-  typical = try typical_search(conditions)
-  if @own_exclusions.first_match(typical) is not none { return none }
+  typical = typical_search(conditions) else return :spare(conditions)
+  if @own_exclusions.first_match(typical) is some(exclusion) { return :spare([exclusion]) }
+  rival = @best_rival(typical) else return :unwanted(typical)
+  if memo.get(rival) is some(known) and applies(known, typical) { return :spare(known) }
 
   // The rival takes all of these searches but those in its gaps. It no longer accepts the typical
   // search once a gap is a condition, so it isn't chosen again and the recursion ends.
-  rival = @best_rival(typical) else return typical
-
-  for done, gap in @gaps[rival] {
+  gaps = @gaps[rival.group]
+  var reason: Reason = [@groups[rival.group].keywords[rival.keyword]]
+  for done, gap in gaps {
+    invariant @is_sound(memo)
+    invariant reason.has(@groups[rival.group].keywords[rival.keyword])
     invariant every search: [Word] {
-      if all_match(conditions, search) and any_matches(@gaps[rival][..done], search) {
+      if (all_match(conditions, search) or all_match(reason, search))
+          and any_matches(gaps[..done], search) {
         is_spare(search, @own, @groups)
       }
     }
 
-    if @unwanted_search(conditions + [gap]) is some(search) { return search }
+    match @explore(conditions + [gap], edit memo) {
+      :unwanted(search) => return :unwanted(search)
+      // A reason that doesn't need this gap settles the other gaps too.
+      :spare(found) if applies(found, typical) => return :spare(found)
+      :spare(found) => add_all_but(gap, found, edit reason)
+    }
   }
 
-  none
+  if gaps.size > 0 { memo[rival] = reason }
+  :spare(reason)
 }
 
-// Of the higher groups that accept the search, returns the one with the fewest gaps.
-fn Safety.best_rival(self, search: [Word]) -> Size? {
-  claim (result is not none) == is_accepted_above(@groups, @own.priority, search)
-  claim if result is some(rival) {
-    rival < @groups.size
-      and @groups[rival].priority > @own.priority
-      and accepts(@groups[rival], search)
+fn applies(reason: Reason, search: [Word]) -> Bool {
+  claim result == all_match(reason, search)
+
+  reason.all(keyword => keyword.is_match(search))
+}
+
+// Adds what `found` asks of a search, apart from what the gap gives.
+fn add_all_but(gap: Keyword, found: Reason, edit reason: Reason) {
+  claim every keyword in old reason { reason.has(keyword) }
+  claim every search: [Word] {
+    if matches(gap, search) and all_match(reason, search) { all_match(found, search) }
   }
 
-  place = try @router.destinations(search)
+  for keyword in found {
+    if keyword.beyond(gap) is some(rest) { _ = reason.push_unique(rest) }
+  }
+}
+
+// Of the higher groups that accept the search, finds the one with the fewest gaps.
+fn Safety.best_rival(self, search: [Word]) -> Place? {
+  claim (result is not none) == is_accepted_above(@groups, @own.priority, search)
+  claim if result is some(rival) {
+    rival.group < @groups.size
+      and @groups[rival.group].priority > @own.priority
+      and accepts(@groups[rival.group], search)
+      and rival.keyword < @groups[rival.group].keywords.size
+      and matches(@groups[rival.group].keywords[rival.keyword], search)
+  }
+
+  @router.destinations(search)
     .filter(place => @groups[place.group].priority > @own.priority)
     .min_by(place => @gaps[place.group].size)
-  place.group
 }
 
 // None of the conditions is one of the group's exclusions.

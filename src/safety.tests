@@ -5,7 +5,8 @@ fn loss(words: Str, groups: [Str]) -> Text {
   var source = campaign_of(groups)
   exclusion = Keyword { kind: :any_order, words: source.vocabulary.search(words) }
   router = Router(source.groups)
-  search = Safety(source.groups[0], router).lost_search(exclusion) else return "nothing"
+  var memo = Memo()
+  search = Safety(source.groups[0], router).lost_search(exclusion, edit memo) else return "nothing"
   source.vocabulary.spell(search)
 }
 
@@ -43,8 +44,9 @@ test "an exclusion is only refused for a search that really is lost" (
   groups = random_campaign(seed).groups
   router = Router(groups)
   for own in groups {
+    var memo = Memo()
     for exclusion in [drawn.keyword()] + groups.flat_map(group => group.keywords) {
-      search = Safety(own, router).lost_search(exclusion) else continue
+      search = Safety(own, router).lost_search(exclusion, edit memo) else continue
       expect exclusion.is_match(search) and is_taken(own, search)
       expect not groups.any(group => group.priority > own.priority and is_taken(group, search))
     }

@@ -7,7 +7,7 @@ import ./index { KeywordSet }
 import ./keyword { Keyword, Word, any_matches, has_all_searches, matches, other_word }
 import ./redundancy { prune }
 import ./router { Router }
-import ./safety { Safety, is_safe }
+import ./safety { Memo, Safety, is_safe }
 
 // If `own` is left with a search that a higher group accepts, then the keyword by which that group
 // accepts it wasn't safe to exclude.
@@ -169,11 +169,13 @@ fn steer_group(
 // The work on one group.
 type Steering {
   safety: Safety,
+  memo: Memo = Memo(),
   added: List<Keyword> = [],
   blockers: KeywordSet,           // the group's own exclusions, and those that were added
   refused: Set<Keyword> = Set(),  // shortenings that weren't safe, which many keywords may lead to
 }
   claim every exclusion in @added { is_safe(exclusion, @safety.own, @safety.groups) }
+  claim @safety.is_sound(@memo)
   claim @blockers.keywords == @safety.own.exclusions + @added
 
 // Excludes each phrase or any-order keyword of the rival that shares a search with one of ours.
@@ -228,16 +230,22 @@ fn Steering.add(edit self, proposed: Keyword) {
     }
   }
 
-  if @safety.lost_search(proposed) is not none { return }
-  exclusion = shortened(proposed, @safety, edit @refused)
+  if @safety.lost_search(proposed, edit @memo) is not none { return }
+  exclusion = shortened(proposed, @safety, edit @memo, edit @refused)
   @blockers.add(exclusion)
   @added.push(exclusion)
 }
 
 // Leaves out each word that an any-order exclusion doesn't need, so that the one word "red" can
 // stand in for all of `red {kind} shoes`.
-fn shortened(exclusion: Keyword, safety: Safety, edit refused: Set<Keyword>) -> Keyword {
-  proved require is_safe(exclusion, safety.own, safety.groups)
+fn shortened(
+  exclusion: Keyword,
+  safety: Safety,
+  edit memo: Memo,
+  edit refused: Set<Keyword>,
+) -> Keyword {
+  proved require is_safe(exclusion, safety.own, safety.groups) and safety.is_sound(memo)
+  claim safety.is_sound(memo)
   claim is_safe(result, safety.own, safety.groups)
   claim has_all_searches(result, exclusion)
 
@@ -248,7 +256,11 @@ fn shortened(exclusion: Keyword, safety: Safety, edit refused: Set<Keyword>) -> 
     if words.is_empty() { continue }
     shorter = Keyword { kind: :any_order, words }
     if refused.has(shorter) { continue }
-    if safety.lost_search(shorter) is none { shortest = shorter } else { refused.add(shorter) }
+    if safety.lost_search(shorter, edit memo) is none {
+      shortest = shorter
+    } else {
+      refused.add(shorter)
+    }
   }
 
   shortest
