@@ -1,3 +1,4 @@
+import tasks
 import ./samples { campaign_of }
 
 // The lines of one section of the report on these groups.
@@ -97,4 +98,17 @@ test "a search that a group turns away by itself isn't blamed on an added exclus
       `"second hand red shoes" -> no ad`,
       `All: matches any-order "shoes", blocked by its own phrase "second hand"`,
     ]
+}
+
+test "the brief report's memory goes by the number of groups, and not of their pairs" {
+  count = each(200, 400)
+  kind = each("phrase", "any-order")
+  limits = tasks.Limits { memory: 1_000_000 + count * 10_000 }
+  last = tasks.isolated(limits: limits, () => {
+    texts = List.filled_by(count, number => "G{number}; {kind} w{number} shoes")
+    lines_under(overlaps_title, texts.map(text => text[..]))[20]
+  })
+
+  more = count * (count - 1) / 2 - 20
+  expect last == "and {more.with_commas()} more pairs of equal priority, which --verbose lists"
 }
