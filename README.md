@@ -101,8 +101,9 @@ matching to mean what the table above says.
   error message before the sheet is saved. A run that has no other error ends with 1 just when
   there's such a group.
 - If a search reaches two groups, the report names them together. Without `--verbose`, a pair of
-  equal priority may be left out, and then the report says that there are more. Each overlap that's
-  found has an example that reaches both groups, and a true reason. Printing those is only tested.
+  equal priority may be left out if no keyword's own words reach both, and then the report says that
+  there are more. Each overlap that's listed has an example that reaches both groups, and a true
+  reason. Printing those is only tested.
 - The first line of a trace names just the groups that accept the search. The lines below it are only
   tested.
 - The sheet that's saved and the report that's printed are of the same compiled groups.
@@ -119,8 +120,8 @@ matching to mean what the table above says.
 - Reading the file and the command line, expanding patterns, applying the settings at the top of the
   file, and telling which spellings are the same word.
 - That every redundant keyword is dropped, that exclusions are shortened, and the order of the rows.
-- The rest of the report: the summary, the keywords that no search can reach, which ties are left out
-  without `--verbose`, and that it has no other lines.
+- The rest of the report: the summary, the keywords that no search can reach, how many ties are left
+  out without `--verbose`, and that it has no other lines.
 - That `--out` saves the sheet, whole or not at all, and the exit codes for errors.
 
 Generated campaigns, with and without lists, choices, optional parts and settings at the top, are

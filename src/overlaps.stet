@@ -3,7 +3,7 @@
 part proofs/overlaps
 
 import ./conditions { all_match, typical_search }
-import ./group { Group, accepts }
+import ./group { Group, accepts, has_written_keywords }
 import ./keyword { Keyword, Word, any_matches, matches }
 import ./plan { is_compiled_from }
 import ./router { Router }
@@ -29,13 +29,29 @@ pub spec fn both_accept(groups: [Group], first: Int, second: Int, search: [Word]
     and accepts(groups[second], search)
 }
 
-// Any two groups that a search reaches are among the overlaps.
-pub spec fn lists_every_overlap(overlaps: [Overlap], groups: [Group]) -> Bool {
+// Almost any two groups of one priority have a mixed tie, so a large campaign has millions. Those
+// past a limit are only counted.
+pub data Found { listed: List<Overlap> = [], unlisted_ties: i128 = 0 }
+
+// The groups have the same priority, and no written keyword's own words reach both.
+pub spec fn is_mixed_tie(groups: [Group], first: Int, second: Int, written: [Group]) -> Bool {
+  0 <= first < groups.size
+    and 0 <= second < groups.size
+    and groups[first].priority == groups[second].priority
+    and every group in written {
+      every keyword in group.keywords { not both_accept(groups, first, second, keyword.words) }
+    }
+}
+
+// Any two groups that a search reaches are listed, unless theirs is a mixed tie and some aren't.
+pub spec fn lists_every_overlap(found: Found, groups: [Group], written: [Group]) -> Bool {
   every search: [Word] {
     every one in 0..groups.size {
       every other in 0..groups.size {
         if both_accept(groups, one, other, search) {
-          has_pair(overlaps, one, other) or has_pair(overlaps, other, one)
+          has_pair(found.listed, one, other)
+            or has_pair(found.listed, other, one)
+            or (found.unlisted_ties > 0 and is_mixed_tie(groups, one, other, written))
         }
       }
     }
@@ -60,45 +76,67 @@ pub spec fn is_real(overlap: Overlap, groups: [Group]) -> Bool {
 }
 
 // `router` is that of the compiled groups.
-pub fn find(router: Router, written: [Group]) -> List<Overlap> {
+pub fn find(router: Router, written: [Group], most_mixed_ties: Size?) -> Found {
   proved require is_compiled_from(router.groups, written)
   claim never panics except ["deep recursion"]
   claim terminates
-  claim lists_every_overlap(result, router.groups)
-  claim every overlap in result { is_real(overlap, router.groups) }
+  claim lists_every_overlap(result, router.groups, written)
+  claim most_mixed_ties is not none or result.unlisted_ties == 0
+  claim every overlap in result.listed { is_real(overlap, router.groups) }
 
   compiled = router.groups
   direct = direct_examples(router, written)
   written_router = Router(written)
-  var overlaps = List<Overlap>()
+  var found = Found {}, room = most_mixed_ties
   for second, lower in compiled {
+    invariant 0 <= found.unlisted_ties <= second * compiled.size
+    invariant most_mixed_ties is not none or (room is none and found.unlisted_ties == 0)
+    invariant every overlap in found.listed { is_real(overlap, compiled) }
+    invariant every done in 0..second {
+      every one in 0..compiled.size { is_dealt_with(one, done, found, compiled, written) }
+    }
+
     safety = Safety(written[second], written_router)
     var memo = Memo()
     for first, higher in compiled {
       invariant safety.is_sound(memo)
-      invariant every overlap in overlaps { is_real(overlap, compiled) }
+      invariant 0 <= found.unlisted_ties <= second * compiled.size + first
+      invariant most_mixed_ties is not none or (room is none and found.unlisted_ties == 0)
+      invariant every overlap in found.listed { is_real(overlap, compiled) }
       invariant every done in 0..second {
-        every one in 0..compiled.size { is_dealt_with(one, done, overlaps, compiled) }
+        every one in 0..compiled.size { is_dealt_with(one, done, found, compiled, written) }
       }
+
+      invariant every one in 0..first { is_dealt_with(one, second, found, compiled, written) }
 
       is_tie = higher.priority == lower.priority
       if higher.priority < lower.priority or (is_tie and first >= second) { continue }
-      example = direct.get((min(first, second), max(first, second)))
-      proof examples_suffice(first, second, direct, compiled)
-      search = example else mixed_example(first, second, router) else continue
+      direct_example = direct.get((min(first, second), max(first, second)))
+      proof examples_suffice(first, second, direct, compiled, written)
+      example = direct_example else mixed_example(first, second, router) else continue
+      if is_tie and direct_example is none and room is some(left) {
+        if left == 0 {
+          found.unlisted_ties += 1
+          continue
+        }
+
+        room = left - 1
+      }
+
+      search = direct_example else shortened_example(example, first, second, router)
       cause = if not is_tie {
         obstacle(matched_keyword(first, search, router), second, safety, edit memo, router)
-      } else if example is none {
+      } else if direct_example is none {
         Cause.mixed_tie
       } else {
         Cause.direct_tie
       }
 
-      overlaps.push(Overlap { first, second, search, cause })
+      found.listed.push(Overlap { first, second, search, cause })
     }
   }
 
-  overlaps
+  found
 }
 
 // An example for each pair of groups, with the earlier group first.
@@ -191,15 +229,23 @@ fn mixed_example(first: Size, second: Size, router: Router) -> List<Word>? {
       invariant never_mix([keyword], others[..tried], one, two)
 
       if other.kind == :exact { continue }
-      search = unblocked_search([copy keyword, other], first, second, router) else continue
-      return shortened(search, shorter => {
-        reached = router.destinations(shorter)
-        reached.any(place => place.group == first) and reached.any(place => place.group == second)
-      })
+      if unblocked_search([copy keyword, other], first, second, router) is some(search) {
+        return search
+      }
     }
   }
 
   none
+}
+
+fn shortened_example(search: [Word], first: Size, second: Size, router: Router) -> List<Word> {
+  proved require both_accept(router.groups, first, second, search)
+  claim both_accept(router.groups, first, second, result)
+
+  shortened(search, shorter => {
+    reached = router.destinations(shorter)
+    reached.any(place => place.group == first) and reached.any(place => place.group == second)
+  })
 }
 
 fn is_open(keyword: Keyword, first: Size, second: Size, router: Router) -> Bool {

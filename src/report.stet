@@ -6,7 +6,7 @@ import ./campaign { Campaign }
 import ./conditions { typical_search }
 import ./group { Group, acceptors, accepts }
 import ./keyword { Keyword, Word }
-import ./overlaps { Overlap, both_accept, is_real, lists_every_overlap }
+import ./overlaps { Found, Overlap, both_accept, is_mixed_tie, is_real, lists_every_overlap }
 import ./plan { Plan, is_compiled_from }
 import ./router { Router }
 import ./sheet
@@ -44,9 +44,9 @@ spec fn names_pair(text: [u8], first: Group, second: Group) -> Bool {
 
 const ties_left_out = " of equal priority, which --verbose lists"
 
-// Any two groups that a search reaches are named together. Only a tie may be left out, and then the
-// report says to use --verbose.
-spec fn tells_of_overlaps(text: [u8], groups: [Group], is_verbose: Bool) -> Bool {
+// Any two groups that a search reaches are named together. Only a mixed tie may be left out, and
+// then the report says to use --verbose.
+spec fn tells_of_overlaps(text: [u8], groups: [Group], written: [Group], is_verbose: Bool) -> Bool {
   every search: [Word] {
     every one in 0..groups.size {
       every other in 0..groups.size {
@@ -54,7 +54,7 @@ spec fn tells_of_overlaps(text: [u8], groups: [Group], is_verbose: Bool) -> Bool
           names_pair(text, groups[one], groups[other])
             or names_pair(text, groups[other], groups[one])
             or (not is_verbose
-              and groups[one].priority == groups[other].priority
+              and is_mixed_tie(groups, one, other, written)
               and text.contains(ties_left_out))
         }
       }
@@ -78,7 +78,7 @@ pub fn write(source: Campaign, plan: Plan, is_verbose: Bool) -> Text {
     has_line(result, headline(search, plan.groups, source.vocabulary))
   }
 
-  claim tells_of_overlaps(result, plan.groups, is_verbose)
+  claim tells_of_overlaps(result, plan.groups, source.groups, is_verbose)
   claim every group in plan.groups {
     if sheet.is_oversized(group) { has_line(result, size_line(group)) }
   }
@@ -91,7 +91,7 @@ pub fn write(source: Campaign, plan: Plan, is_verbose: Bool) -> Text {
     is_verbose,
   }
 
-  found = overlaps.find(report.router, source.groups)
+  found = overlaps.find(report.router, source.groups, if is_verbose { none } else { brief_lines })
   var text = report.summary()
   if is_verbose {
     text += section("Dropped keywords", report.dropped())
@@ -103,7 +103,7 @@ pub fn write(source: Campaign, plan: Plan, is_verbose: Bool) -> Text {
   text += section("Overlaps that couldn't be separated", overlap_lines)
   text += section("Keywords that no search can reach", report.unreachable())
   text += section("Over the size limit", report.oversized())
-  proof told_in_text(text, overlap_lines, found, plan.groups, is_verbose)
+  proof told_in_text(text, overlap_lines, found, plan.groups, source.groups, is_verbose)
   text
 }
 
@@ -118,15 +118,16 @@ fn section(title: Str, lines: [Text]) -> Text {
   text
 }
 
-fn Report.abridged(self, lines: [Text], noun: Str, qualifier: Str) -> List<Text> {
-  claim result == lines
-    or (not @is_verbose
-      and result.last() is some(last)
-      and last.ends_with(" " + qualifier + ", which --verbose lists"))
+// The last line of a list that was cut short.
+fn left_out(count: Int, noun: Str, qualifier: Str) -> Text {
+  claim result.ends_with(" " + qualifier + ", which --verbose lists")
 
+  "and {count.with_noun("more {noun}")} {qualifier}, which --verbose lists"
+}
+
+fn Report.abridged(self, lines: [Text], noun: Str, qualifier: Str) -> List<Text> {
   if @is_verbose or lines.size <= brief_lines { return lines }
-  more = (lines.size - brief_lines).with_noun("more {noun}")
-  lines[..brief_lines] + ["and {more} {qualifier}, which --verbose lists"]
+  lines[..brief_lines] + [left_out(lines.size - brief_lines, noun, qualifier)]
 }
 
 fn Report.summary(self) -> Text {
@@ -201,15 +202,19 @@ fn Report.blocked_by(self, group: Size, exclusion: Keyword) -> Text {
   "blocked by {origin} {@vocabulary.describe(exclusion)}"
 }
 
-fn Report.overlaps(self, found: [Overlap]) -> List<Text> {
-  proved require every overlap in found { is_real(overlap, @plan.groups) }
-  claim every overlap in found { is_told(overlap, result, @plan.groups, @is_verbose) }
+fn Report.overlaps(self, found: Found) -> List<Text> {
+  proved require every overlap in found.listed { is_real(overlap, @plan.groups) }
+  claim is_told(found, result, @plan.groups)
 
-  // Almost any two groups of one priority have a mixed tie, so a large campaign has thousands.
-  mixed =
-    found.filter(overlap => overlap.cause is :mixed_tie).flat_map(overlap => @overlap(overlap))
-  found.filter(overlap => overlap.cause is not :mixed_tie).flat_map(overlap => @overlap(overlap))
-    + @abridged(mixed, "pair", "of equal priority")
+  mixed = found.listed.filter(overlap => overlap.cause is :mixed_tie)
+  others = found.listed.filter(overlap => overlap.cause is not :mixed_tie)
+  var lines =
+    others.flat_map(overlap => @overlap(overlap)) + mixed.flat_map(overlap => @overlap(overlap))
+  if found.unlisted_ties > 0 {
+    lines.push(left_out(Int(found.unlisted_ties), "pair", "of equal priority"))
+  }
+
+  lines
 }
 
 fn Report.overlap(self, overlap: Overlap) -> List<Text> {

@@ -1,14 +1,25 @@
 // Why the two kinds of example find every overlap between them.
 part of overlaps
 
-// `find` has listed the pair, or takes it the other way round, or no search reaches both.
-spec fn is_dealt_with(first: Int, second: Int, overlaps: [Overlap], groups: [Group]) -> Bool {
-  has_pair(overlaps, first, second) or every search: [Word] {
-    if both_accept(groups, first, second, search) {
-      groups[first].priority < groups[second].priority
-        or (groups[first].priority == groups[second].priority and first > second)
+// `find` has listed or counted the pair, or takes it the other way round, or no search reaches
+// both.
+spec fn is_dealt_with(
+  first: Int,
+  second: Int,
+  found: Found,
+  groups: [Group],
+  written: [Group],
+) -> Bool {
+  has_pair(found.listed, first, second)
+    or (found.unlisted_ties > 0
+      and is_mixed_tie(groups, first, second, written)
+      and is_mixed_tie(groups, second, first, written))
+    or every search: [Word] {
+      if both_accept(groups, first, second, search) {
+        groups[first].priority < groups[second].priority
+          or (groups[first].priority == groups[second].priority and first > second)
+      }
     }
-  }
 }
 
 spec fn are_examples(examples: Examples, groups: [Group]) -> Bool {
@@ -70,9 +81,21 @@ spec fn never_mix(keywords: [Keyword], others: [Keyword], one: Group, two: Group
 }
 
 // A search that matches an exact keyword is that keyword's own words.
-proof fn examples_suffice(first: Size, second: Size, direct: Examples, groups: [Group]) {
+proof fn examples_suffice(
+  first: Size,
+  second: Size,
+  direct: Examples,
+  groups: [Group],
+  written: [Group],
+) {
   require first < groups.size, second < groups.size
-  require every group in groups { has_tried(group.keywords, direct, groups) }
+  require has_written_keywords(groups, written)
+  require every group in written { has_tried(group.keywords, direct, groups) }
+  claim if not direct.has((min(first, second), max(first, second)))
+      and groups[first].priority == groups[second].priority {
+    is_mixed_tie(groups, first, second, written) and is_mixed_tie(groups, second, first, written)
+  }
+
   claim if not direct.has((min(first, second), max(first, second)))
       and never_mix(
         groups[first].keywords,
