@@ -97,9 +97,9 @@ matching to mean what the table above says.
   group's own. Printing these records and their counts is only tested.
 - After its header, the sheet's text is one row for each keyword and exclusion of each group, with
   the right type, and nothing else. Those are the rows that count toward a limit.
-- Each group with more rows than its limit is in the report, with both numbers. It's also named in an
-  error message before the sheet is saved. A run that has no other error ends with 1 just when
-  there's such a group.
+- Each group with more rows than its limit is in the report, with both numbers. Before the sheet is
+  saved, it's also named in an error message, whose printing is only tested. A run that has no other
+  error ends with 1 just when there's such a group.
 - If a search reaches two groups, the report names them together. Without `--verbose`, a pair of
   equal priority may be left out if no keyword's own words reach both, and then the report says that
   there are more. Each overlap that's listed has an example that reaches both groups, and a true

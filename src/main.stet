@@ -64,7 +64,10 @@ fn run(options: Options) -> u8 {
   }
 
   claim before sheet.to_csv(_, groups, _) { was_checked(groups) }
-  claim before report.write(_, shown, _) { was_checked(shown.groups) }
+  claim before report.write(_, shown, is_verbose) {
+    was_checked(shown.groups) and is_verbose == options.verbose
+  }
+
   claim before save_sheet(saved, _, _) { sheet.to_csv returned saved }
   claim before io.write_stdout(printed) {
     any report.write(_, _, _) returned words { words == printed }
