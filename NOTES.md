@@ -11,7 +11,24 @@
   misspellings or synonyms, and any-order keywords are written as "Broad".
 - **Must every overlap be named without `--verbose`?** Rule 5 is taken to be met if the report counts
   the ties that it leaves out, and says how to list them. Almost any two groups of one priority share
-  some search that joins a keyword of each, so a large campaign has thousands of these.
+  some search that joins a keyword of each, so 2,000 groups have two million of these, in 146 MB of
+  report. The cut can begin with seven groups. The alternative is to list them all, every time.
+- **Which spellings differ only in case?** Those that are the same in lower case, with İ as the capital
+  of i. So "STRASSE" isn't "straße", "ILIK" isn't "ılık", and "ΠΡΟΣ." isn't "προσ.". Treating them as
+  one would drop a spelling from the sheet, which is only safe if the platform does the same.
+- **May a list's entry be empty?** It's taken not to be, so with `list verb = {buy|}`, `{verb} shoes`
+  gives only "buy shoes", and it takes `{verb?}` to get "shoes" too. Otherwise a list could make a
+  keyword broader than its pattern shows.
+- **Should a pattern like `{colour|size}` be refused if those are lists' names?** It gives the plain
+  words "colour" and "size", with no warning.
+- **Should a comment always need a space after its `#`?** It doesn't at the start of a line, so an entry
+  such as `#1 rated,` is skipped if it begins a later line of a list.
+- **Will the sheet be opened in a spreadsheet, or piped?** It's taken to be a file for an importer. So
+  a group called `=1+1` or `-20% off` is written as it is, and with `--out /dev/stdout` the report
+  follows the sheet in the same stream.
+- **Should an expansion or a run have a limit?** Neither has. A pattern that's too large for memory ends
+  the run without its line or group being named, and a campaign that's built to be a puzzle could still
+  take exponential time. Giving up on an exclusion would bound that, and leave more overlaps.
 
 ## Rules that must always hold
 1. An added exclusion never blocks a search unless a higher-priority group accepts it.
@@ -34,7 +51,7 @@
 - The report only says that an added exclusion blocks a search if none of the group's own does.
 - A keyword whose searches are all blocked stays in the sheet, and the report points it out.
 - Without `--verbose`, the report shows 20 such keywords for each group, and 20 of the pairs of equal
-  priority that only share searches that join a keyword of each. It counts the rest.
+  priority that no written keyword's own words reach both of. It counts the rest.
 - A repeated word in an any-order keyword is only needed once in the search.
 - A keyword can't contain `, ; ? ! " “ ” | ( ) [ ] { } *`, and none of its words can start with
   `- + = @`. In a sample search, that punctuation separates words, apart from `*`. A Greek question

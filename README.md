@@ -61,7 +61,8 @@ The exit code is 0 if all is well or there are only overlaps, 1 if a group is ov
 
 A group's lines are indented. In a pattern, `{colour}` is each entry of a list, `{buy|order}` is each
 of those choices, and a `?` before the closing brace, or an empty choice, also lets the part be left
-out. Matching ignores case, and is otherwise literal: "shoe" doesn't match "shoes".
+out. Choices are always plain words, so for an optional list write `{colour?}` and not `{colour|}`.
+Matching ignores case, and is otherwise literal: "shoe" doesn't match "shoes".
 
 ## What to expect
 
@@ -70,11 +71,14 @@ out. Matching ignores case, and is otherwise literal: "shoe" doesn't match "shoe
 - All the groups in a file compete, even unrelated ones, since someone may search for "red shoes and
   hats". Put groups that needn't be kept apart in separate files, and the sheets will be smaller.
 - Two groups can still overlap if their priorities are equal, or if the higher one has an exclusion
-  that the lower one lacks, so that giving way would leave some search with no ad. The report says
-  which, with an example, in which `*` is any other word. To separate them, give them different
-  priorities, or give the lower group the same exclusion.
-- A million keywords take 10 to 25 seconds, and about 1 GB of memory. Nothing but memory limits an
-  expansion, and running out of it ends the program with 102.
+  that the lower one lacks, so that giving way would lose a search that no higher group accepts. The
+  report says which, with an example, in which `*` is any other word. To separate them, give them
+  different priorities, or give the lower group the same exclusion.
+- A million keywords in a few nested groups take 5 to 25 seconds, and about 1 GB of memory. Nothing
+  but memory limits an expansion, and running out of it ends the program with 102.
+- Some campaigns are slower, since their time grows with the square of their size or faster. Each of
+  these takes 10 to 20 seconds: 400 groups that share 2,000 exclusions, two groups of 10,000 keywords
+  that have to be compared pair by pair, and 100 groups that all use and exclude the same 30 words.
 
 ## What's proved, and what's tested
 
@@ -122,6 +126,8 @@ matching to mean what the table above says.
 - That every redundant keyword is dropped, that exclusions are shortened, and the order of the rows.
 - The rest of the report: the summary, the keywords that no search can reach, how many ties are left
   out without `--verbose`, and that it has no other lines.
+- That higher groups with many exclusions don't make the time explode, and that the brief report's
+  memory doesn't grow with the ties that it leaves out.
 - That `--out` saves the sheet, whole or not at all, and the exit codes for errors.
 
 Generated campaigns, with and without lists, choices, optional parts and settings at the top, are
