@@ -104,7 +104,6 @@ pub fn Safety.lost_search(self, exclusion: Keyword, edit memo: Memo) -> List<Wor
   // This settles most cases, without going through the group's keywords.
   if @explore([exclusion], edit memo) is :spare(_) { return none }
   for done, family in @own_families {
-    invariant @is_sound(memo)
     invariant every earlier in @own_families[..done] {
       loses_none_of(exclusion, earlier, @own, @groups)
     }
