@@ -220,3 +220,43 @@ test "every oversized group is named, even if the sheet can't be saved" with sce
     }
   })
 }
+
+// Checks that the campaign is refused with no report and no new sheet, and returns what's said.
+fn refusal() -> Text {
+  ended = run_command("in --out out")
+  expect ended.exit_code == 2 and ended.stdout == ""
+  expect read_file("out") == "earlier"
+  ended.stderr
+}
+
+test "a list's name among an exclusion's choices is refused" with scenarios {
+  text = """
+    campaign Shop
+    list rivals = nike, adidas
+    list junk = free, jobs
+    group Shoes
+      any-order shoes
+      exclude any-order \{rivals|junk}
+    search free shoes
+    """
+  with_campaign(text, () => {
+    expect refusal()
+      == `keywords: in:6: "rivals" is a list, so it can't be a choice: write {rivals} in a pattern of `
+        + `its own, or {rivals?} to make it optional, or rename the list if you meant the word`
+        + "\n"
+  })
+}
+
+test "a list's name beside an empty choice is refused, however it's typed" with scenarios {
+  text = """
+    campaign Shop
+    list shoe colour = red, blue
+    list product = boots,
+      \{ Shoe  Colour |} shoes
+    group Shoes
+      exact \{product}
+    """
+  with_campaign(text, () => {
+    expect refusal().starts_with(`keywords: in:4: "shoe colour" is a list`)
+  })
+}
