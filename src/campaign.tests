@@ -126,3 +126,15 @@ test "a list is found however the words of its name are spaced" {
   expect mistake("campaign A\nlist shoe{defined}kind = a\ngroup B\n exact \{shoe{used}kind}")
     == "none"
 }
+
+test "a choice can't be a list's name in the other case, in any alphabet" {
+  for code in 0..0x110000 {
+    capital = Char.of(u32(code)) else continue
+    small = unicode.lower_char(capital)
+    if small == capital { continue }
+    for (name, choice) in [(capital, small), (small, capital)] {
+      expect mistake("list {name} = red\nexclude exact \{{choice}|blue}")
+        .starts_with("2: \"{name}\"")
+    }
+  }
+}

@@ -36,13 +36,26 @@ const searches = short_searches()
 // A pattern is drawn together with the phrases that it stands for, so the model never parses one.
 data Pattern { text: Text, phrases: List<Text> }
 
+// A line that has to be refused, and something that the message has to say.
+data Slip { line: Int, hint: Text }
+
 // Draws a campaign file, and notes what it means. Without `has_shorthand`, every pattern is plain
-// words, and each group has its own settings.
+// words, and each group has its own settings. Only an author who `is_careless` makes slips.
 type Author {
   rng: random.Rng,
   has_shorthand: Bool,
+  is_careless: Bool = false,
   text: Text = "campaign C\n",
-  lists: List<List<Text>> = [],  // The first is called l0.
+  lists: Map<Text, List<Text>> = Map(),  // the complete ones, by name
+  slips: List<Slip> = [],
+}
+
+// Notes a slip in the line that's being written.
+fn Author.slip(edit self, hint: Str) { @slips.push(Slip { line: @text.count("\n") + 1, hint }) }
+
+fn Author.retyped(edit self, words: Str) -> Text {
+  space = [" ", "  ", "\t", "\u{a0}"][@rng.below(4)]
+  [Text(words), words.upper_ascii(), " {words} "][@rng.below(3)].replace(" ", space)
 }
 
 fn Author.words(edit self, most: Int) -> Pattern {
@@ -51,13 +64,19 @@ fn Author.words(edit self, most: Int) -> Pattern {
   Pattern { text: if is_shouted { words.upper_ascii() } else { words }, phrases: [words] }
 }
 
+fn Author.choice(edit self, most_words: Int) -> Pattern {
+  [words] = @words(most_words).phrases else panic("plain words are one phrase")
+  if @lists.has(words) { @slip("\"{words}\"") }
+  Pattern { text: @retyped(words), phrases: [words] }
+}
+
 fn Author.braces(edit self) -> Pattern {
   var inside = if @lists.size > 0 and @rng.below(2) == 0 {
     number = @rng.below(@lists.size)
-    Pattern { text: "{["l", "L"][@rng.below(2)]}{number}", phrases: @lists[number] }
+    Pattern { text: @retyped(@lists.key_at(number)), phrases: @lists.value_at(number) }
   } else {
-    first = @words(1)
-    second = if @rng.below(4) == 0 { Pattern { text: "", phrases: [""] } } else { @words(2) }
+    first = @choice(1)
+    second = if @rng.below(4) == 0 { Pattern { text: "", phrases: [""] } } else { @choice(2) }
     Pattern { text: "{first.text}|{second.text}", phrases: first.phrases + second.phrases }
   }
 
@@ -80,11 +99,21 @@ fn Author.pattern(edit self, most_parts: Int) -> Pattern {
   Pattern { text, phrases: phrases.filter(phrase => not phrase.is_empty()) }
 }
 
+// A careless author names lists with the words that patterns use.
 fn Author.write_list(edit self) {
-  entries = List.filled_by(1 + @rng.below(2), _ => @pattern(1))
-  comma = [",", ", # and\n  "][@rng.below(2)]
-  @text += "list l{@lists.size} = {entries.map(entry => entry.text).join(comma)}\n"
-  @lists.push(entries.flat_map(entry => entry.phrases))
+  name = if @is_careless { @words(2).phrases[0] } else { "l{@lists.size}" }
+  if @lists.has(name) { return }
+  @text += "list {name} ="
+  var phrases = List<Text>()
+  for number in 0..=@rng.below(2) {
+    if number > 0 { @text += [",", ", # and\n  "][@rng.below(2)] }
+    entry = @pattern(1)
+    @text += entry.text
+    phrases.extend(entry.phrases)
+  }
+
+  @text += "\n"
+  @lists[name] = phrases
 }
 
 fn Author.write_terms(edit self, start: Str, line_count: Int) -> List<Term> {
@@ -122,6 +151,26 @@ fn Author.write_group(edit self, name: Str, top: Ad) -> Ad {
   keywords = @write_terms(" ", 1 + @rng.below(4))
   exclusions = top.exclusions + @write_terms(" exclude ", @rng.below(5) - 2)
   Ad { name, priority, limit, keywords, exclusions }
+}
+
+test "a file is refused at its first slip, and otherwise means just what was written" (seed: u64) {
+  var author = Author { rng: random.new(seed), has_shorthand: true, is_careless: true }
+  top = author.write_top()
+  written = List.filled_by(1 + author.rng.below(3), number => {
+    if author.rng.below(3) == 0 { author.write_list() }
+    author.write_group("G{number}", top)
+  })
+
+  source = campaign.parse(author.text) catch e {
+    expect e.line == author.slips.first()?.line
+    expect author.slips.any(slip => slip.line == e.line and e.message.contains(slip.hint))
+    return
+  }
+
+  expect author.slips == []
+  expect source.groups.map(group => {
+    (group.keywords + group.exclusions).map(keyword => source.vocabulary.describe(keyword))
+  }) == written.map(ad => (ad.keywords + ad.exclusions).map(term => term.shown()))
 }
 
 fn read_back(ad: Ad, csv: Str) -> Ad {
