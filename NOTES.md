@@ -19,8 +19,6 @@
 - **May a list's entry be empty?** It's taken not to be, so with `list verb = {buy|}`, `{verb} shoes`
   gives only "buy shoes", and it takes `{verb?}` to get "shoes" too. Otherwise a list could make a
   keyword broader than its pattern shows.
-- **Should a pattern like `{colour|size}` be refused if those are lists' names?** It gives the plain
-  words "colour" and "size", with no warning.
 - **Should a comment always need a space after its `#`?** It doesn't at the start of a line, so an entry
   such as `#1 rated,` is skipped if it begins a later line of a list.
 - **Will the sheet be opened in a spreadsheet, or piped?** It's taken to be a file for an importer. So
@@ -38,6 +36,7 @@
 4. No group exceeds its size limit without being reported.
 5. If a search can still reach two groups, I'm told that those groups overlap.
 6. A trace shows what the sheet really does with that search.
+7. A choice between bars never quietly turns the name of a list above it into a word.
 
 ## Other rules that a user would notice
 - In the sheet, groups keep the file's order. A group's keywords come first, then its own exclusions,
@@ -62,5 +61,7 @@
 - `#` starts a comment at the start of a line or when it stands alone, so `c#` and `#1` are words.
 - Names of groups and lists ignore case and spacing, and can't be used twice. A group needs at least
   one keyword.
+- A choice is refused if it's a complete list's name, ignoring case and spacing. That name is still a
+  word outside braces, in a longer choice, above the list and in the list's own entries.
 - Braces stand for whole words, so `{colour}s` is refused. A combination with no words is skipped.
 - Only the first mistake in a file is reported.

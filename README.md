@@ -61,7 +61,8 @@ The exit code is 0 if all is well or there are only overlaps, 1 if a group is ov
 
 A group's lines are indented. In a pattern, `{colour}` is each entry of a list, `{buy|order}` is each
 of those choices, and a `?` before the closing brace, or an empty choice, also lets the part be left
-out. Choices are always plain words, so for an optional list write `{colour?}` and not `{colour|}`.
+out. Choices are always plain words, so one that's just the name of a list above it is refused. For an
+optional list write `{colour?}`, and to join two lists write `list unwanted = {rivals}, {junk}`.
 Matching ignores case, and is otherwise literal: "shoe" doesn't match "shoes".
 
 ## What to expect

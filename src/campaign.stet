@@ -24,20 +24,20 @@ type Settings { priority: Int? = none, limit: Size? = none, exclusions: List<Key
 type Draft { name: Text, line: Int, settings: Settings = Settings {}, keywords: List<Keyword> = [] }
 
 // A list whose latest line ended with a comma. No pattern can use it until it's complete.
-type OpenList { key: Text, phrases: List<Phrase> = [] }
+type OpenList { name: Text, phrases: List<Phrase> = [] }
 
 type Reader {
   name: Text? = none,
   defaults: Settings = Settings {},
   drafts: Map<Text, Draft> = Map(),  // by `unicode.name_key` of the group's name
-  lists: Lists = Map(),
+  lists: Lists,
   open_list: OpenList? = none,
   samples: List<List<Word>> = [],
   vocabulary: Vocabulary,
 }
 
 pub fn parse(text: Str) -> Campaign {
-  var reader = Reader { vocabulary: Vocabulary() }
+  var reader = Reader { lists: Lists(), vocabulary: Vocabulary() }
   for index, line in text.trim_prefix("\u{feff}").lines() {
     reader.read_line(line, index + 1) catch e {
       message = match e {
@@ -146,12 +146,11 @@ fn Reader.start_list(edit self, text: Str) {
     fail BadLine { message: "a list's name can't contain punctuation" }
   }
 
-  key = pattern.list_key(name)
-  if @lists.has(key) {
+  if @lists.has(name) {
     fail BadLine { message: "there's already a list called \"{name}\"" }
   }
 
-  @add_entries(OpenList { key }, entries)
+  @add_entries(OpenList { name }, entries)
 }
 
 fn Reader.add_entries(edit self, take list: OpenList, entries: Str) {
@@ -159,7 +158,7 @@ fn Reader.add_entries(edit self, take list: OpenList, entries: Str) {
     list.phrases.append(pattern.expand(entry, @lists, edit @vocabulary))
   }
 
-  if entries.ends_with(",") { @open_list = list } else { @lists[list.key] = list.phrases }
+  if entries.ends_with(",") { @open_list = list } else { @lists.add(list.name, list.phrases) }
 }
 
 fn Reader.start_group(edit self, name: Str, line: Int) {
@@ -198,7 +197,8 @@ fn Reader.settings(self, is_indented: Bool) -> edit Settings fails BadLine {
 
 fn Reader.finish(take self) -> Campaign {
   if @open_list is some(list) {
-    fail Mistake { line: none, message: "the list \"{list.key}\" ends with a comma" }
+    key = pattern.list_key(list.name)
+    fail Mistake { line: none, message: "the list \"{key}\" ends with a comma" }
   }
 
   name = @name else fail Mistake { line: none, message: "expected a line such as: campaign Shoes" }

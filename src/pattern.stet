@@ -5,10 +5,25 @@ import ./vocabulary { Vocabulary, is_punctuation }
 
 pub type Phrase = List<Word>
 
-// The word lists, by `list_key` of their names.
-pub type Lists = Map<Text, List<Phrase>>
+// The word lists that are complete.
+pub type Lists {
+  entries: Map<Text, List<Phrase>>,  // by `list_key` of the list's name
+  names: Map<Text, Text>,            // as they were written, by `choice_key`
+}
+
+pub fn Lists.new() -> Lists { Lists { entries: Map(), names: Map() } }
+
+pub fn Lists.has(self, name: Str) -> Bool { @entries.has(list_key(name)) }
+
+pub fn Lists.add(edit self, name: Str, take phrases: List<Phrase>) {
+  @entries[list_key(name)] = phrases
+  @names[choice_key(name)] = name
+}
 
 pub fn list_key(name: Str) -> Text { unicode.name_key(unicode.words(name).join(" ")) }
+
+// `list_key` tells a Turkish capital I from a plain i, but as words they're the same.
+fn choice_key(choice: Str) -> Text { list_key(choice).replace("i\u{307}", "i") }
 
 pub type PatternError =
   | no_words
@@ -16,6 +31,7 @@ pub type PatternError =
   | unclosed_brace
   | joined_brace
   | unknown_list(Text)
+  | list_as_choice(Text)
   | bad_character(Char)
   | bad_start(Text)
 
@@ -26,6 +42,8 @@ pub fn PatternError.message(self) -> Text {
     :unclosed_brace => "a \{ is never closed"
     :joined_brace => "braces stand for whole words, so put spaces around them"
     :unknown_list(name) => "no list called \"{name}\" is defined above this line"
+    :list_as_choice(name) => "\"{name}\" is a list, so it can't be a choice: write \{{name}} in a "
+      + "pattern of its own, or \{{name}?} to make it optional, or rename the list if you meant the word"
     :bad_character(c) => "a keyword can't contain {c}"
     :bad_start(word) => "\"{word}\" starts with a sign, which an upload would take for an operator"
   }
@@ -84,9 +102,15 @@ fn read_choices(inside: Str, lists: Lists, edit vocabulary: Vocabulary) -> List<
   body = inside.trim_suffix("?")
   var choices: List<Phrase> = if inside.ends_with("?") { [[]] } else { [] }
   if body.has('|') {
-    for choice in body.split('|') { choices.push(read_words(choice, edit vocabulary)) }
+    for choice in body.split('|') {
+      if lists.names.get(choice_key(choice)) is some(name) {
+        fail PatternError.list_as_choice(name)
+      }
+
+      choices.push(read_words(choice, edit vocabulary))
+    }
   } else {
-    choices.extend(lists.get(list_key(body)) else fail PatternError.unknown_list(body))
+    choices.extend(lists.entries.get(list_key(body)) else fail PatternError.unknown_list(body))
   }
 
   choices

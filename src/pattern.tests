@@ -1,6 +1,6 @@
 fn expanded(pattern: Str) -> Text {
   var vocabulary = Vocabulary(), lists = Lists()
-  lists["colour"] = [vocabulary.search("red"), vocabulary.search("navy blue")]
+  lists.add("colour", [vocabulary.search("red"), vocabulary.search("navy blue")])
   expand(pattern, lists, edit vocabulary).map(phrase => vocabulary.spell(phrase)).join(", ")
 }
 
@@ -15,6 +15,11 @@ test "a part may be optional, but a phrase is never empty" {
   expect expanded(`{colour?} shoes`) == "shoes, red shoes, navy blue shoes"
   expect expanded(`{buy|} shoes`) == "buy shoes, shoes"
   expect expanded(`{a|b?} {c|}`) == "c, a c, a, b c, b"
+}
+
+test "a list's name is a word anywhere but as a whole choice" {
+  expect expanded(`colour {colour chart|colours}`) == "colour colour chart, colour colours"
+  expect expanded(each(`{colour|} shoes`, `{size| COLOUR ?}`)) fails :list_as_choice("colour")
 }
 
 test "a mistake in a pattern is refused" {
