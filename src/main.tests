@@ -260,3 +260,79 @@ test "a list's name beside an empty choice is refused, however it's typed" with 
     expect refusal().starts_with(`keywords: in:4: "shoe colour" is a list`)
   })
 }
+
+test "a comment whose # touches its first word is refused" with scenarios {
+  text = """
+    campaign Shop
+    group Shoes
+      any-order shoes
+      exclude any-order free #junk traffic
+    search free shoes
+    """
+  with_campaign(text, () => {
+    expect refusal()
+      == `keywords: in:4: "#junk" can't be in a keyword: put a space after the # to start a comment, `
+        + "or leave the # out\n"
+  })
+}
+
+test "a list's entry that would be taken for a comment is refused" with scenarios {
+  text = """
+    campaign Shop
+    list boast = best,
+      #1 rated,
+      top
+    group Shoes
+      exact \{boast} shoes
+    """
+  with_campaign(text, () => {
+    expect refusal()
+      == "keywords: in:3: this could be an entry or a comment: put it after another entry on the "
+        + "same line, or put a space after the # to start a comment\n"
+  })
+}
+
+test "lists' names and # are read as words, names and comments wherever that's clear"
+    with scenarios {
+  text = """
+    campaign Shop
+    list rivals = nike, adidas
+    list junk = free, jobs
+    list unwanted = \{rivals}, \{junk}
+    list shoes = \{shoes|trainers}
+    #1 is a comment here
+    list boast = best, #1 rated,
+      #cheapest,
+      top
+    group Shoes #main
+      any-order \{shoes} # the broad one
+      #exact sandals
+      exclude any-order \{unwanted}
+    group Books
+      priority 1
+      exact \{boast} c# books
+      exact \{junk shop|rivals guide} books
+    search free shoes
+    search #1 rated c# books
+    search #new trainers
+    """
+  with_campaign(text, () => {
+    expect run_command("in") == CommandResult {
+      exit_code: 0,
+      stdout: """
+        Group        Priority  Keywords  Exclusions  Rows  Limit  Dropped  Added
+        Shoes #main         0         2           4     6      -        0      0
+        Books               1         5           0     5      -        0      0
+
+        Sample searches
+          "free shoes" -> no ad
+            Shoes #main: matches any-order "shoes", blocked by its own any-order "free"
+          "#1 rated c# books" -> Books
+            Books: matches exact "#1 rated c# books"
+          "#new trainers" -> Shoes #main
+            Shoes #main: matches any-order "trainers"
+
+        """,
+    }
+  })
+}
