@@ -138,3 +138,55 @@ test "a choice can't be a list's name in the other case, in any alphabet" {
     }
   }
 }
+
+// What may come right after a #: each visible ASCII character, a letter, and digits of other kinds.
+fn after_hash() -> Char {
+  each(List.filled_by(94, at => Char(u8('!' + at))) + "\u{e9}\u{661}\u{b2}\u{ff11}".char_list())
+}
+
+// The words of the first group's keywords and exclusions, or else the line that's refused.
+fn reading(lines: Str) -> Text {
+  source = parse("campaign A\n{lines}") catch e { return "refused at {e.line else 0}" }
+  group = source.groups[0]
+  (group.keywords + group.exclusions)
+    .map(keyword => source.vocabulary.spell(keyword.words))
+    .join(", ")
+}
+
+test "anywhere in a pattern, a word only begins with # if a digit from 0 to 9 is next" {
+  (lines, line, words) = each(
+    ("group B\n exact % b", 3, "% b"),
+    ("group B\n exact a\u{a0}%", 3, "a %"),
+    ("group B\n exact a\n exclude phrase b\t%", 4, "a, b %"),
+    ("exclude exact %\ngroup B\n exact a", 2, "a, %"),
+    ("group B\n exact \{%|a} \{b|%}", 3, "% b, % %, a b, a %"),
+    ("group B\n exact \{a|b %?} %", 3, "%, a %, b % %"),
+    ("list c =%,%\ngroup B\n exact \{c}", 2, "%, %"),
+    ("list c = a,\n b, %\ngroup B\n exact \{c}", 3, "a, b, %"),
+  )
+  next = after_hash()
+  word = "#{next}x"
+  expect reading(lines.replace("%", word))
+    == if next is '0'..='9' { words.replace("%", word) } else { "refused at {line}" }
+}
+
+test "a # that's neither a comment nor part of a word is refused" {
+  expect reading(each("group B\n exact \{a|#}", "\nlist c = a, #, b", "\nlist c = a,#"))
+    == "refused at 3"
+}
+
+test "a line that begins with # is a comment, unless it could be a list's next entry" {
+  indent = each("", " ", "\t", "\u{a0}")
+  next = after_hash()
+  line = "{indent}#{next} b,\n"
+  group = "group B\n exact \{c}\n"
+  expect reading("{line}list c = a\n{line}{group}{line}") == "a"
+  expect reading("list c = a,\n\n # note\n{line} d\n{group}")
+    == if indent != "" and next is '0'..='9' { "refused at 5" } else { "a, d" }
+}
+
+test "a name or a sample search may begin with #" {
+  source = parse("campaign #a\nlist #b = c\ngroup #d\n exact \{#b}\nsearch #e")
+  expect (source.name, source.groups[0].name) == ("#a", "#d")
+  expect source.samples.map(search => source.vocabulary.spell(search)) == ["#e"]
+}
