@@ -19,8 +19,6 @@
 - **May a list's entry be empty?** It's taken not to be, so with `list verb = {buy|}`, `{verb} shoes`
   gives only "buy shoes", and it takes `{verb?}` to get "shoes" too. Otherwise a list could make a
   keyword broader than its pattern shows.
-- **Should a comment always need a space after its `#`?** It doesn't at the start of a line, so an entry
-  such as `#1 rated,` is skipped if it begins a later line of a list.
 - **Will the sheet be opened in a spreadsheet, or piped?** It's taken to be a file for an importer. So
   a group called `=1+1` or `-20% off` is written as it is, and with `--out /dev/stdout` the report
   follows the sheet in the same stream.
@@ -58,7 +56,9 @@
 - Control characters and other invisible ones are refused, in `--search` and anywhere in the file, even
   in a comment. A joiner or a variation selector is allowed, as Persian and emoji need, unless it
   follows a space, an ASCII character, or a Latin, Greek or Cyrillic letter.
-- `#` starts a comment at the start of a line or when it stands alone, so `c#` and `#1` are words.
+- A name or a sample search may have any word that begins with `#`. A `#` that touches a brace, a bar or
+  a comma doesn't stand alone, so in a pattern it's refused. While a list waits for its next entry, a
+  line such as `#1 rated` is still a comment if it isn't indented.
 - Names of groups and lists ignore case and spacing, and can't be used twice. A group needs at least
   one keyword.
 - A choice is refused if it's a complete list's name, ignoring case and spacing. That name is still a

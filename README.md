@@ -65,6 +65,11 @@ out. Choices are always plain words, so one that's just the name of a list above
 optional list write `{colour?}`, and to join two lists write `list unwanted = {rivals}, {junk}`.
 Matching ignores case, and is otherwise literal: "shoe" doesn't match "shoes".
 
+A `#` starts a comment at the start of a line, or where it stands alone. In a pattern, `c#` and `#1` are
+words, but a word that begins with `#` is refused unless a digit from 0 to 9 comes next. So a hashtag
+can't be a keyword. An entry such as `#1 rated` is refused at the start of a list's later line, where it
+looks like a comment, so put it after another entry on the same line.
+
 ## What to expect
 
 - The sheet is a UTF-8 CSV file with the columns Campaign, Ad Group, Keyword and Criterion Type. The

@@ -58,10 +58,17 @@ fn Reader.read_line(edit self, line: Str, number: Int) {
     fail BadLine { message: "the line has an invisible character, U+{Int(c).hex(4).upper_ascii()}" }
   }
 
+  (indent, unindented) = unicode.split_prefix_where(line, c => c.is_space())
+  is_indented = not indent.is_empty()
+  if @open_list is not none and is_indented and pattern.starts_with_rank(unindented) {
+    fail BadLine {
+      message: "this could be an entry or a comment: put it after another entry on the same line, "
+        + "or put a space after the # to start a comment",
+    }
+  }
+
   content = unicode.trim(without_comment(line))
   if content.is_empty() { return }
-  (indent, _) = unicode.split_prefix_where(line, c => c.is_space())
-  is_indented = not indent.is_empty()
   if @open_list.take() is some(list) {
     if not is_indented { fail BadLine { message: "the list above ends with a comma" } }
     return @add_entries(list, content)

@@ -34,6 +34,7 @@ pub type PatternError =
   | list_as_choice(Text)
   | bad_character(Char)
   | bad_start(Text)
+  | hashtag(Text)
 
 pub fn PatternError.message(self) -> Text {
   match self {
@@ -46,6 +47,9 @@ pub fn PatternError.message(self) -> Text {
       + "pattern of its own, or \{{name}?} to make it optional, or rename the list if you meant the word"
     :bad_character(c) => "a keyword can't contain {c}"
     :bad_start(word) => "\"{word}\" starts with a sign, which an upload would take for an operator"
+    :hashtag(word) =>
+      "\"{word}\" can't be in a keyword: put a space after the # to start a comment, "
+        + "or leave the # out"
   }
 }
 
@@ -123,6 +127,10 @@ fn read_words(text: Str, edit vocabulary: Vocabulary) -> Phrase {
     }
 
     if word[0] is '-' | '+' | '=' | '@' { fail PatternError.bad_start(word) }
+    if word[0] == '#' and not starts_with_rank(word) { fail PatternError.hashtag(word) }
     vocabulary.word(word)
   })
 }
+
+// A rank, such as #1, is the only kind of word that begins with #.
+pub fn starts_with_rank(text: Str) -> Bool { text.bytes is ['#', '0'..='9', ..] }
