@@ -336,3 +336,29 @@ test "lists' names and # are read as words, names and comments wherever that's c
     }
   })
 }
+
+const digits = "campaign Shop\nlist digit = 0, 1, 2, 3, 4, 5, 6, 7, 8, 9\n"
+const million = `{digit} {digit} {digit} {digit} {digit} {digit}`
+
+test "a pattern that takes the file over 5,000,000 combinations is refused" with scenarios {
+  (lines, line) = each(
+    ("  exact \{a|b|c|d?} {million}", 4),
+    ("  limit 20000\n  exact part \{digit} \{digit} {million}", 5),
+  )
+  with_campaign("{digits}group Parts\n{lines}\n", () => {
+    expect refusal()
+      == "keywords: in:{line}: this line takes the file over its limit of 5,000,000 combinations: "
+        + "use fewer or shorter lists, or split the campaign into several files\n"
+  })
+}
+
+test "a group is refused if the exclusions at the top take the file over the limit" with scenarios {
+  groups = ["One", "Two", "Three", "Four", "Five", "Six"].map(
+    name => "group {name}\n  exact {name.lower_ascii()} parts\n"
+  )
+  with_campaign("{digits}exclude exact {million}\n{groups.join("")}", () => {
+    expect refusal()
+      == "keywords: in:12: the exclusions at the top count again for this group, and take the file "
+        + "over its limit of 5,000,000 combinations: exclude less there, or use fewer groups\n"
+  })
+}
