@@ -37,6 +37,11 @@ type Reader {
 }
 
 pub fn parse(text: Str) -> Campaign {
+  // However it's written, a file never swamps the rest of the program.
+  claim if succeeds {
+    result.groups.sum(group => group.keywords.size + group.exclusions.size) <= 5_000_000
+  }
+
   var reader = Reader { lists: Lists(), vocabulary: Vocabulary() }
   for index, line in text.trim_prefix("\u{feff}").lines() {
     reader.read_line(line, index + 1) catch e {
