@@ -22,9 +22,6 @@
 - **Will the sheet be opened in a spreadsheet, or piped?** It's taken to be a file for an importer. So
   a group called `=1+1` or `-20% off` is written as it is, and with `--out /dev/stdout` the report
   follows the sheet in the same stream.
-- **Should an expansion or a run have a limit?** Neither has. A pattern that's too large for memory ends
-  the run without its line or group being named, and a campaign that's built to be a puzzle could still
-  take exponential time. Giving up on an exclusion would bound that, and leave more overlaps.
 
 ## Rules that must always hold
 1. An added exclusion never blocks a search unless a higher-priority group accepts it.
@@ -35,6 +32,7 @@
 5. If a search can still reach two groups, I'm told that those groups overlap.
 6. A trace shows what the sheet really does with that search.
 7. A choice between bars never quietly turns the name of a list above it into a word.
+8. A file with too many combinations is refused at the line that takes it over.
 
 ## Other rules that a user would notice
 - In the sheet, groups keep the file's order. A group's keywords come first, then its own exclusions,
@@ -64,4 +62,6 @@
 - A choice is refused if it's a complete list's name, ignoring case and spacing. That name is still a
   word outside braces, in a longer choice, above the list and in the list's own entries.
 - Braces stand for whole words, so `{colour}s` is refused. A combination with no words is skipped.
+- A list gives a pattern one choice for each of its phrases, repeats included. So `list verb = {buy|}`
+  counts two combinations where it's written, and `{verb}` then has one choice.
 - Only the first mistake in a file is reported.

@@ -70,6 +70,12 @@ words, but a word that begins with `#` is refused unless a digit from 0 to 9 com
 can't be a keyword. An entry such as `#1 rated` is refused at the start of a list's later line, where it
 looks like a comment, so put it after another entry on the same line.
 
+A file may have 5,000,000 combinations in all. A pattern has the product of its parts' numbers of
+choices, where a `?` adds one choice, and repeats and combinations with no words count. Every list
+entry, keyword and exclusion is added up in the file's order, and the exclusions above the first group
+count again at each `group` line after the first. The first line that takes the total over is refused
+before it's expanded. This limit doesn't bound the added exclusions or the running time.
+
 ## What to expect
 
 - The sheet is a UTF-8 CSV file with the columns Campaign, Ad Group, Keyword and Criterion Type. The
@@ -80,8 +86,8 @@ looks like a comment, so put it after another entry on the same line.
   that the lower one lacks, so that giving way would lose a search that no higher group accepts. The
   report says which, with an example, in which `*` is any other word. To separate them, give them
   different priorities, or give the lower group the same exclusion.
-- A million keywords in a few nested groups take 5 to 25 seconds, and about 1 GB of memory. Nothing
-  but memory limits an expansion, and running out of it ends the program with 102.
+- A million keywords in a few nested groups take 5 to 25 seconds, and about 1 GB of memory. Running
+  out of memory ends the program with 102.
 - Some campaigns are slower, since their time grows with the square of their size or faster. Each of
   these takes 10 to 20 seconds: 400 groups that share 2,000 exclusions, two groups of 10,000 keywords
   that have to be compared pair by pair, and 100 groups that all use and exclude the same 30 words.

@@ -1,5 +1,6 @@
 // Reads a campaign file, whose format is in README.md.
 import unicode
+import ./budget { Budget, Limit, max_combinations }
 import ./group { Group }
 import ./keyword { Keyword, Match, Word }
 import ./pattern { Lists, PatternError, Phrase }
@@ -34,15 +35,17 @@ type Reader {
   open_list: OpenList? = none,
   samples: List<List<Word>> = [],
   vocabulary: Vocabulary,
+  budget: Budget,
+  shared_combinations: Size = 0,  // those of the exclusions above the first group
 }
 
-pub fn parse(text: Str) -> Campaign {
+pub fn parse(text: Str, limit: Limit = max_combinations) -> Campaign {
   // However it's written, a file never swamps the rest of the program.
   claim if succeeds {
     result.groups.sum(group => group.keywords.size + group.exclusions.size) <= 5_000_000
   }
 
-  var reader = Reader { lists: Lists(), vocabulary: Vocabulary() }
+  var reader = Reader { lists: Lists(), vocabulary: Vocabulary(), budget: Budget(limit) }
   for index, line in text.trim_prefix("\u{feff}").lines() {
     reader.read_line(line, index + 1) catch e {
       message = match e {
@@ -94,10 +97,7 @@ fn Reader.read_line(edit self, line: Str, number: Int) {
       set_once(edit @settings(is_indented).priority, priority, "the priority")
     }
     "limit" => set_once(edit @settings(is_indented).limit, read_limit(rest), "the limit")
-    "exclude" => {
-      exclusions = @read_keywords(rest)
-      @settings(is_indented).exclusions.append(exclusions)
-    }
+    "exclude" => @add_exclusions(rest, is_indented)
     else => {
       if match_labeled(directive) is none {
         fail BadLine { message: "a line can't start with \"{directive}\"" }
@@ -147,7 +147,18 @@ fn Reader.read_keywords(edit self, text: Str) -> List<Keyword> {
   (label, written) = first_word(text)
   kind = match_labeled(label)
     else fail BadLine { message: "expected exact, phrase or any-order, and then a pattern" }
-  pattern.expand(written, @lists, edit @vocabulary).map(words => Keyword { kind, words })
+  @expand([written]).map(words => Keyword { kind, words })
+}
+
+fn Reader.expand(edit self, patterns: [Str]) -> List<Phrase> {
+  pattern.expand(patterns, @lists, edit @vocabulary, edit @budget)
+}
+
+fn Reader.add_exclusions(edit self, text: Str, is_indented: Bool) {
+  spent_before = @budget.spent
+  exclusions = @read_keywords(text)
+  if @drafts.is_empty() { @shared_combinations += @budget.spent - spent_before }
+  @settings(is_indented).exclusions.append(exclusions)
 }
 
 fn Reader.start_list(edit self, text: Str) {
@@ -166,10 +177,7 @@ fn Reader.start_list(edit self, text: Str) {
 }
 
 fn Reader.add_entries(edit self, take list: OpenList, entries: Str) {
-  for entry in entries.trim_suffix(",").split(',') {
-    list.phrases.append(pattern.expand(entry, @lists, edit @vocabulary))
-  }
-
+  list.phrases.append(@expand(entries.trim_suffix(",").split(',').list()))
   if entries.ends_with(",") { @open_list = list } else { @lists.add(list.name, list.phrases) }
 }
 
@@ -177,6 +185,14 @@ fn Reader.start_group(edit self, name: Str, line: Int) {
   key = unicode.name_key(name)
   if @drafts.has(key) {
     fail BadLine { message: "there's already a group called \"{name}\"" }
+  }
+
+  // Each group gets a copy of the shared exclusions. The first copy was counted as they were read.
+  if not @drafts.is_empty() and not @budget.spend(@shared_combinations) {
+    fail BadLine {
+      message: "the exclusions at the top count again for this group, and take the file over its "
+        + "limit of {@budget.limit.with_commas()} combinations: exclude less there, or use fewer groups",
+    }
   }
 
   @drafts[key] = Draft { name, line }

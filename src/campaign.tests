@@ -190,3 +190,12 @@ test "a name or a sample search may begin with #" {
   expect (source.name, source.groups[0].name) == ("#a", "#d")
   expect source.samples.map(search => source.vocabulary.spell(search)) == ["#e"]
 }
+
+test "a file may have exactly 5,000,000 combinations, even if nearly all have no words" {
+  // Each of 1,000 groups counts 4,999 for the exclusion, and one for its keyword.
+  groups = List.filled_by(1000, number => "group {number}\n exact a\n").join("")
+  text = "campaign A\nexclude exact \{b{"|".repeat(4997)}?}\n{groups}"
+  expect mistake(text + "search c\nsearch d") == "none"
+  expect mistake(text + each(" exact c", " exclude exact c", "list c = d"))
+    .starts_with("2003: this line takes the file over its limit of 5,000,000 combinations")
+}

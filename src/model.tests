@@ -48,10 +48,16 @@ type Author {
   text: Text = "campaign C\n",
   lists: Map<Text, List<Text>> = Map(),  // the complete ones, by name
   slips: List<Slip> = [],
+  combinations: List<Int> = [],  // the line of each one in the file
+  shared_combinations: Int = 0,
 }
 
-// Notes a slip in the line that's being written.
-fn Author.slip(edit self, hint: Str) { @slips.push(Slip { line: @text.count("\n") + 1, hint }) }
+// The line that's being written.
+fn Author.line(self) -> Int { @text.count("\n") + 1 }
+
+fn Author.slip(edit self, hint: Str) { @slips.push(Slip { line: @line(), hint }) }
+
+fn Author.count(edit self, combinations: Int) { @combinations.grow_by(combinations, @line()) }
 
 fn Author.retyped(edit self, words: Str) -> Text {
   space = [" ", "  ", "\t", "\u{a0}"][@rng.below(4)]
@@ -96,6 +102,7 @@ fn Author.pattern(edit self, most_parts: Int) -> Pattern {
     phrases = phrases.flat_map(start => part.phrases.map(end => Text("{start} {end}".trim())))
   }
 
+  @count(phrases.size)
   Pattern { text, phrases: phrases.filter(phrase => not phrase.is_empty()) }
 }
 
@@ -141,10 +148,14 @@ fn Author.write_top(edit self) -> Ad {
   for _ in 0..@rng.below(3) { @write_list() }
   priority = @write_setting("priority", @rng.below(4) - 1) else 0
   limit = @write_setting("limit", @rng.below(12))
-  Ad { ..plain, priority, limit, exclusions: @write_terms("exclude ", @rng.below(4) - 1) }
+  in_lists = @combinations.size
+  exclusions = @write_terms("exclude ", @rng.below(4) - 1)
+  @shared_combinations = @combinations.size - in_lists
+  Ad { ..plain, priority, limit, exclusions }
 }
 
 fn Author.write_group(edit self, name: Str, top: Ad) -> Ad {
+  if @text.contains("\ngroup ") { @count(@shared_combinations) }
   @text += "group {name}\n"
   priority = @write_setting(" priority", @rng.below(4) - 1) else top.priority
   limit = @write_setting(" limit", @rng.below(8)) else top.limit
@@ -161,8 +172,14 @@ test "a file is refused at its first slip, and otherwise means just what was wri
     author.write_group("G{number}", top)
   })
 
-  source = campaign.parse(author.text) catch e {
-    expect e.line == author.slips.first()?.line
+  total = author.combinations.size
+  limit = each(total, total - 1, author.rng.below(total))
+  if author.combinations.get(limit) is some(line) {
+    author.slips.push(Slip { line, hint: "limit of {limit.with_commas()} combinations" })
+  }
+
+  source = campaign.parse(author.text, limit) catch e {
+    expect e.line == author.slips.map(slip => slip.line).min()
     expect author.slips.any(slip => slip.line == e.line and e.message.contains(slip.hint))
     return
   }

@@ -1,5 +1,6 @@
 // Expands a pattern, such as `{buy|order} {colour?} shoes`, into the phrases that it stands for.
 import unicode
+import ./budget { Budget, Limit }
 import ./keyword { Word }
 import ./vocabulary { Vocabulary, is_punctuation }
 
@@ -7,8 +8,8 @@ pub type Phrase = List<Word>
 
 // The word lists that are complete.
 pub type Lists {
-  entries: Map<Text, List<Phrase>>,  // by `list_key` of the list's name
-  names: Map<Text, Text>,            // as they were written, by `choice_key`
+  entries: Map<Text, Frozen<List<Phrase>>>,  // by `list_key` of the list's name
+  names: Map<Text, Text>,                    // as they were written, by `choice_key`
 }
 
 pub fn Lists.new() -> Lists { Lists { entries: Map(), names: Map() } }
@@ -16,7 +17,7 @@ pub fn Lists.new() -> Lists { Lists { entries: Map(), names: Map() } }
 pub fn Lists.has(self, name: Str) -> Bool { @entries.has(list_key(name)) }
 
 pub fn Lists.add(edit self, name: Str, take phrases: List<Phrase>) {
-  @entries[list_key(name)] = phrases
+  @entries[list_key(name)] = Frozen.of(phrases)
   @names[choice_key(name)] = name
 }
 
@@ -27,7 +28,7 @@ fn choice_key(choice: Str) -> Text { list_key(choice).replace("i\u{307}", "i") }
 
 pub type PatternError =
   | no_words
-  | too_many
+  | too_many(Limit)
   | unclosed_brace
   | joined_brace
   | unknown_list(Text)
@@ -39,7 +40,8 @@ pub type PatternError =
 pub fn PatternError.message(self) -> Text {
   match self {
     :no_words => "expected at least one word"
-    :too_many => "the pattern has too many combinations to count"
+    :too_many(limit) => "this line takes the file over its limit of {limit.with_commas()} "
+      + "combinations: use fewer or shorter lists, or split the campaign into several files"
     :unclosed_brace => "a \{ is never closed"
     :joined_brace => "braces stand for whole words, so put spaces around them"
     :unknown_list(name) => "no list called \"{name}\" is defined above this line"
@@ -53,44 +55,81 @@ pub fn PatternError.message(self) -> Text {
   }
 }
 
+// One part of a pattern. It shares a list's entries, so that reading it takes no time or memory to
+// speak of, however long the list is.
+type Slot { choices: Frozen<List<Phrase>>, is_optional: Bool = false }
+
+fn Slot.size(self) -> Int {
+  @choices.value.size + if @is_optional { 1 } else { 0 }
+}
+
+// Leaving the part out comes first.
+fn Slot.choice(self, number: Int) -> [Word] {
+  if not @is_optional { return @choices.value[number] }
+  if number == 0 { [] } else { @choices.value[number - 1] }
+}
+
+// A pattern that has been read, and whose combinations have been taken from the budget.
+type Pattern { slots: List<Slot>, count: Size }
+
+// Returns the phrases of a line's patterns. None is expanded until all are known to fit the budget.
+pub fn expand(
+  line: [Str],
+  lists: Lists,
+  edit vocabulary: Vocabulary,
+  edit budget: Budget,
+) -> List<Phrase> {
+  var patterns = List<Pattern>()
+  for text in line {
+    slots = read_slots(text, lists, edit vocabulary)
+    count = combination_count(slots) else fail PatternError.too_many(budget.limit)
+    if not budget.spend(count) { fail PatternError.too_many(budget.limit) }
+    if slots.all(slot => slot.choices.value.all(choice => choice.is_empty())) {
+      fail PatternError.no_words
+    }
+
+    patterns.push(Pattern { slots, count })
+  }
+
+  var phrases = List<Phrase>()
+  for pattern in patterns { phrases.append(pattern.phrases()) }
+  phrases
+}
+
 // Returns every way of filling in the pattern that leaves at least one word. The last choice in the
 // pattern varies fastest.
-pub fn expand(pattern: Str, lists: Lists, edit vocabulary: Vocabulary) -> List<Phrase> {
-  slots = read_slots(pattern, lists, edit vocabulary)
-  count = combination_count(slots) else fail PatternError.too_many
-
-  // Asking for the room first stops a pattern that's far too large before it fills the memory.
+fn Pattern.phrases(self) -> List<Phrase> {
   var phrases = List<Phrase>()
-  phrases.reserve(count)
-  for number in 0..count {
-    var phrase = Phrase(), stride = count
-    for choices in slots {
-      stride /= choices.size
-      phrase.extend(choices[number / stride % choices.size])
+  phrases.reserve(@count)
+  for number in 0..@count {
+    var phrase = Phrase(), stride = @count
+    for slot in @slots {
+      stride /= slot.size()
+      phrase.extend(slot.choice(number / stride % slot.size()))
     }
 
     if not phrase.is_empty() { phrases.push(phrase) }
   }
 
-  if phrases.is_empty() { fail PatternError.no_words }
   phrases
 }
 
-fn combination_count(slots: [List<Phrase>]) -> Size? {
+// Returns none if there are too many to count.
+fn combination_count(slots: [Slot]) -> Size? {
   var count: Size = 1
-  for choices in slots { count = try Size.of(try count.checked_mul(choices.size)) }
+  for slot in slots { count = try Size.of(try count.checked_mul(slot.size())) }
   count
 }
 
 // Returns the choices for each part of the pattern. Plain words are a part with a single choice.
-fn read_slots(pattern: Str, lists: Lists, edit vocabulary: Vocabulary) -> List<List<Phrase>> {
-  var slots = List<List<Phrase>>(), rest = pattern
+fn read_slots(pattern: Str, lists: Lists, edit vocabulary: Vocabulary) -> List<Slot> {
+  var slots = List<Slot>(), rest = pattern
   loop {
     (plain, opened) = rest.cut('{')
-    slots.push([read_words(plain, edit vocabulary)])
+    slots.push(Slot { choices: Frozen.of([read_words(plain, edit vocabulary)]) })
     braced = opened else return slots
     (inside, some(after)) = braced.cut('}') else fail PatternError.unclosed_brace
-    if not (is_gap(plain.char_list().last()) and is_gap(after.char_list().first())) {
+    if not (is_gap(plain.char_list().last()) and is_gap(after.chars.first())) {
       fail PatternError.joined_brace
     }
 
@@ -102,22 +141,20 @@ fn read_slots(pattern: Str, lists: Lists, edit vocabulary: Vocabulary) -> List<L
 fn is_gap(neighbor: Char?) -> Bool { neighbor?.is_space() else true }
 
 // Reads what's between braces: a list's name or `a|b`, with a ? after it if it may be left out.
-fn read_choices(inside: Str, lists: Lists, edit vocabulary: Vocabulary) -> List<Phrase> {
+fn read_choices(inside: Str, lists: Lists, edit vocabulary: Vocabulary) -> Slot {
   body = inside.trim_suffix("?")
-  var choices: List<Phrase> = if inside.ends_with("?") { [[]] } else { [] }
-  if body.has('|') {
-    for choice in body.split('|') {
-      if lists.names.get(choice_key(choice)) is some(name) {
-        fail PatternError.list_as_choice(name)
-      }
-
-      choices.push(read_words(choice, edit vocabulary))
-    }
-  } else {
-    choices.extend(lists.entries.get(list_key(body)) else fail PatternError.unknown_list(body))
+  is_optional = inside.ends_with("?")
+  if not body.has('|') {
+    entries = lists.entries.get(list_key(body)) else fail PatternError.unknown_list(body)
+    return Slot { choices: entries, is_optional }
   }
 
-  choices
+  choices = body.split('|').map(choice => {
+    if lists.names.get(choice_key(choice)) is some(name) { fail PatternError.list_as_choice(name) }
+    read_words(choice, edit vocabulary)
+  })
+
+  Slot { choices: Frozen.of(choices), is_optional }
 }
 
 fn read_words(text: Str, edit vocabulary: Vocabulary) -> Phrase {

@@ -1,7 +1,9 @@
 fn expanded(pattern: Str) -> Text {
-  var vocabulary = Vocabulary(), lists = Lists()
+  var vocabulary = Vocabulary(), lists = Lists(), budget = Budget(5_000_000)
   lists.add("colour", [vocabulary.search("red"), vocabulary.search("navy blue")])
-  expand(pattern, lists, edit vocabulary).map(phrase => vocabulary.spell(phrase)).join(", ")
+  expand([pattern], lists, edit vocabulary, edit budget)
+    .map(phrase => vocabulary.spell(phrase))
+    .join(", ")
 }
 
 test "a pattern gives every combination of its choices" {
@@ -24,7 +26,7 @@ test "a list's name is a word anywhere but as a whole choice" {
 
 test "a mistake in a pattern is refused" {
   expect expanded(each("", " ", `{|}`)) fails :no_words
-  expect expanded(`{colour} `.repeat(each(57, 70))) fails :too_many
+  expect expanded(`{colour} `.repeat(each(23, 57, 70))) fails :too_many(5_000_000)
   expect expanded(`{colour shoes`) fails :unclosed_brace
   expect expanded(each(`{colour}s`, `non{colour}`, `{colour}{colour}`)) fails :joined_brace
   expect expanded(`{color} shoes`) fails :unknown_list("color")
