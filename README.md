@@ -94,11 +94,13 @@ before it's expanded. This limit doesn't bound the added exclusions or the runni
 
 ## What's proved, and what's tested
 
-The proofs start from the expanded groups, and hold for every campaign and every search. They take
+All but the first of the proofs start from the expanded groups. They hold for every campaign and every search. They take
 matching to mean what the table above says.
 
 **Proved**
 
+- A file that's accepted gives at most 5,000,000 keywords and exclusions in all its groups, before any
+  are dropped or added. Which line is refused, and that a file within the limit isn't, is only tested.
 - An added exclusion never takes a search from a group unless a higher-priority group accepts it.
   Each candidate goes through a proved check as the program runs, and is left out if it fails.
 - A search that a group accepted still reaches a group of at least that priority, and no group gains
@@ -134,7 +136,8 @@ matching to mean what the table above says.
 **Only tested**
 
 - Reading the file and the command line, expanding patterns, applying the settings at the top of the
-  file, and telling which spellings are the same word.
+  file, and telling which spellings are the same word. That includes refusing a list's name as a choice
+  and a misplaced `#`, and counting combinations.
 - That every redundant keyword is dropped, that exclusions are shortened, and the order of the rows.
 - The rest of the report: the summary, the keywords that no search can reach, how many ties are left
   out without `--verbose`, and that it has no other lines.

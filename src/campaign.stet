@@ -39,6 +39,13 @@ type Reader {
   shared_combinations: Size = 0,  // those of the exclusions above the first group
 }
 
+// The budget has been charged for every keyword and exclusion that the groups will have.
+spec fn Reader.is_counted(self) -> Bool {
+  own = @drafts.values().sum(draft => draft.keywords.size + draft.settings.exclusions.size)
+  own + max(@drafts.size, 1) * @defaults.exclusions.size <= @budget.spent
+    and @defaults.exclusions.size <= @shared_combinations
+}
+
 pub fn parse(text: Str, limit: Limit = max_combinations) -> Campaign {
   // However it's written, a file never swamps the rest of the program.
   claim if succeeds {
@@ -47,6 +54,8 @@ pub fn parse(text: Str, limit: Limit = max_combinations) -> Campaign {
 
   var reader = Reader { lists: Lists(), vocabulary: Vocabulary(), budget: Budget(limit) }
   for index, line in text.trim_prefix("\u{feff}").lines() {
+    invariant reader.is_counted()
+
     reader.read_line(line, index + 1) catch e {
       message = match e {
         BadLine(bad) => bad.message
@@ -61,6 +70,8 @@ pub fn parse(text: Str, limit: Limit = max_combinations) -> Campaign {
 }
 
 fn Reader.read_line(edit self, line: Str, number: Int) {
+  claim if succeeds and (old self).is_counted() { @is_counted() }
+
   // This covers comments and indentation too, where a lone CR would hide a line or indent it.
   if vocabulary.first_invisible(line) is some(c) {
     fail BadLine { message: "the line has an invisible character, U+{Int(c).hex(4).upper_ascii()}" }
@@ -224,6 +235,11 @@ fn Reader.settings(self, is_indented: Bool) -> edit Settings fails BadLine {
 }
 
 fn Reader.finish(take self) -> Campaign {
+  claim if succeeds and (old self).is_counted() {
+    result.groups.sum(group => group.keywords.size + group.exclusions.size)
+      <= (old self).budget.spent
+  }
+
   if @open_list is some(list) {
     key = pattern.list_key(list.name)
     fail Mistake { line: none, message: "the list \"{key}\" ends with a comma" }

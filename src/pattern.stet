@@ -79,8 +79,12 @@ pub fn expand(
   edit vocabulary: Vocabulary,
   edit budget: Budget,
 ) -> List<Phrase> {
+  claim if succeeds { result.size <= budget.spent - old budget.spent }
+
   var patterns = List<Pattern>()
   for text in line {
+    invariant patterns.sum(pattern => pattern.count) == budget.spent - old budget.spent
+
     slots = read_slots(text, lists, edit vocabulary)
     count = combination_count(slots) else fail PatternError.too_many(budget.limit)
     if not budget.spend(count) { fail PatternError.too_many(budget.limit) }
@@ -92,13 +96,20 @@ pub fn expand(
   }
 
   var phrases = List<Phrase>()
-  for pattern in patterns { phrases.append(pattern.phrases()) }
+  for at, pattern in patterns {
+    invariant phrases.size <= patterns[..at].sum(done => done.count)
+
+    phrases.append(pattern.phrases())
+  }
+
   phrases
 }
 
 // Returns every way of filling in the pattern that leaves at least one word. The last choice in the
 // pattern varies fastest.
 fn Pattern.phrases(self) -> List<Phrase> {
+  claim result.size <= @count
+
   var phrases = List<Phrase>()
   phrases.reserve(@count)
   for number in 0..@count {
