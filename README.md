@@ -86,8 +86,9 @@ before it's expanded. This limit doesn't bound the added exclusions or the runni
   that the lower one lacks, so that giving way would lose a search that no higher group accepts. The
   report says which, with an example, in which `*` is any other word. To separate them, give them
   different priorities, or give the lower group the same exclusion.
-- A million keywords in a few nested groups take 5 to 25 seconds, and about 1 GB of memory. Running
-  out of memory ends the program with 102.
+- A million keywords in a few nested groups take 5 to 25 seconds, and about 1 GB of memory. The most
+  that a file may have took 7 seconds and 3 GB in one group. Running out of memory ends the program
+  with 102.
 - Some campaigns are slower, since their time grows with the square of their size or faster. Each of
   these takes 10 to 20 seconds: 400 groups that share 2,000 exclusions, two groups of 10,000 keywords
   that have to be compared pair by pair, and 100 groups that all use and exclude the same 30 words.

@@ -1,0 +1,36 @@
+#!/bin/sh
+# Runs the built program, $PROGRAM, on the largest campaign that's allowed, and on some that are too
+# large to expand.
+set -eu
+
+list() { echo "list $1 = $(seq -f "$1%g" -s ', ' "$2")"; }
+repeat() { yes "$2" | head -n "$1" | tr -d '\n'; }
+
+# Compiles the campaign on standard input, and checks that it's soon refused at the given line.
+expect_refusal() {
+  cat > campaign
+  code=0
+  timeout 10 "$PROGRAM" campaign > report 2> err || code=$?
+  [ "$code" = 2 ] && grep -q "campaign:$1: .* 5,000,000 " err && [ ! -s report ] \
+    || { echo "expected line $1 to be refused, but got exit code $code: $(cat err)"; exit 1; }
+}
+
+# With 9,301 spare entries, there are 10,000 in the lists and 4,990,000 keywords.
+largest() {
+  echo 'campaign Largest'
+  list brand 100; list colour 100; list kind 499; list spare "$1"
+  printf 'group All\n  exact {brand} {colour} {kind}\n'
+}
+
+largest 9301 > campaign
+timeout 100 "$PROGRAM" campaign --out sheet.csv > report
+rows=$(grep -c ',Exact' sheet.csv)
+[ "$rows" = 4990000 ] || { echo "expected 4990000 keywords, got $rows"; exit 1; }
+rm sheet.csv
+largest 9302 | expect_refusal 7
+
+# Neither the lists that a line uses nor its parts may be copied over and over before it's refused.
+million() { list a 100; echo 'list million = {a} {a} {a}'; }
+{ million; echo "exclude exact $(repeat 5000 '{million?} ')"; } | expect_refusal 3
+{ million; echo "list more = $(repeat 5000 '{million}, ') last"; } | expect_refusal 3
+echo "exclude exact $(repeat 300000 '{a|b} ')" | expect_refusal 1
