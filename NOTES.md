@@ -1,27 +1,8 @@
 # Notes
 
 ## Open questions about the spec
-- **What does it mean for an exclusion to "block" a search?** It's taken to mean that the group would
-  have got the search without it. So "running shoes" may be given the single blocking word "red",
-  although no group accepts "red hats", because that search never matched the group anyway.
-- **What counts toward a size limit, and what happens past it?** A group's size is taken to be its
-  rows in the sheet, keywords and exclusions together. A group that's too large is reported and
-  written in full, since cutting it would break one of the rules below.
-- **Which platform is the sheet for?** The spec names none. Matching is literal, with no plurals,
-  misspellings or synonyms, and any-order keywords are written as "Broad".
-- **Must every overlap be named without `--verbose`?** Rule 5 is taken to be met if the report counts
-  the ties that it leaves out, and says how to list them. Almost any two groups of one priority share
-  some search that joins a keyword of each, so 2,000 groups have two million of these, in 146 MB of
-  report. The cut can begin with seven groups. The alternative is to list them all, every time.
-- **Which spellings differ only in case?** Those that are the same in lower case, with İ as the capital
-  of i. So "STRASSE" isn't "straße", "ILIK" isn't "ılık", and "ΠΡΟΣ." isn't "προσ.". Treating them as
-  one would drop a spelling from the sheet, which is only safe if the platform does the same.
-- **May a list's entry be empty?** It's taken not to be, so with `list verb = {buy|}`, `{verb} shoes`
-  gives only "buy shoes", and it takes `{verb?}` to get "shoes" too. Otherwise a list could make a
-  keyword broader than its pattern shows.
-- **Will the sheet be opened in a spreadsheet, or piped?** It's taken to be a file for an importer. So
-  a group called `=1+1` or `-20% off` is written as it is, and with `--out /dev/stdout` the report
-  follows the sheet in the same stream.
+- **Should a keyword's length have a limit?** It has none, since only combinations are counted. So thirty
+  lists that each say the one before twice, as in `list b = {a} {a}`, can still use up the memory.
 
 ## Rules that must always hold
 1. An added exclusion never blocks a search unless a higher-priority group accepts it.
@@ -33,8 +14,23 @@
 6. A trace shows what the sheet really does with that search.
 7. A choice between bars never quietly turns the name of a list above it into a word.
 8. A file with too many combinations is refused at the line that takes it over.
+9. Refusing more files never changes the sheet or the report of one that's still accepted.
 
 ## Other rules that a user would notice
+The owner has decided these:
+- To block a search is to take one that the group would have got. So "running shoes" may be given the
+  single blocking word "red", although no group accepts "red hats".
+- A group's limit counts its keywords and exclusions, and an oversized group is written whole.
+- Matching is literal, for no named platform. Spellings are one word if they're the same in lower case,
+  with İ as the capital of i. So ß and SS, ı and I, and the two sigmas stay as they are.
+- Without `--verbose`, ties that no keyword's own words show may be counted after the first 20. That
+  meets rule 5.
+- A list's entry is never empty. With `list verb = {buy|}`, it takes `{verb?}` to leave the word out.
+- The sheet is a file for an importer. Names such as `=1+1` go in as written, and with
+  `--out /dev/stdout` the report follows the sheet in the same stream.
+- A run has no time limit, and the slow shapes in README.md can stay.
+
+The rest are the program's own:
 - In the sheet, groups keep the file's order. A group's keywords come first, then its own exclusions,
   then the added ones, each with the broadest first. Words are in lower case, and rows end in CR LF.
 - The sheet is replaced whole or not at all, and never overwrites the campaign file.
@@ -45,8 +41,7 @@
   an exact search. So are those of a keyword that was dropped.
 - The report only says that an added exclusion blocks a search if none of the group's own does.
 - A keyword whose searches are all blocked stays in the sheet, and the report points it out.
-- Without `--verbose`, the report shows 20 such keywords for each group, and 20 of the pairs of equal
-  priority that no written keyword's own words reach both of. It counts the rest.
+- Without `--verbose`, the report shows 20 such keywords for each group, and counts the rest.
 - A repeated word in an any-order keyword is only needed once in the search.
 - A keyword can't contain `, ; ? ! " “ ” | ( ) [ ] { } *`, and none of its words can start with
   `- + = @`. In a sample search, that punctuation separates words, apart from `*`. A Greek question

@@ -63,6 +63,7 @@ A group's lines are indented. In a pattern, `{colour}` is each entry of a list, 
 of those choices, and a `?` before the closing brace, or an empty choice, also lets the part be left
 out. Choices are always plain words, so one that's just the name of a list above it is refused. For an
 optional list write `{colour?}`, and to join two lists write `list unwanted = {rivals}, {junk}`.
+A list's entry is never empty, so even with `list verb = {buy|}`, write `{verb?}` to leave it out.
 Matching ignores case, and is otherwise literal: "shoe" doesn't match "shoes".
 
 A `#` starts a comment at the start of a line, or where it stands alone. In a pattern, `c#` and `#1` are
@@ -74,7 +75,8 @@ A file may have 5,000,000 combinations in all. A pattern has the product of its 
 choices, where a `?` adds one choice, and repeats and combinations with no words count. Every list
 entry, keyword and exclusion is added up in the file's order, and the exclusions above the first group
 count again at each `group` line after the first. The first line that takes the total over is refused
-before it's expanded. This limit doesn't bound the added exclusions or the running time.
+before it's expanded. This limit doesn't bound the added exclusions, the running time or a keyword's
+length.
 
 ## What to expect
 
@@ -92,11 +94,12 @@ before it's expanded. This limit doesn't bound the added exclusions or the runni
 - Some campaigns are slower, since their time grows with the square of their size or faster. Each of
   these takes 10 to 20 seconds: 400 groups that share 2,000 exclusions, two groups of 10,000 keywords
   that have to be compared pair by pair, and 100 groups that all use and exclude the same 30 words.
+  A run has no time limit.
 
 ## What's proved, and what's tested
 
-All but the first of the proofs start from the expanded groups. They hold for every campaign and every search. They take
-matching to mean what the table above says.
+All but the first of the proofs start from the expanded groups. They hold for every campaign and every
+search, and take matching to mean what the table above says.
 
 **Proved**
 
