@@ -47,7 +47,7 @@ spec fn Reader.is_counted(self) -> Bool {
 }
 
 pub fn parse(text: Str, limit: Limit = max_combinations) -> Campaign {
-  // However it's written, a file never swamps the rest of the program.
+  // Neither patterns nor the copies of shared exclusions can multiply a file past the limit.
   claim if succeeds {
     result.groups.sum(group => group.keywords.size + group.exclusions.size) <= 5_000_000
   }
@@ -202,7 +202,8 @@ fn Reader.start_group(edit self, name: Str, line: Int) {
   if not @drafts.is_empty() and not @budget.spend(@shared_combinations) {
     fail BadLine {
       message: "the exclusions at the top count again for this group, and take the file over its "
-        + "limit of {@budget.limit.with_commas()} combinations: exclude less there, or use fewer groups",
+        + "limit of {@budget.limit.with_commas()} combinations: exclude less there, or use fewer "
+        + "groups",
     }
   }
 

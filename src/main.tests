@@ -241,8 +241,8 @@ test "a list's name among an exclusion's choices is refused" with scenarios {
     """
   with_campaign(text, () => {
     expect refusal()
-      == `keywords: in:6: "rivals" is a list, so it can't be a choice: write {rivals} in a pattern of `
-        + `its own, or {rivals?} to make it optional, or rename the list if you meant the word`
+      == `keywords: in:6: "rivals" is a list, so it can't be a choice: write {rivals} in a pattern `
+        + `of its own, or {rivals?} to make it optional, or rename the list if you meant the word`
         + "\n"
   })
 }
@@ -271,8 +271,8 @@ test "a comment whose # touches its first word is refused" with scenarios {
     """
   with_campaign(text, () => {
     expect refusal()
-      == `keywords: in:4: "#junk" can't be in a keyword: put a space after the # to start a comment, `
-        + "or leave the # out\n"
+      == `keywords: in:4: "#junk" can't be in a keyword: put a space after the # to start a `
+        + "comment, or leave the # out\n"
   })
 }
 

@@ -46,7 +46,8 @@ pub fn PatternError.message(self) -> Text {
     :joined_brace => "braces stand for whole words, so put spaces around them"
     :unknown_list(name) => "no list called \"{name}\" is defined above this line"
     :list_as_choice(name) => "\"{name}\" is a list, so it can't be a choice: write \{{name}} in a "
-      + "pattern of its own, or \{{name}?} to make it optional, or rename the list if you meant the word"
+      + "pattern of its own, or \{{name}?} to make it optional, or rename the list if you meant "
+      + "the word"
     :bad_character(c) => "a keyword can't contain {c}"
     :bad_start(word) => "\"{word}\" starts with a sign, which an upload would take for an operator"
     :hashtag(word) =>
@@ -55,8 +56,8 @@ pub fn PatternError.message(self) -> Text {
   }
 }
 
-// One part of a pattern. It shares a list's entries, so that reading it takes no time or memory to
-// speak of, however long the list is.
+// One part of a pattern. It shares a list's entries, so that a pattern that's too large can be
+// refused without copying them.
 type Slot { choices: Frozen<List<Phrase>>, is_optional: Bool = false }
 
 fn Slot.size(self) -> Int {
