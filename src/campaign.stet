@@ -54,7 +54,7 @@ pub fn parse(text: Str, limit: Limit = max_combinations) -> Campaign {
 
   var reader = Reader { lists: Lists(), vocabulary: Vocabulary(), budget: Budget(limit) }
   for index, line in text.trim_prefix("\u{feff}").lines() {
-    invariant reader.is_counted()
+    invariant reader.is_counted()  // With the budget's limit, this gives the claim above.
 
     reader.read_line(line, index + 1) catch e {
       message = match e {
