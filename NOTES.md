@@ -1,8 +1,7 @@
 # Notes
 
 ## Open questions about the spec
-- **Should a keyword's length have a limit?** It has none, since only combinations are counted. So thirty
-  lists that each say the one before twice, as in `list b = {a} {a}`, can still use up the memory.
+None.
 
 ## Rules that must always hold
 1. An added exclusion never blocks a search unless a higher-priority group accepts it.
@@ -15,6 +14,11 @@
 7. A choice between bars never quietly turns the name of a list above it into a word.
 8. A file with too many combinations is refused at the line that takes it over.
 9. Refusing more files never changes the sheet or the report of one that's still accepted.
+10. Applying the changes to the live sheet gives exactly the new sheet's rows.
+11. Wherever the import of the changes stops, every search that gets an ad from both sheets still gets
+    one.
+12. `--since` never changes the new sheet.
+13. No output overwrites an input or the other output, and a run that's refused writes nothing.
 
 ## Other rules that a user would notice
 The owner has decided these:
@@ -29,11 +33,17 @@ The owner has decided these:
 - The sheet is a file for an importer. Names such as `=1+1` go in as written, and with
   `--out /dev/stdout` the report follows the sheet in the same stream.
 - A run has no time limit, and the slow shapes in README.md can stay.
+- A keyword's length needs no limit, although lists that each say the one before twice can use up the
+  memory.
+- A group that's over its limit during an update is reported only if one of its own Add rows leaves it
+  so. That meets rule 4.
 
 The rest are the program's own:
 - In the sheet, groups keep the file's order. A group's keywords come first, then its own exclusions,
   then the added ones, each with the broadest first. Words are in lower case, and rows end in CR LF.
-- The sheet is replaced whole or not at all, and never overwrites the campaign file.
+- The sheet is replaced whole or not at all. It's saved before the changes, so a run that ends with 3
+  may have saved just the sheet.
+- `--out` and `--changes` can't name the same place, even a stream such as `/dev/stdout`.
 - Of two keywords that match the very same searches, one stays. Redundant exclusions are dropped too,
   without a mention, but one that was written by hand never gives way to an added one.
 - An added any-order exclusion loses each word that it doesn't need. Phrases are never shortened.
@@ -60,3 +70,14 @@ The rest are the program's own:
 - A list gives a pattern one choice for each of its phrases, repeats included. So `list verb = {buy|}`
   counts two combinations where it's written, and `{verb}` then has one choice.
 - Only the first mistake in a file is reported.
+- In the live sheet, a line whose cells are all blank is a blank line. Any other row needs as many cells
+  as the header, even if it's another campaign's. A file with no header lacks its columns.
+- To ignore spacing is to ignore spaces at the ends, and how many there are between words. So `AdGroup`
+  isn't `Ad Group`. A line break in a keyword is refused, as it would be in a campaign file.
+- The live sheet's names are compared as the campaign file's are, where `İzmir` and `izmir` are two
+  groups. A renamed group is a new one and a gone one.
+- A group is new if the live sheet has no row of it, not even an exclusion.
+- A Remove row has its four cells just as the live sheet has them. In the report, a control character in
+  an old group's name is replaced.
+- Groups that are too large during the update are listed among the oversized ones, in the campaign's
+  order. They're reported with or without `--changes`.
