@@ -30,7 +30,7 @@ type OpenList { name: Text, phrases: List<Phrase> = [] }
 type Reader {
   name: Text? = none,
   defaults: Settings = Settings {},
-  drafts: Map<Text, Draft> = Map(),  // by `unicode.name_key` of the group's name
+  drafts: Map<Text, Draft> = Map(),  // by `vocabulary.name_key` of the group's name
   lists: Lists,
   open_list: OpenList? = none,
   samples: List<List<Word>> = [],
@@ -193,7 +193,7 @@ fn Reader.add_entries(edit self, take list: OpenList, entries: Str) {
 }
 
 fn Reader.start_group(edit self, name: Str, line: Int) {
-  key = unicode.name_key(name)
+  key = vocabulary.name_key(name)
   if @drafts.has(key) {
     fail BadLine { message: "there's already a group called \"{name}\"" }
   }
@@ -242,7 +242,7 @@ fn Reader.finish(take self) -> Campaign {
   }
 
   if @open_list is some(list) {
-    key = pattern.list_key(list.name)
+    key = vocabulary.name_key(list.name)
     fail Mistake { line: none, message: "the list \"{key}\" ends with a comma" }
   }
 

@@ -2,29 +2,27 @@
 import unicode
 import ./budget { Budget, Limit }
 import ./keyword { Word }
-import ./vocabulary { Vocabulary, is_punctuation }
+import ./vocabulary { Vocabulary, is_punctuation, name_key }
 
 pub type Phrase = List<Word>
 
 // The word lists that are complete.
 pub type Lists {
-  entries: Map<Text, Frozen<List<Phrase>>>,  // by `list_key` of the list's name
+  entries: Map<Text, Frozen<List<Phrase>>>,  // by `name_key` of the list's name
   names: Map<Text, Text>,                    // as they were written, by `choice_key`
 }
 
 pub fn Lists.new() -> Lists { Lists { entries: Map(), names: Map() } }
 
-pub fn Lists.has(self, name: Str) -> Bool { @entries.has(list_key(name)) }
+pub fn Lists.has(self, name: Str) -> Bool { @entries.has(name_key(name)) }
 
 pub fn Lists.add(edit self, name: Str, take phrases: List<Phrase>) {
-  @entries[list_key(name)] = Frozen.of(phrases)
+  @entries[name_key(name)] = Frozen.of(phrases)
   @names[choice_key(name)] = name
 }
 
-pub fn list_key(name: Str) -> Text { unicode.name_key(unicode.words(name).join(" ")) }
-
-// `list_key` tells a Turkish capital I from a plain i, but as words they're the same.
-fn choice_key(choice: Str) -> Text { list_key(choice).replace("i\u{307}", "i") }
+// `name_key` tells a Turkish capital I from a plain i, but as words they're the same.
+fn choice_key(choice: Str) -> Text { name_key(choice).replace("i\u{307}", "i") }
 
 pub type PatternError =
   | no_words
@@ -157,7 +155,7 @@ fn read_choices(inside: Str, lists: Lists, edit vocabulary: Vocabulary) -> Slot 
   body = inside.trim_suffix("?")
   is_optional = inside.ends_with("?")
   if not body.has('|') {
-    entries = lists.entries.get(list_key(body)) else fail PatternError.unknown_list(body)
+    entries = lists.entries.get(name_key(body)) else fail PatternError.unknown_list(body)
     return Slot { choices: entries, is_optional }
   }
 
@@ -171,14 +169,19 @@ fn read_choices(inside: Str, lists: Lists, edit vocabulary: Vocabulary) -> Slot 
 
 fn read_words(text: Str, edit vocabulary: Vocabulary) -> Phrase {
   unicode.words(text).map(word => {
-    for c in word.chars {
-      if is_punctuation(c) or c == '*' { fail PatternError.bad_character(c) }
-    }
-
-    if word[0] is '-' | '+' | '=' | '@' { fail PatternError.bad_start(word) }
-    if word[0] == '#' and not starts_with_rank(word) { fail PatternError.hashtag(word) }
+    check_word(word)
     vocabulary.word(word)
   })
+}
+
+// Fails if a keyword can't have this word.
+pub fn check_word(word: Str) {
+  for c in word.chars {
+    if is_punctuation(c) or c == '*' { fail PatternError.bad_character(c) }
+  }
+
+  if word[0] is '-' | '+' | '=' | '@' { fail PatternError.bad_start(word) }
+  if word[0] == '#' and not starts_with_rank(word) { fail PatternError.hashtag(word) }
 }
 
 // A rank, such as #1, is the only kind of word that begins with #.

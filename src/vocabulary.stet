@@ -14,6 +14,9 @@ pub fn Vocabulary.word(edit self, typed: Str) -> Word {
   @spellings.position(spelling) else panic("the word was just added")
 }
 
+// Names that differ only in case or spacing have the same key.
+pub fn name_key(name: Str) -> Text { unicode.name_key(unicode.words(name).join(" ")) }
+
 // Punctuation that no keyword can contain. In a search, it's as good as a space.
 pub fn is_punctuation(c: Char) -> Bool {
   c is ',' | ';' | '?' | '!' | '"' | '“' | '”' | '|' | '(' | ')' | '[' | ']' | '{' | '}'
