@@ -34,7 +34,7 @@ pub fn oversized(groups: [Group]) -> List<Int> {
   found
 }
 
-table type_name(kind: Match, is_exclusion: Bool) -> Str {
+pub table type_name(kind: Match, is_exclusion: Bool) -> Str {
   :exact     | false => "Exact"
   :phrase    | false => "Phrase"
   :any_order | false => "Broad"
@@ -72,7 +72,7 @@ spec fn body(campaign_name: Str, groups: [Group], vocabulary: Vocabulary) -> [u8
   groups.flat_map(group => lines(campaign_name, group, rows(group), vocabulary))
 }
 
-const header: List<Text> = ["Campaign", "Ad Group", "Keyword", "Criterion Type"]
+pub const header: List<Text> = ["Campaign", "Ad Group", "Keyword", "Criterion Type"]
 
 spec fn is_ready(writer: csv.Writer) -> Bool {
   not writer.escapes_formulas()

@@ -14,6 +14,12 @@ pub fn Vocabulary.word(edit self, typed: Str) -> Word {
   @spellings.position(spelling) else panic("the word was just added")
 }
 
+// A sheet's own spelling is always the same word again, even if `word` would take another dot off
+// it.
+pub fn Vocabulary.word_in_sheet(edit self, spelled: Str) -> Word {
+  @spellings.position(spelled) else @word(spelled)
+}
+
 // Names that differ only in case or spacing have the same key.
 pub fn name_key(name: Str) -> Text { unicode.name_key(unicode.words(name).join(" ")) }
 
@@ -33,6 +39,13 @@ pub fn first_invisible(text: Str) -> Char? {
   }
 
   none
+}
+
+// Like `first_invisible`, but for words that `word` has spelled. A joiner may follow an accent or
+// an i's dot that was typed separately, and it then follows the letter itself in the sheet.
+pub fn first_untypable(spelled: Str) -> Char? {
+  if first_invisible(spelled) is none { return none }
+  first_invisible(unicode.nfd(spelled).replace("i", "i\u{307}"))
 }
 
 // Persian, the Indic scripts, emoji and others need invisible joiners and selectors to be spelled.

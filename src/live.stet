@@ -1,0 +1,140 @@
+// Reads the live sheet, which is the one that was last uploaded.
+import csv
+import unicode
+import ./campaign { Campaign, Mistake }
+import ./keyword { Keyword, Match, Word }
+import ./pattern { PatternError }
+import ./sheet
+import ./vocabulary { Vocabulary, name_key }
+
+// What makes two rows the same, in either sheet. A group's number is its position in the campaign,
+// and the groups that are gone have the numbers after those.
+pub data Row { group: Size, keyword: Keyword, is_exclusion: Bool }
+
+// Both maps are in the live sheet's order, and have what it first spelled.
+pub data Live {
+  rows: Map<Row, List<Text>>,  // each one's cells, in the order of `sheet.header`
+  names: Map<Size, Text>,      // by the group's number
+  vocabulary: Vocabulary,      // the campaign's words, and then the others
+}
+
+// What's wrong with the row that's being read.
+type BadRow { message: Text }
+
+type Reader {
+  live: Live,
+  campaign_key: Text,
+  numbers: Set<Text>,  // the `name_key` of each group, in the order of their numbers
+  types: Map<Text, (Match, Bool)>,
+  columns: List<Size> = [],  // where each of `sheet.header` is, once the header has been read
+  width: Size = 0,
+  has_other_campaigns: Bool = false,
+}
+
+pub fn parse(bytes: [u8], source: Campaign) -> Live {
+  text = bytes.utf8() else {
+    lines = bytes.split('\n').list()
+    line = lines.find_where(one => one.utf8() is none).map(index => index + 1)
+    fail Mistake { line, message: "the line isn't UTF-8" }
+  }
+
+  var reader = Reader(source), rows = csv.reader(text, ',')
+  while rows.next() catch e { fail Mistake { line: e.line, message: "{e.kind.message()}" } } {
+    reader.read_row(rows.row) catch e {
+      message = match e {
+        BadRow(bad) => bad.message
+        PatternError(error) => error.message()
+      }
+
+      fail Mistake { line: rows.line, message }
+    }
+  }
+
+  if reader.columns.is_empty() {
+    fail Mistake { line: 1, message: "expected the columns {sheet.header.join(", ")}" }
+  }
+
+  if reader.has_other_campaigns and reader.live.rows.is_empty() {
+    fail Mistake { line: none, message: "no row is of the campaign \"{source.name}\"" }
+  }
+
+  take reader.live
+}
+
+fn Reader.new(source: Campaign) -> Reader {
+  var types = Map<Text, (Match, Bool)>()
+  for kind in Match.all {
+    for is_exclusion in [false, true] {
+      types[name_key(sheet.type_name(kind, is_exclusion))] = (kind, is_exclusion)
+    }
+  }
+
+  Reader {
+    live: Live { rows: Map(), names: Map(), vocabulary: source.vocabulary },
+    campaign_key: name_key(source.name),
+    numbers: Set.of(source.groups.map(group => name_key(group.name))),
+    types,
+  }
+}
+
+fn Reader.read_row(edit self, cells: [Text]) {
+  if cells.all(cell => unicode.trim(cell).is_empty()) { return }
+  if @columns.is_empty() { return @read_header(cells) }
+  if cells.size != @width {
+    fail BadRow {
+      message: "the row has {cells.size.with_noun("cell")}, and the header has {@width}",
+    }
+  }
+
+  spelled = @columns.map(column => cells[column])
+  [campaign_name, group_name, words, type_name] = spelled else panic("a sheet has four columns")
+  if name_key(campaign_name) != @campaign_key {
+    @has_other_campaigns = true
+    return
+  }
+
+  group = @number(group_name)
+  (kind, is_exclusion) = @types.get(name_key(type_name)) else fail BadRow {
+    message: "\"{type_name}\" isn't a type: expected Exact, Phrase or Broad, with Negative in front "
+      + "for an exclusion",
+  }
+
+  row = Row { group, keyword: Keyword { kind, words: @read_words(words) }, is_exclusion }
+  if not @live.names.has(group) { @live.names[group] = group_name }
+  if not @live.rows.has(row) { @live.rows[row] = spelled }
+}
+
+fn Reader.read_header(edit self, cells: [Text]) {
+  keys = cells.map(cell => name_key(cell))
+  @width = cells.size
+  @columns = sheet.header.map(heading => {
+    key = name_key(heading)
+    if keys.count(other => other == key) > 1 {
+      fail BadRow { message: "there's more than one column called \"{heading}\"" }
+    }
+
+    keys.find(key) else fail BadRow { message: "there's no column called \"{heading}\"" }
+  })
+}
+
+fn Reader.number(edit self, group_name: Str) -> Size {
+  key = name_key(group_name)
+  if key.is_empty() { fail BadRow { message: "the group has no name" } }
+  @numbers.add(key)
+  @numbers.position(key) else panic("the group was just added")
+}
+
+fn Reader.read_words(edit self, cell: Str) -> List<Word> {
+  if vocabulary.first_untypable(cell) is some(c) {
+    code = Int(c).hex(4).upper_ascii()
+    fail BadRow { message: "the keyword has an invisible character, U+{code}" }
+  }
+
+  words = unicode.words(cell).map(word => {
+    pattern.check_word(word)
+    @live.vocabulary.word_in_sheet(word)
+  })
+
+  if words.is_empty() { fail PatternError.no_words }
+  words
+}
