@@ -1,7 +1,10 @@
 // Inputs that the tests share. The generated ones use so few words that they often overlap.
 import random
 import ./campaign { Campaign }
+import ./group { Group }
 import ./keyword { Keyword, Match, Word }
+import ./live
+import ./update { Update }
 
 pub type SmallWord = Int where 1 <= it <= 4
 
@@ -16,6 +19,12 @@ pub fn SmallKeyword.keyword(self) -> Keyword {
 pub fn campaign_of(groups: [Str]) -> Campaign {
   text = groups.map(group => "group {group.replace(";", "\n")}\n").join("")
   campaign.parse("campaign Test\n{text}") catch e { panic("{e.message}") }
+}
+
+// The update from a live sheet that has these rows, which are written without their campaign.
+pub fn update_of(rows: [Str], source: Campaign, compiled: [Group]) -> Update {
+  text = "Campaign,Ad Group,Keyword,Criterion Type\n" + rows.map(row => "Test,{row}\n").join("")
+  update.between(live.parse(text, source) catch e { panic("{e.message}") }, compiled)
 }
 
 // Two to four groups over the words a to d, some with exclusions and some with the same priority.

@@ -1,0 +1,91 @@
+// Works out the changes that turn the live sheet into the new one.
+import csv
+import ./group { Group }
+import ./live { Live, Row }
+import ./sheet
+
+// An importer may stop anywhere, so these are in an order that leaves no search without an ad. The
+// first three take no search from any group. After them, each group of the new sheet accepts all
+// that it's going to.
+pub table Step      | is_add: Bool {
+  prepare_new_group | true
+  add_keyword       | true
+  remove_exclusion  | false
+  add_exclusion     | true
+  remove_keyword    | false
+  clear_gone_group  | false
+}
+
+pub data Change { step: Step, row: Row }
+
+pub data Update { live: Live, changes: List<Change> }
+
+pub fn between(take live: Live, groups: [Group]) -> Update {
+  changes = changes_between(live, groups)
+  Update { live, changes }
+}
+
+fn changes_between(live: Live, groups: [Group]) -> List<Change> {
+  wanted = rows_of(groups)
+  var changes = List<Change>()
+  for row in wanted {
+    if not live.rows.has(row) {
+      changes.push(Change { step: step_to_add(row.is_exclusion, live.names.has(row.group)), row })
+    }
+  }
+
+  for row, _ in live.rows {
+    if not wanted.has(row) {
+      changes.push(Change { step: step_to_remove(row.is_exclusion, row.group < groups.size), row })
+    }
+  }
+
+  // The sort is stable, so each step's rows keep the order of their sheet.
+  changes.sort_by_int(change => Int(change.step))
+  changes
+}
+
+table step_to_add(is_exclusion: Bool, group_stays: Bool) -> Step {
+  true  | false => :prepare_new_group
+  false | _     => :add_keyword
+  true  | true  => :add_exclusion
+}
+
+table step_to_remove(is_exclusion: Bool, group_stays: Bool) -> Step {
+  true  | true  => :remove_exclusion
+  false | _     => :remove_keyword
+  true  | false => :clear_gone_group
+}
+
+// Returns the new sheet's rows, in its order.
+fn rows_of(groups: [Group]) -> Set<Row> {
+  var rows = Set<Row>()
+  for at, group in groups {
+    for keyword in group.keywords { rows.put(Row { group: at, keyword, is_exclusion: false }) }
+    for keyword in group.exclusions { rows.put(Row { group: at, keyword, is_exclusion: true }) }
+  }
+
+  rows
+}
+
+pub fn Update.to_csv(self, campaign_name: Str, groups: [Group]) -> Text {
+  var writer = csv.Writer.for_programs(',')
+  writer.write_row(["Action"] + sheet.header)
+  for change in @changes {
+    row = change.row
+    if change.step.is_add {
+      writer.write_cell("Add")
+      writer.write_cell(campaign_name)
+      writer.write_cell(groups[row.group].name)
+      writer.write_cell(@live.vocabulary.spell(row.keyword.words))
+      writer.write_cell(sheet.type_name(row.keyword.kind, row.is_exclusion))
+    } else {
+      writer.write_cell("Remove")
+      for cell in @live.rows[row] { writer.write_cell(cell) }
+    }
+
+    writer.end_row()
+  }
+
+  writer.take_text()
+}
