@@ -99,6 +99,7 @@ fn Reader.read_row(edit self, cells: [Text]) {
       + "for an exclusion",
   }
 
+  // allow(slow-guard): it only goes through one keyword's words, which were just read.
   row = Row { group, keyword: Keyword { kind, words: @read_words(words) }, is_exclusion }
   if not @live.names.has(group) { @live.names[group] = group_name }
   if not @live.rows.has(row) { @live.rows[row] = spelled }

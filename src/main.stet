@@ -1,31 +1,38 @@
 // The command, which is the only module that reads or writes anything.
 import cli
+import file_details
 import io
 import system
 import ./campaign { Campaign, Mistake }
 import ./group { Group }
+import ./live { Live }
 import ./plan
 import ./report
 import ./sheet
+import ./update
 import ./vocabulary
 
 // Compiles a campaign's patterns into keywords, and steers each search to its intended group.
 data Options {
   campaign: cli.File,
   out: cli.File?,        // write the upload sheet to this file
+  since: cli.File?,      // compare it with this sheet, which was the last to be uploaded
+  changes: cli.File?,    // write the rows to add and remove to this file
   searches: List<Text>,  // trace this search too
   verbose: Bool,         // list every change, and don't cut long lists short
-}
+} where changes is none or since is not none, "--changes needs --since"
 
 Options is cli.Cli {
   campaign as "CAMPAIGN",
   out as "-o --out SHEET",
+  since as "--since OLD",
+  changes as "--changes FILE",
   searches as "-s --search WORDS",
   verbose as "-v --verbose"
 }
 
-// Files are only written by `save_sheet`.
-claim never uses files except [files.read, save_sheet]
+// Files are only written by `save`.
+claim never uses files except [files.read, save]
 
 type Failure = bad_input(Text) | output_lost(Text)
 
@@ -33,21 +40,56 @@ fn read_campaign(file: cli.File) -> Campaign {
   campaign.parse(io.read_text(file.path())) catch e {
     fail Failure.bad_input(match e {
       io.Error(error) => error.unquoted()
-      Mistake(mistake) => {
-        place = if mistake.line is some(line) { ":{line}" } else { "" }
-        "{file.path()}{place}: {mistake.message}"
-      }
+      Mistake(mistake) => located(mistake, file)
     })
   }
 }
 
-fn save_sheet(text: Str, out: Path, source: Path) {
-  is_source = io.is_same_file(out, source) catch e { fail Failure.output_lost(e.unquoted()) }
-  if is_source {
-    fail Failure.bad_input("the sheet would overwrite the campaign file")
+fn read_live(file: cli.File, source: Campaign) -> Live {
+  live.parse(io.read(file.path()), source) catch e {
+    fail Failure.bad_input(match e {
+      io.Error(error) => error.unquoted()
+      Mistake(mistake) => located(mistake, file)
+    })
+  }
+}
+
+fn located(mistake: Mistake, file: cli.File) -> Text {
+  place = if mistake.line is some(line) { ":{line}" } else { "" }
+  "{file.path()}{place}: {mistake.message}"
+}
+
+fn check_outputs(options: Options) {
+  inputs = [(some(options.campaign), "the campaign file"), (options.since, "the live sheet")]
+  for (output, name) in [(options.out, "the sheet"), (options.changes, "the changes")] {
+    written = output else continue
+    for (input, input_name) in inputs {
+      if input is some(file) and io.is_same_file(written.path(), file.path()) {
+        fail Failure.bad_input("{name} would overwrite {input_name}")
+      }
+    }
   }
 
-  io.save_or_print(out, add => add(text)) catch e { fail Failure.output_lost(e.unquoted()) }
+  if options.out is some(out) and options.changes is some(changes) {
+    if is_same_place(out.path(), changes.path()) {
+      fail Failure.bad_input("the changes would overwrite the sheet")
+    }
+  }
+}
+
+// Neither file has to exist yet, and either path may be a link to one that doesn't.
+fn is_same_place(first: Path, second: Path) -> Bool {
+  if io.stat(first) is not none or io.stat(second) is not none {
+    return io.is_same_file(first, second)
+  }
+
+  one = file_details.resolve_link(first)
+  other = file_details.resolve_link(second)
+  io.is_within(one, other) and io.is_within(other, one)
+}
+
+fn save(text: Str, file: cli.File) {
+  io.save_or_print(file.path(), add => add(text)) catch e { fail Failure.output_lost(e.unquoted()) }
 }
 
 // These are the compiled groups, and any that are too large have been reported.
@@ -68,7 +110,12 @@ fn run(options: Options) -> u8 {
     was_checked(shown.groups) and is_verbose == options.verbose
   }
 
-  claim before save_sheet(saved, _, _) { sheet.to_csv returned saved }
+  claim before save(saved, file) {
+    (options.out == file and sheet.to_csv returned saved)
+      or (options.changes == file and update.Update.to_csv returned saved)
+  }
+
+  claim before save(_, _) { check_outputs(options) returned _ }
   claim before io.write_stdout(printed) {
     any report.write(_, _, _) returned words { words == printed }
   }
@@ -88,13 +135,23 @@ fn run(options: Options) -> u8 {
     source.samples.push(search)
   }
 
+  uploaded = options.since.map(file => read_live(file, source))
   compiled = plan.compile(source.groups)
+  difference = if take uploaded is some(found) {
+    some(update.between(found, compiled.groups))
+  } else {
+    none
+  }
 
   // This comes first, so that it's reported even if the rest of the output is lost.
   exit_code = report_oversized(compiled.groups)
+  check_outputs(options) catch io.Error(error) { fail Failure.output_lost(error.unquoted()) }
   if options.out is some(out) {
-    text = sheet.to_csv(source.name, compiled.groups, source.vocabulary)
-    save_sheet(text, out.path(), options.campaign.path())
+    save(sheet.to_csv(source.name, compiled.groups, source.vocabulary), out)
+  }
+
+  if options.changes is some(file) and difference is some(found) {
+    save(found.to_csv(source.name, compiled.groups), file)
   }
 
   text = report.write(source, compiled, options.verbose)

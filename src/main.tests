@@ -362,3 +362,96 @@ test "a group is refused if the exclusions at the top take the file over the lim
         + "over its limit of 5,000,000 combinations: exclude less there, or use fewer groups\n"
   })
 }
+
+const sheet_header = "Campaign,Ad Group,Keyword,Criterion Type\r\n"
+
+// Like `with_campaign`, with a live sheet in `live.csv` and earlier changes in `changes.csv`.
+fn with_live_sheet(text: Str, uploaded: Str, scene: fn()) {
+  files: [(Str, [u8])] = [
+    ("in", text),
+    ("live.csv", uploaded),
+    ("out", "earlier"),
+    ("changes.csv", "earlier"),
+  ]
+  scenarios.run(main, autostart: false, files: files, scene)
+}
+
+const shoes = """
+  campaign Shop
+  group Shoes
+    any-order shoes
+    exclude phrase second hand
+  search shoes
+  """
+
+const live_shoes = sheet_header + "Shop,Shoes,shoes,Broad\r\n"
+
+test "the changes are saved beside the whole sheet" with scenarios {
+  with_live_sheet(shoes, live_shoes, () => {
+    expect run_command("in --since live.csv --changes changes.csv --out out").exit_code == 0
+    expect read_file("out") == live_shoes + "Shop,Shoes,second hand,Negative Phrase\r\n"
+    expect read_file("changes.csv")
+      == "Action,{sheet_header}Add,Shop,Shoes,second hand,Negative Phrase\r\n"
+    expect run_command("in --since out --changes changes.csv").exit_code == 0
+    expect read_file("changes.csv") == "Action,{sheet_header}"
+  })
+}
+
+test "whatever fails, the changes are the earlier ones or the whole new ones" with scenarios {
+  with_live_sheet(shoes, live_shoes, () => {
+    check_all_or_nothing("in --since live.csv --changes changes.csv")
+  })
+}
+
+// Checks that the command is refused and writes nothing, and returns what's said.
+fn refusal_of(command: Str) -> Text {
+  names = ["in", "live.csv", "out", "changes.csv", "new.csv"]
+  before = names.map(name => read_file(name))
+  ended = run_command(command)
+  expect ended.exit_code == 2 and ended.stdout == ""
+  expect names.map(name => read_file(name)) == before
+  ended.stderr
+}
+
+test "a live sheet that can't be used is refused, with its file and line" with scenarios {
+  (uploaded, message) = each(
+    (
+      live_shoes + "\r\nShop,Shoes,\{red|blue} shoes,Exact\r\n",
+      "live.csv:4: a keyword can't contain \{",
+    ),
+    (sheet_header + "Hats,Hats,hats,Exact", `live.csv: no row is of the campaign "Shop"`),
+  )
+  with_live_sheet(shoes, uploaded, () => {
+    expect refusal_of("in --since live.csv --changes changes.csv --out out")
+      == "keywords: {message}\n"
+  })
+}
+
+test "--changes needs a live sheet" with scenarios {
+  with_live_sheet(shoes, live_shoes, () => {
+    expect refusal_of("in --changes changes.csv --out out").contains("--changes needs --since")
+    expect refusal_of("in --since x --changes changes.csv --out out")
+      == "keywords: x: no such file or folder\n"
+  })
+}
+
+test "neither output may overwrite an input or the other output" with scenarios {
+  (outputs, message) = each(
+    ("--changes changes.csv --out ./live.csv", "the sheet would overwrite the live sheet"),
+    ("--changes changes.csv --out ./in", "the sheet would overwrite the campaign file"),
+    ("--changes ./live.csv --out out", "the changes would overwrite the live sheet"),
+    ("--changes ./in --out out", "the changes would overwrite the campaign file"),
+    ("--changes ./out --out out", "the changes would overwrite the sheet"),
+    ("--changes ./new.csv --out new.csv", "the changes would overwrite the sheet"),
+  )
+  with_live_sheet(shoes, live_shoes, () => {
+    expect refusal_of("in --since live.csv {outputs}") == "keywords: {message}\n"
+  })
+}
+
+test "changes that can't be saved are reported" with scenarios {
+  with_live_sheet(shoes, live_shoes, () => {
+    expect run_command("in --since live.csv --changes x/new.csv")
+      == CommandResult { exit_code: 3, stderr: "keywords: x/new.csv: no such file or folder\n" }
+  })
+}

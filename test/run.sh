@@ -39,3 +39,17 @@ expect_text err 'no such file or folder'
 
 expect_exit 0 "$PROGRAM" --help
 expect_text out usage
+
+# An output can't reach another file through a link, even to a file that isn't there yet.
+ln -s sheet.csv live-link
+ln -s new.csv new-link
+expect_exit 2 "$PROGRAM" shoes.campaign --since sheet.csv --changes live-link
+expect_text err 'the changes would overwrite the live sheet'
+expect_exit 2 "$PROGRAM" shoes.campaign --since sheet.csv --out new-link --changes new.csv
+expect_text err 'the changes would overwrite the sheet'
+[ ! -e new.csv ] || { echo 'a refused run wrote new.csv'; exit 1; }
+
+# Either output may be a pipe.
+"$PROGRAM" shoes.campaign --since sheet.csv --out new.csv --changes /dev/fd/3 3>&1 > out 2> err \
+  | cat > piped
+expect_text piped 'Action,Campaign,Ad Group,Keyword,Criterion Type'
