@@ -1,5 +1,6 @@
 // Reads the live sheet, which is the one that was last uploaded.
 import csv
+import printf
 import unicode
 import ./campaign { Campaign, Mistake }
 import ./keyword { Keyword, Match, Word }
@@ -17,6 +18,9 @@ pub data Live {
   names: Map<Size, Text>,      // by the group's number
   vocabulary: Vocabulary,      // the campaign's words, and then the others
 }
+
+// Unlike a campaign file, the live sheet may have control characters in a name.
+pub fn Live.shown_name(self, group: Size) -> Text { printf.replace_control_chars(@names[group]) }
 
 // What's wrong with the row that's being read.
 type BadRow { message: Text }

@@ -106,7 +106,7 @@ fn run(options: Options) -> u8 {
   }
 
   claim before sheet.to_csv(_, groups, _) { was_checked(groups) }
-  claim before report.write(_, shown, is_verbose) {
+  claim before report.write(_, shown, is_verbose, _) {
     was_checked(shown.groups) and is_verbose == options.verbose
   }
 
@@ -117,7 +117,7 @@ fn run(options: Options) -> u8 {
 
   claim before save(_, _) { check_outputs(options) returned _ }
   claim before io.write_stdout(printed) {
-    any report.write(_, _, _) returned words { words == printed }
+    any report.write(_, _, _, _) returned words { words == printed }
   }
 
   claim if succeeds {
@@ -154,7 +154,7 @@ fn run(options: Options) -> u8 {
     save(found.to_csv(source.name, compiled.groups), file)
   }
 
-  text = report.write(source, compiled, options.verbose)
+  text = report.write(source, compiled, options.verbose, difference)
   io.write_stdout(text) catch e {
     fail Failure.output_lost("the report is incomplete: {e.text()}")
   }

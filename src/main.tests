@@ -455,3 +455,43 @@ test "changes that can't be saved are reported" with scenarios {
       == CommandResult { exit_code: 3, stderr: "keywords: x/new.csv: no such file or folder\n" }
   })
 }
+
+fn crlf(text: Str) -> Text { text.lines().map(line => "{line}\r\n").join("") }
+
+test "a live sheet that's only spelled and laid out differently has no changes" with scenarios {
+  text = """
+    campaign Shoe shop
+    group Boots, tall
+      phrase riding boots
+      exclude exact free riding boots
+    search black riding boots
+    """
+  uploaded = """
+    \u{feff}keyword,Max CPC,Criterion  Type,Ad Group,Campaign
+    Free Riding Boots,,negative exact,"BOOTS,  tall",shoe shop
+
+    [hats],0.20,Smart,,Hat shop
+    riding  boots,0.50,Phrase,"Boots, tall",Shoe shop
+    Riding boots,0.50,Phrase,"Boots, tall",Shoe shop
+
+    """
+  changes = crlf("""
+    Action,Campaign,Ad Group,Keyword,Criterion Type
+    """)
+  printed = """
+    Group        Priority  Keywords  Exclusions  Rows  Limit  Dropped  Added
+    Boots, tall         0         1           1     2      -        0      0
+
+    Changes since the last upload
+      none
+
+    Sample searches
+      "black riding boots" -> Boots, tall
+        Boots, tall: matches phrase "riding boots"
+
+    """
+  with_live_sheet(text, uploaded, () => {
+    expect run_command("in --since live.csv --changes /dev/stdout")
+      == CommandResult { exit_code: 0, stdout: changes + printed }
+  })
+}

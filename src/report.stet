@@ -10,6 +10,7 @@ import ./overlaps { Found, Overlap, both_accept, is_mixed_tie, is_real, lists_ev
 import ./plan { Plan, is_compiled_from }
 import ./router { Router }
 import ./sheet
+import ./update { Counts, Update }
 import ./vocabulary { Vocabulary }
 
 // How much of a long list is shown without --verbose.
@@ -72,7 +73,7 @@ spec fn size_line(group: Group) -> [u8] {
     + decimal_with_commas(group.limit else 0)
 }
 
-pub fn write(source: Campaign, plan: Plan, is_verbose: Bool) -> Text {
+pub fn write(source: Campaign, plan: Plan, is_verbose: Bool, since: Update? = none) -> Text {
   proved require is_compiled_from(plan.groups, source.groups)
   claim every search in source.samples {
     has_line(result, headline(search, plan.groups, source.vocabulary))
@@ -93,6 +94,10 @@ pub fn write(source: Campaign, plan: Plan, is_verbose: Bool) -> Text {
 
   found = overlaps.find(report.router, source.groups, if is_verbose { none } else { brief_lines })
   var text = report.summary()
+  if since is some(update) {
+    text += section("Changes since the last upload", report.changes(update))
+  }
+
   if is_verbose {
     text += section("Dropped keywords", report.dropped())
     text += section("Added exclusions", report.additions())
@@ -152,6 +157,24 @@ fn Report.summary(self) -> Text {
     rows,
     [unicode.Align.left] + List.filled(rows[0].size - 1, unicode.Align.right),
   )
+}
+
+fn Report.changes(self, update: Update) -> List<Text> {
+  tallies = update.tallies()
+  if tallies.is_empty() { return ["none"] }
+  tallies.keys().sorted().map(number => {
+    name = match @plan.groups.get(number) {
+      none => "{update.live.shown_name(number)} (gone)"
+      some(group) => if update.live.names.has(number) { group.name } else { "{group.name} (new)" }
+    }
+
+    tally = tallies[number]
+    "{name}: keywords {signed(tally.keywords)}, exclusions {signed(tally.exclusions)}"
+  })
+}
+
+fn signed(counts: Counts) -> Text {
+  "+{counts.added.with_commas()} -{counts.removed.with_commas()}"
 }
 
 fn Report.dropped(self) -> List<Text> {

@@ -1,5 +1,5 @@
 import tasks
-import ./samples { campaign_of }
+import ./samples { campaign_of, update_of }
 
 // The lines of one section of the report on these groups.
 fn lines_under(title: Str, groups: [Str], is_verbose: Bool = false) -> List<Text> {
@@ -111,4 +111,32 @@ test "the brief report's memory goes by the number of groups, and not of their p
 
   more = count * (count - 1) / 2 - 20
   expect last == "and {more.with_commas()} more pairs of equal priority, which --verbose lists"
+}
+
+// The report on these groups, from after its table, if the live sheet has these rows.
+fn report_since(rows: [Str], groups: [Str], is_verbose: Bool = false) -> Text {
+  source = campaign_of(groups)
+  compiled = plan.compile(source.groups)
+  text = write(source, compiled, is_verbose, update_of(rows, source, compiled.groups))
+  text.cut_text("\n\n").1 else panic("a section follows the table")
+}
+
+test "changed groups keep the campaign's order, and those that are gone follow" {
+  rows = [
+    "Z\u{1b}[2J,z,Negative Exact",
+    "same,a,Exact",
+    "STAYS,b,Negative Exact",
+    "Y  y,y,Negative Exact",
+    "y y,z,Negative Exact",
+  ]
+  groups = ["Stays; exact \{b|c|c}", "Same; exact a", "New; exact d; exclude exact e"]
+  expect report_since(rows, groups, is_verbose: true).starts_with("""
+    Changes since the last upload
+      Stays: keywords +2 -0, exclusions +0 -1
+      New (new): keywords +1 -0, exclusions +1 -0
+      Z\u{fffd}[2J (gone): keywords +0 -0, exclusions +0 -1
+      Y  y (gone): keywords +0 -0, exclusions +0 -2
+
+    Dropped keywords
+    """)
 }

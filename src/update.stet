@@ -68,6 +68,22 @@ fn rows_of(groups: [Group]) -> Set<Row> {
   rows
 }
 
+// How many rows of one kind a group gains and loses.
+pub data Counts { added: Size = 0, removed: Size = 0 }
+pub data Tally { keywords: Counts = Counts {}, exclusions: Counts = Counts {} }
+
+// Returns a tally for each group that changes, by its number.
+pub fn Update.tallies(self) -> Map<Size, Tally> {
+  var tallies = Map<Size, Tally>()
+  for change in @changes {
+    edit tally = tallies.get_or_insert(change.row.group, Tally {})
+    edit counts = if change.row.is_exclusion { tally.exclusions } else { tally.keywords }
+    if change.step.is_add { counts.added += 1 } else { counts.removed += 1 }
+  }
+
+  tallies
+}
+
 pub fn Update.to_csv(self, campaign_name: Str, groups: [Group]) -> Text {
   var writer = csv.Writer.for_programs(',')
   writer.write_row(["Action"] + sheet.header)
