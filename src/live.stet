@@ -3,6 +3,7 @@ import csv
 import printf
 import unicode
 import ./campaign { Campaign, Mistake }
+import ./group { Group }
 import ./keyword { Keyword, Match, Word }
 import ./pattern { PatternError }
 import ./sheet
@@ -21,6 +22,21 @@ pub data Live {
 
 // Unlike a campaign file, the live sheet may have control characters in a name.
 pub fn Live.shown_name(self, group: Size) -> Text { printf.replace_control_chars(@names[group]) }
+
+// Returns the groups in the order of `names`.
+pub fn Live.groups(self) -> List<Group> {
+  var groups = @names.map((number, _) => Group { name: @shown_name(number) })
+  for row, _ in @rows {
+    edit group = groups[@names.position(row.group) else panic("each row's group has a name")]
+    if row.is_exclusion {
+      group.exclusions.push(row.keyword)
+    } else {
+      group.keywords.push(row.keyword)
+    }
+  }
+
+  groups
+}
 
 // What's wrong with the row that's being read.
 type BadRow { message: Text }

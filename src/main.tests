@@ -495,3 +495,200 @@ test "a live sheet that's only spelled and laid out differently has no changes" 
       == CommandResult { exit_code: 0, stdout: changes + printed }
   })
 }
+
+test "a group is replaced by another, and a third one changes" with scenarios {
+  text = """
+    campaign Shop
+    exclude any-order free
+    group All shoes
+      any-order shoes
+      exact boots
+    group Trail shoes
+      priority 2
+      any-order trail shoes
+    search red shoes
+    search trail shoes
+    search blue shoes
+    search sandals
+    search boots
+    """
+  uploaded = crlf("""
+    Campaign,Ad Group,Keyword,Criterion Type
+    Shop,Red shoes,red shoes,Broad
+    Shop,Red shoes,free,Negative Broad
+    Shop,All shoes,shoes,Broad
+    Shop,All shoes,sandals,Exact
+    Shop,All shoes,free,Negative Broad
+    Shop,All shoes,red,Negative Broad
+    """)
+  changes = crlf("""
+    Action,Campaign,Ad Group,Keyword,Criterion Type
+    Add,Shop,Trail shoes,free,Negative Broad
+    Add,Shop,All shoes,boots,Exact
+    Add,Shop,Trail shoes,trail shoes,Broad
+    Remove,Shop,All shoes,red,Negative Broad
+    Add,Shop,All shoes,trail,Negative Broad
+    Remove,Shop,Red shoes,red shoes,Broad
+    Remove,Shop,All shoes,sandals,Exact
+    Remove,Shop,Red shoes,free,Negative Broad
+    """)
+  printed = """
+    Group        Priority  Keywords  Exclusions  Rows  Limit  Dropped  Added
+    All shoes           0         2           2     4      -        0      1
+    Trail shoes         2         1           1     2      -        0      0
+
+    Changes since the last upload
+      All shoes: keywords +1 -1, exclusions +1 -1
+      Trail shoes (new): keywords +1 -0, exclusions +1 -0
+      Red shoes (gone): keywords +0 -1, exclusions +0 -1
+
+    Searches that lose their ad
+      "sandals" went to All shoes
+
+    Sample searches
+      "red shoes" -> All shoes
+        All shoes: matches any-order "shoes"
+        Before: Red shoes
+      "trail shoes" -> Trail shoes
+        All shoes: matches any-order "shoes", blocked by added any-order "trail"
+        Trail shoes: matches any-order "trail shoes"
+        Before: All shoes
+      "blue shoes" -> All shoes
+        All shoes: matches any-order "shoes"
+      "sandals" -> no ad
+        Before: All shoes
+      "boots" -> All shoes
+        All shoes: matches exact "boots"
+        Before: no ad
+
+    """
+  with_live_sheet(text, uploaded, () => {
+    expect run_command("in --since live.csv --changes /dev/stdout")
+      == CommandResult { exit_code: 0, stdout: changes + printed }
+  })
+}
+
+test "two groups swap their priorities, and no changes are saved" with scenarios {
+  text = """
+    campaign Shop
+    group Brand
+      priority 1
+      any-order nike shoes
+    group Colour
+      priority 2
+      any-order red shoes
+    search red nike shoes
+    """
+  uploaded = crlf("""
+    Campaign,Ad Group,Keyword,Criterion Type
+    Shop,Brand,nike shoes,Broad
+    Shop,Colour,red shoes,Broad
+    Shop,Colour,nike,Negative Broad
+    """)
+  printed = """
+    Group   Priority  Keywords  Exclusions  Rows  Limit  Dropped  Added
+    Brand          1         1           1     2      -        0      1
+    Colour         2         1           0     1      -        0      0
+
+    Changes since the last upload
+      Brand: keywords +0 -0, exclusions +1 -0
+      Colour: keywords +0 -0, exclusions +0 -1
+
+    Sample searches
+      "red nike shoes" -> Colour
+        Brand: matches any-order "nike shoes", blocked by added any-order "red"
+        Colour: matches any-order "red shoes"
+        Before: Brand
+
+    """
+  with_live_sheet(text, uploaded, () => {
+    expect run_command("in --since live.csv") == CommandResult { exit_code: 0, stdout: printed }
+  })
+}
+
+test "what's removed, and where searches went, is spelled as in the live sheet" with scenarios {
+  text = """
+    campaign Shop
+    group Shoes
+      any-order red shoes
+      phrase trainers
+      exclude any-order hoka
+    search hoka trainers
+    """
+  uploaded = crlf("""
+    Campaign,Ad Group,Keyword,Criterion Type
+    shop,Sale,Hoka Trainers,exact
+    Shop,SHOES,shoes red,Broad
+    Shop,Shoes,trainers,Phrase
+    Shop,Shoes,hoka trainers,Exact
+    Shop,Sale,free socks,Exact
+    Shop,Sale,free,Negative Broad
+    Shop,Sale,hoka trainers,Exact
+    """)
+  changes = crlf("""
+    Action,Campaign,Ad Group,Keyword,Criterion Type
+    Add,Shop,Shoes,red shoes,Broad
+    Add,Shop,Shoes,hoka,Negative Broad
+    Remove,shop,Sale,Hoka Trainers,exact
+    Remove,Shop,SHOES,shoes red,Broad
+    Remove,Shop,Shoes,hoka trainers,Exact
+    Remove,Shop,Sale,free socks,Exact
+    Remove,Shop,Sale,free,Negative Broad
+    """)
+  printed = """
+    Group  Priority  Keywords  Exclusions  Rows  Limit  Dropped  Added
+    Shoes         0         2           1     3      -        0      0
+
+    Changes since the last upload
+      Shoes: keywords +1 -2, exclusions +1 -0
+      Sale (gone): keywords +0 -2, exclusions +0 -1
+
+    Searches that lose their ad
+      "hoka trainers" went to Sale and SHOES
+
+    Sample searches
+      "hoka trainers" -> no ad
+        Shoes: matches phrase "trainers", blocked by its own any-order "hoka"
+        Before: Sale and SHOES
+
+    """
+  with_live_sheet(text, uploaded, () => {
+    expect run_command("in --since live.csv --changes /dev/stdout")
+      == CommandResult { exit_code: 0, stdout: changes + printed }
+  })
+}
+
+test "everything is added to a live sheet that has no rows" with scenarios {
+  text = """
+    campaign Shop
+    group Shoes
+      any-order shoes
+      exclude phrase second hand
+    search shoes
+    """
+  uploaded = crlf("""
+    Campaign,Ad Group,Keyword,Criterion Type
+    """)
+  changes = crlf("""
+    Action,Campaign,Ad Group,Keyword,Criterion Type
+    Add,Shop,Shoes,second hand,Negative Phrase
+    Add,Shop,Shoes,shoes,Broad
+    """)
+  printed = """
+    Group  Priority  Keywords  Exclusions  Rows  Limit  Dropped  Added
+    Shoes         0         1           1     2      -        0      0
+
+    Changes since the last upload
+      Shoes (new): keywords +1 -0, exclusions +1 -0
+
+    Sample searches
+      "shoes" -> Shoes
+        Shoes: matches any-order "shoes"
+        Before: no ad
+
+    """
+  with_live_sheet(text, uploaded, () => {
+    expect run_command("in --since live.csv --changes /dev/stdout")
+      == CommandResult { exit_code: 0, stdout: changes + printed }
+  })
+}

@@ -6,9 +6,10 @@ import ./campaign { Campaign }
 import ./conditions { typical_search }
 import ./group { Group, acceptors, accepts }
 import ./keyword { Keyword, Word }
+import ./live { Live }
 import ./overlaps { Found, Overlap, both_accept, is_mixed_tie, is_real, lists_every_overlap }
 import ./plan { Plan, is_compiled_from }
-import ./router { Router }
+import ./router { Place, Router }
 import ./sheet
 import ./update { Counts, Update }
 import ./vocabulary { Vocabulary }
@@ -19,6 +20,8 @@ const brief_lines = 20
 type Report {
   plan: read Plan,
   router: Router,
+  live: read Live?,
+  live_router: Router,  // this has no groups if there's no live sheet
   added: List<Set<Keyword>>,
   vocabulary: read Vocabulary,
   is_verbose: Bool,
@@ -84,9 +87,12 @@ pub fn write(source: Campaign, plan: Plan, is_verbose: Bool, since: Update? = no
     if sheet.is_oversized(group) { has_line(result, size_line(group)) }
   }
 
+  live_groups = since?.live.groups() else []
   report = Report {
     plan,
     router: Router(plan.groups),
+    live: since?.live,
+    live_router: Router(live_groups),
     added: plan.changes.map(changes => Set.of(changes.added)),
     vocabulary: source.vocabulary,
     is_verbose,
@@ -96,6 +102,7 @@ pub fn write(source: Campaign, plan: Plan, is_verbose: Bool, since: Update? = no
   var text = report.summary()
   if since is some(update) {
     text += section("Changes since the last upload", report.changes(update))
+    text += section("Searches that lose their ad", report.losses(update.live))
   }
 
   if is_verbose {
@@ -177,6 +184,32 @@ fn signed(counts: Counts) -> Text {
   "+{counts.added.with_commas()} -{counts.removed.with_commas()}"
 }
 
+fn Report.losses(self, live: Live) -> List<Text> {
+  var tried = Set<List<Word>>(), lines = List<Text>(), unlisted = 0
+  for row, _ in live.rows {
+    search = row.keyword.words
+    if row.is_exclusion or not tried.add(search) { continue }
+    if not @router.destinations(search).is_empty() { continue }
+    reached = @live_router.destinations(search)
+    if reached.is_empty() { continue }
+    if @is_verbose or lines.size < brief_lines {
+      lines.push("\"{live.vocabulary.spell(search)}\" went to {@live_names(reached)}")
+    } else {
+      unlisted += 1
+    }
+  }
+
+  if unlisted > 0 {
+    lines.push("and {unlisted.with_noun("more search", "more searches")}, which --verbose lists")
+  }
+
+  lines
+}
+
+fn Report.live_names(self, reached: [Place]) -> Text {
+  reached.map(place => @live_router.groups[place.group].name).join(" and ")
+}
+
 fn Report.dropped(self) -> List<Text> {
   var lines = List<Text>()
   for at, group in @plan.groups {
@@ -212,12 +245,23 @@ fn Report.trace(self, search: [Word]) -> List<Text> {
     else => "{reached.join(" and ")} (overlap)"
   }
 
-  ["{@quoted(search)} -> {outcome}"] + @router.matches(search).map(place => {
-    group = @plan.groups[place.group]
-    matched = "  {group.name}: matches {@vocabulary.describe(group.keywords[place.keyword])}"
-    exclusion = @router.blocker(place.group, search) else return matched
-    "{matched}, {@blocked_by(place.group, exclusion)}"
-  })
+  ["{@quoted(search)} -> {outcome}"]
+    + @router.matches(search).map(place => {
+      group = @plan.groups[place.group]
+      matched = "  {group.name}: matches {@vocabulary.describe(group.keywords[place.keyword])}"
+      exclusion = @router.blocker(place.group, search) else return matched
+      "{matched}, {@blocked_by(place.group, exclusion)}"
+    })
+    + @earlier_outcome(search)
+}
+
+// Returns a line if the live sheet sends the search to other groups than the new one does.
+fn Report.earlier_outcome(self, search: [Word]) -> List<Text> {
+  live = @live else return []
+  reached = @live_router.destinations(search)
+  numbers = reached.map(place => live.names.key_at(place.group)).sorted()
+  if numbers == @router.destinations(search).map(place => place.group) { return [] }
+  ["  Before: {if reached.is_empty() { "no ad" } else { @live_names(reached) }}"]
 }
 
 fn Report.blocked_by(self, group: Size, exclusion: Keyword) -> Text {

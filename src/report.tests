@@ -140,3 +140,24 @@ test "changed groups keep the campaign's order, and those that are gone follow" 
     Dropped keywords
     """)
 }
+
+test "twenty searches that lose their ad are shown, and the rest are counted" {
+  count = each(20, 21, 22)
+  is_verbose = each(false, true)
+  rows = List.filled_by(count, number => "G{number % 2},w{number},Exact")
+  text = report_since(rows.map(row => row[..]), ["A; exact a"], is_verbose)
+  lines = (text.cut_text("\nSearches that lose their ad\n").1 else "").lines()
+  shown = if is_verbose { count } else { 20 }
+  expect lines[..shown].join("\n")
+    == List.filled_by(shown, number => "  \"w{number}\" went to G{number % 2}").join("\n")
+  expect lines[shown..].join("\n") == match count - shown {
+    0 => ""
+    1 => "  and 1 more search, which --verbose lists"
+    else => "  and 2 more searches, which --verbose lists"
+  }
+}
+
+test "a search that reaches the same groups has no Before, however they're ordered or spelled" {
+  expect not report_since(["b,x,Exact", "a,x,Broad"], ["A; exact x", "B; exact x; search x"])
+    .contains("Before")
+}
