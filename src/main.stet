@@ -9,7 +9,7 @@ import ./live { Live }
 import ./plan
 import ./report
 import ./sheet
-import ./update
+import ./update { Update }
 import ./vocabulary
 
 // Compiles a campaign's patterns into keywords, and steers each search to its intended group.
@@ -95,7 +95,7 @@ fn save(text: Str, file: cli.File) {
 // These are the compiled groups, and any that are too large have been reported.
 spec fn was_checked(groups: [Group]) -> Bool {
   (any plan.compile(_) returned compiled { compiled.groups == groups })
-    and any report_oversized(checked) returned _ { checked == groups }
+    and any report_oversized(checked, _) returned _ { checked == groups }
 }
 
 fn run(options: Options) -> u8 {
@@ -144,7 +144,7 @@ fn run(options: Options) -> u8 {
   }
 
   // This comes first, so that it's reported even if the rest of the output is lost.
-  exit_code = report_oversized(compiled.groups)
+  exit_code = report_oversized(compiled.groups, difference)
   check_outputs(options) catch io.Error(error) { fail Failure.output_lost(error.unquoted()) }
   if options.out is some(out) {
     save(sheet.to_csv(source.name, compiled.groups, source.vocabulary), out)
@@ -162,21 +162,27 @@ fn run(options: Options) -> u8 {
   exit_code
 }
 
-fn report_oversized(groups: [Group]) -> u8 {
-  claim result == if groups.any(group => sheet.is_oversized(group)) { 1 } else { 0 }
-  claim every group in groups {
-    if sheet.is_oversized(group) {
-      any report_error(_, message) returned _ { message.contains(group.name) }
+fn report_oversized(groups: [Group], since: Update?) -> u8 {
+  claim result
+    == if any at in 0..groups.size { update.is_ever_oversized(groups[at], at, since) } {
+      1
+    } else {
+      0
+    }
+
+  claim every at in 0..groups.size {
+    if update.is_ever_oversized(groups[at], at, since) {
+      any report_error(_, message) returned _ { message.contains(groups[at].name) }
     }
   }
 
-  names = sheet.oversized(groups).map(at => groups[at].name)
+  names = update.oversized(groups, since).map(at => groups[at].name)
   if names.is_empty() { return 0 }
   message = "over the size limit: {names.join(", ")}"
 
   // The proof is much slower without these steps.
-  prove every group in groups {
-    if sheet.is_oversized(group) { names.has(group.name) }
+  prove every at in 0..groups.size {
+    if update.is_ever_oversized(groups[at], at, since) { names.has(groups[at].name) }
   }
 
   prove every name in names { message.contains(name) }

@@ -100,9 +100,9 @@ pub fn write(source: Campaign, plan: Plan, is_verbose: Bool, since: Update? = no
 
   found = overlaps.find(report.router, source.groups, if is_verbose { none } else { brief_lines })
   var text = report.summary()
-  if since is some(update) {
-    text += section("Changes since the last upload", report.changes(update))
-    text += section("Searches that lose their ad", report.losses(update.live))
+  if since is some(difference) {
+    text += section("Changes since the last upload", report.changes(difference))
+    text += section("Searches that lose their ad", report.losses(difference.live))
   }
 
   if is_verbose {
@@ -114,7 +114,7 @@ pub fn write(source: Campaign, plan: Plan, is_verbose: Bool, since: Update? = no
   overlap_lines = report.overlaps(found)
   text += section("Overlaps that couldn't be separated", overlap_lines)
   text += section("Keywords that no search can reach", report.unreachable())
-  text += section("Over the size limit", report.oversized())
+  text += section("Over the size limit", report.oversized(since))
   proof told_in_text(text, overlap_lines, found, plan.groups, source.groups, is_verbose)
   text
 }
@@ -166,13 +166,13 @@ fn Report.summary(self) -> Text {
   )
 }
 
-fn Report.changes(self, update: Update) -> List<Text> {
-  tallies = update.tallies()
+fn Report.changes(self, since: Update) -> List<Text> {
+  tallies = since.tallies()
   if tallies.is_empty() { return ["none"] }
   tallies.keys().sorted().map(number => {
     name = match @plan.groups.get(number) {
-      none => "{update.live.shown_name(number)} (gone)"
-      some(group) => if update.live.names.has(number) { group.name } else { "{group.name} (new)" }
+      none => "{since.live.shown_name(number)} (gone)"
+      some(group) => if since.live.names.has(number) { group.name } else { "{group.name} (new)" }
     }
 
     tally = tallies[number]
@@ -318,16 +318,21 @@ fn Report.unreachable(self) -> List<Text> {
   lines
 }
 
-fn Report.oversized(self) -> List<Text> {
+fn Report.oversized(self, since: Update?) -> List<Text> {
   claim every group in @plan.groups {
     if sheet.is_oversized(group) {
       any line in result { line == size_line(group) }
     }
   }
 
-  sheet.oversized(@plan.groups).map(at => {
+  update.oversized(@plan.groups, since).map(at => {
     group = @plan.groups[at]
     limit = group.limit else panic("an oversized group has a limit")
+    if update.overflow(since, at, group) is some(peak) {
+      return "{group.name} reaches {peak.with_commas()} rows during the update, and its limit is "
+        + limit.with_commas()
+    }
+
     rows = sheet.size(group).with_noun("row", "rows")
     "{group.name} has {rows}, and its limit is {limit.with_commas()}"
   })

@@ -18,11 +18,16 @@ pub table Step      | is_add: Bool {
 
 pub data Change { step: Step, row: Row }
 
-pub data Update { live: Live, changes: List<Change> }
+pub data Update {
+  live: Live,
+  changes: List<Change>,
+  peaks: Map<Size, Int>,  // the most rows that an Add row leaves each group with, if it has one
+}
 
 pub fn between(take live: Live, groups: [Group]) -> Update {
   changes = changes_between(live, groups)
-  Update { live, changes }
+  peaks = peaks_of(changes, live)
+  Update { live, changes, peaks }
 }
 
 fn changes_between(live: Live, groups: [Group]) -> List<Change> {
@@ -66,6 +71,44 @@ fn rows_of(groups: [Group]) -> Set<Row> {
   }
 
   rows
+}
+
+fn peaks_of(changes: [Change], live: Live) -> Map<Size, Int> {
+  var sizes = Map<Size, Int>(), peaks = Map<Size, Int>()
+  for row, _ in live.rows { sizes.increment(row.group) }
+  for change in changes {
+    group = change.row.group
+    size = (sizes.get(group) else 0) + if change.step.is_add { 1 } else { -1 }
+    sizes[group] = size
+    if change.step.is_add { peaks[group] = max(size, peaks.get(group) else size) }
+  }
+
+  peaks
+}
+
+// Returns the peak of the group at this position, if it's over a limit that the group ends within.
+pub fn overflow(since: Update?, at: Size, group: Group) -> Int? {
+  limit = try group.limit
+  peak = try (try since).peaks.get(at)
+  if sheet.size(group) <= limit < peak { peak } else { none }
+}
+
+// The group at this position is over its limit, in the end or during the update.
+pub spec fn is_ever_oversized(group: Group, at: Size, since: Update?) -> Bool {
+  sheet.is_oversized(group)
+    or (group.limit is some(limit) and since?.peaks.get(at) is some(peak) and peak > limit)
+}
+
+pub fn oversized(groups: [Group], since: Update?) -> List<Size> {
+  claim every at in 0..groups.size { result.has(at) == is_ever_oversized(groups[at], at, since) }
+
+  in_the_end = Set.of(sheet.oversized(groups))
+  var found = List<Size>()
+  for at, group in groups {
+    if in_the_end.has(at) or overflow(since, at, group) is not none { found.push(at) }
+  }
+
+  found
 }
 
 // How many rows of one kind a group gains and loses.
