@@ -78,6 +78,6 @@ The rest are the program's own:
   groups. A renamed group is a new one and a gone one.
 - A group is new if the live sheet has no row of it, not even an exclusion.
 - A Remove row has its four cells just as the live sheet has them. In the report, a control character in
-  an old group's name is replaced.
+  an old group's name is replaced, unless it's a tab.
 - Groups that are too large during the update are listed among the oversized ones, in the campaign's
   order. They're reported with or without `--changes`.

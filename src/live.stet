@@ -20,8 +20,10 @@ pub data Live {
   vocabulary: Vocabulary,      // the campaign's words, and then the others
 }
 
-// Unlike a campaign file, the live sheet may have control characters in a name.
-pub fn Live.shown_name(self, group: Size) -> Text { printf.replace_control_chars(@names[group]) }
+// Unlike a campaign file, the live sheet may have other control characters than tabs in a name.
+pub fn Live.shown_name(self, group: Size) -> Text {
+  @names[group].split('\t').map(part => printf.replace_control_chars(part)).join("\t")
+}
 
 // Returns the groups in the order of `names`.
 pub fn Live.groups(self) -> List<Group> {

@@ -2,9 +2,11 @@
 // no code with the program: it reads the sheet back, and tries every short search on it.
 import random
 import ./campaign
+import ./live
 import ./plan
 import ./report
 import ./sheet
+import ./update
 
 data Term { kind: Text, words: Text }
 data Ad { name: Text, priority: Int, limit: Int?, keywords: List<Term>, exclusions: List<Term> }
@@ -480,4 +482,228 @@ test "the brief report only lacks the changes, and the ends of long lists" (seed
   }
 
   expect brief == expected
+}
+
+// A row of either sheet, as it's spelled there.
+data Line { campaign: Text, group: Text, words: Text, label: Text }
+
+fn folded(text: Str) -> Text {
+  text.replace("\u{a0}", " ").lower_ascii().words().list().join(" ")
+}
+
+fn Line.meaning(self) -> Text { "{folded(@group)},{folded(@words)},{folded(@label)}" }
+fn Line.is_exclusion(self) -> Bool { folded(@label).starts_with("negative") }
+fn Line.is_of(self, group: Str) -> Bool { folded(@group) == folded(group) }
+fn Line.is_in(self, lines: [Line]) -> Bool { lines.any(line => line.meaning() == @meaning()) }
+fn Line.has_group_in(self, lines: [Line]) -> Bool { lines.any(line => line.is_of(@group)) }
+fn Line.cells(self) -> Text { "{@campaign},{@group},{@words},{@label}" }
+
+fn read_line(text: Str) -> Line {
+  [name, group, words, label] = text.split(',').list() else panic("a row has four cells")
+  Line { campaign: name, group, words, label }
+}
+
+// The groups, in the order and spelling of their first rows.
+fn ads_in(lines: [Line]) -> List<Ad> {
+  var ads = Map<Text, Ad>()
+  for line in lines {
+    empty = Ad { name: line.group, priority: 0, limit: none, keywords: [], exclusions: [] }
+    edit ad = ads.get_or_insert(folded(line.group), empty)
+    term = Term { kind: folded(line.label).trim_prefix("negative "), words: folded(line.words) }
+    if line.is_exclusion() { ad.exclusions.push(term) } else { ad.keywords.push(term) }
+  }
+
+  ads.values()
+}
+
+fn takers(ads: [Ad], search: Str) -> List<Text> {
+  ads.filter(ad => ad.takes(search)).map(ad => ad.name)
+}
+
+// Does what an importer would with a line of the changes, which has to have an effect.
+fn import_line(change: Str, edit lines: List<Line>) {
+  (action, some(cells)) = change.cut(',') else panic("a change has an action")
+  line = read_line(cells)
+  expect action == if line.is_in(lines) { "Remove" } else { "Add" }
+  if action == "Add" { lines.push(line) } else { lines.retain(one => not one.is_in([line])) }
+}
+
+// `report` is the verbose one with a live sheet, and `usual` is the same without.
+data Upload {
+  written: List<Ad>,
+  samples: List<Text>,
+  before: List<Line>,  // without its repeats
+  after: List<Line>,
+  changes: List<Text>,
+  report: Text,
+  usual: Text,
+}
+
+// The live sheet has some rows of the new one and some of an unrelated one. They're in any order
+// and spelling, and are mixed with repeats and another campaign's rows.
+fn upload(seed: u64) -> Upload {
+  var author = Author { rng: random.new(seed), has_shorthand: each(false, true) }
+  top = author.write_top()
+  written = List.filled_by(1 + author.rng.below(4), number => author.write_group("G{number}", top))
+  samples = List.filled_by(10, _ => searches[author.rng.below(searches.size)])
+  source = campaign.parse(author.text + samples.map(search => "search {search}\n").join(""))
+  compiled = plan.compile(source.groups)
+  after = sheet.to_csv(source.name, compiled.groups, source.vocabulary)
+    .lines()[1..]
+    .map(row => read_line(row))
+
+  kept_share = author.rng.below(5)
+  var drawn = after.filter(_ => author.rng.below(4) < kept_share)
+  for _ in 0..author.rng.below(12) {
+    kind = ["Exact", "Phrase", "Broad", "Broad"][author.rng.below(4)]
+    label = if author.rng.below(3) == 0 { "Negative {kind}" } else { Text(kind) }
+    drawn.push(Line {
+      campaign: "C",
+      group: "G{author.rng.below(6)}",
+      words: author.words(2).text,
+      label,
+    })
+  }
+
+  drawn += drawn.filter(_ => author.rng.below(4) == 0)
+  author.rng.shuffle(edit drawn)
+  var text = "Criterion Type,Bid,Keyword,Campaign,Ad Group\n", before = List<Line>()
+  for one in drawn {
+    line = Line {
+      campaign: ["C", "c"][author.rng.below(2)],
+      group: author.retyped(one.group),
+      words: author.retyped(one.words),
+      label: author.retyped(one.label),
+    }
+
+    text += "{line.label},1,{line.words},{line.campaign},{line.group}\nExact,2,d d d,D,{line.group}\n"
+    if not line.is_in(before) { before.push(line) }
+  }
+
+  since = update.between(live.parse(text, source), compiled.groups)
+  Upload {
+    written,
+    samples,
+    before,
+    after,
+    changes: since.to_csv(source.name, compiled.groups).lines()[1..].map(row => Text(row)),
+    report: report.write(source, compiled, true, since),
+    usual: report.write(source, compiled, true),
+  }
+}
+
+test "the changes give the new sheet, and no search loses its ad on the way" (seed: u64) {
+  Upload { before, after, changes, .. } = upload(seed)
+  var lines = copy before, served = copy searches
+  for ads in [ads_in(before), ads_in(after)] {
+    served.retain(search => ads.any(ad => ad.takes(search)))
+  }
+
+  for change in changes {
+    import_line(change, edit lines)
+    ads = ads_in(lines)
+    expect served.first_where(search => not ads.any(ad => ad.takes(search))) is none
+  }
+
+  expect lines.map(line => line.meaning()).sorted() == after.map(line => line.meaning()).sorted()
+}
+
+test "the changes are the six steps, each in its sheet's order and spelling" (seed: u64) {
+  Upload { before, after, changes, .. } = upload(seed)
+  added = after.filter(line => not line.is_in(before))
+  removed = before.filter(line => not line.is_in(after))
+  expect changes
+    == [
+      ("Add", added.filter(line => line.is_exclusion() and not line.has_group_in(before))),
+      ("Add", added.filter(line => not line.is_exclusion())),
+      ("Remove", removed.filter(line => line.is_exclusion() and line.has_group_in(after))),
+      ("Add", added.filter(line => line.is_exclusion() and line.has_group_in(before))),
+      ("Remove", removed.filter(line => not line.is_exclusion())),
+      ("Remove", removed.filter(line => line.is_exclusion() and not line.has_group_in(after))),
+    ].flat_map(((action, lines)) => lines.map(line => "{action},{line.cells()}"))
+}
+
+fn Upload.change_lines(self) -> List<Text> {
+  var lines = List<Text>()
+  for ad in ads_in(@after + @before) {
+    old_rows = @before.filter(line => line.is_of(ad.name))
+    new_rows = @after.filter(line => line.is_of(ad.name))
+    added = new_rows.filter(line => not line.is_in(old_rows))
+    removed = old_rows.filter(line => not line.is_in(new_rows))
+    if added.is_empty() and removed.is_empty() { continue }
+    counts = [false, true].map(kind => {
+      "+{added.count(line => line.is_exclusion() == kind)} "
+        + "-{removed.count(line => line.is_exclusion() == kind)}"
+    })
+
+    mark = if old_rows.is_empty() { " (new)" } else if new_rows.is_empty() { " (gone)" } else { "" }
+    lines.push("{ad.name}{mark}: keywords {counts[0]}, exclusions {counts[1]}")
+  }
+
+  if lines.is_empty() { ["none"] } else { lines }
+}
+
+fn Upload.loss_lines(self) -> List<Text> {
+  var lines = List<Text>()
+  for line in @before.filter(one => not one.is_exclusion()) {
+    search = folded(line.words)
+    names = takers(ads_in(@before), search)
+    if names.size > 0 and takers(ads_in(@after), search).is_empty() {
+      lines.push_unique("\"{search}\" went to {names.join(" and ")}")
+    }
+  }
+
+  lines
+}
+
+fn Upload.trace_lines(self) -> List<Text> {
+  var usual = lines_under("Sample searches", @usual).reversed(), lines = List<Text>()
+  for search in @samples {
+    lines.push(usual.pop() else "")
+    while usual.last()?.starts_with(" ") else false { lines.push(usual.pop() else "") }
+    names = takers(ads_in(@before), search)
+    if names.map(name => folded(name)).sorted()
+        != takers(ads_in(@after), search).map(name => folded(name)).sorted() {
+      lines.push("  Before: {if names.is_empty() { "no ad" } else { names.join(" and ") }}")
+    }
+  }
+
+  lines
+}
+
+fn Upload.size_lines(self) -> List<Text> {
+  @written.filter_map(ad => {
+    limit = try ad.limit
+    usual = lines_under("Over the size limit", @usual)
+    if usual.first_where(line => line.starts_with("{ad.name} has ")) is some(line) { return line }
+    var lines = copy @before, peak = 0
+    for change in @changes {
+      import_line(change, edit lines)
+      if change.starts_with("Add,C,{ad.name},") {
+        peak = max(peak, lines.count(line => line.is_of(ad.name)))
+      }
+    }
+
+    if peak <= limit { return none }
+    "{ad.name} reaches {peak} rows during the update, and its limit is {limit}"
+  })
+}
+
+test "with a live sheet, the report gains just the changes and their effects" (seed: u64) {
+  found = upload(seed)
+  var expected = Text(found.usual.cut_text("\n\n").0) + "\n"
+  for (title, lines) in [
+    ("Changes since the last upload", found.change_lines()),
+    ("Searches that lose their ad", found.loss_lines()),
+    ("Dropped keywords", lines_under("Dropped keywords", found.usual)),
+    ("Added exclusions", lines_under("Added exclusions", found.usual)),
+    ("Sample searches", found.trace_lines()),
+    (overlaps_title, lines_under(overlaps_title, found.usual)),
+    (unreachable_title, lines_under(unreachable_title, found.usual)),
+    ("Over the size limit", found.size_lines()),
+  ] {
+    if lines.size > 0 { expected += "\n{title}\n  {lines.join("\n  ")}\n" }
+  }
+
+  expect found.report == expected
 }

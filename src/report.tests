@@ -126,7 +126,7 @@ test "changed groups keep the campaign's order, and those that are gone follow" 
     "Z\u{1b}[2J,z,Negative Exact",
     "same,a,Exact",
     "STAYS,b,Negative Exact",
-    "Y  y,y,Negative Exact",
+    "Y \ty,y,Negative Exact",
     "y y,z,Negative Exact",
   ]
   groups = ["Stays; exact \{b|c|c}", "Same; exact a", "New; exact d; exclude exact e"]
@@ -135,7 +135,7 @@ test "changed groups keep the campaign's order, and those that are gone follow" 
       Stays: keywords +2 -0, exclusions +0 -1
       New (new): keywords +1 -0, exclusions +1 -0
       Z\u{fffd}[2J (gone): keywords +0 -0, exclusions +0 -1
-      Y  y (gone): keywords +0 -0, exclusions +0 -2
+      Y \ty (gone): keywords +0 -0, exclusions +0 -2
 
     Dropped keywords
     """)
