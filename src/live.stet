@@ -14,11 +14,12 @@ import ./vocabulary { Vocabulary, name_key }
 pub data Row { group: Size, keyword: Keyword, is_exclusion: Bool }
 
 // Both maps are in the live sheet's order, and have what it first spelled.
-pub data Live {
-  rows: Map<Row, List<Text>>,  // each one's cells, in the order of `sheet.header`
-  names: Map<Size, Text>,      // by the group's number
-  vocabulary: Vocabulary,      // the campaign's words, and then the others
+pub type Live {
+  pub readonly rows: Map<Row, List<Text>>,  // each one's cells, in the order of `sheet.header`
+  pub readonly names: Map<Size, Text>,      // by the group's number
+  pub readonly vocabulary: Vocabulary,      // the campaign's words, and then the others
 }
+  claim every row, _ in @rows { @names.has(row.group) }
 
 // Unlike a campaign file, the live sheet may have other control characters than tabs in a name.
 pub fn Live.shown_name(self, group: Size) -> Text {

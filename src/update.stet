@@ -1,6 +1,9 @@
 // Works out the changes that turn the live sheet into the new one.
+part proofs/update
+
 import csv
-import ./group { Group }
+import ./group { Group, accepts }
+import ./keyword { Keyword, Word, matches }
 import ./live { Live, Row }
 import ./sheet
 
@@ -24,22 +27,97 @@ pub data Update {
   peaks: Map<Size, Int>,  // the most rows that an Add row leaves each group with, if it has one
 }
 
+spec fn is_in_sheet(row: Row, groups: [Group]) -> Bool {
+  row.group < groups.size
+    and if row.is_exclusion {
+      groups[row.group].exclusions.has(row.keyword)
+    } else {
+      groups[row.group].keywords.has(row.keyword)
+    }
+}
+
+// Whether the campaign has the row once these changes have been imported.
+spec fn is_live(row: Row, live: Live, imported: [Change]) -> Bool {
+  last = imported.last() else return live.rows.has(row)
+  if last.row == row { last.step.is_add } else { is_live(row, live, imported[..imported.size - 1]) }
+}
+
+// Whether the group gets the search once these changes have been imported.
+spec fn serves(group: Size, search: [Word], live: Live, imported: [Change]) -> Bool {
+  (any keyword: Keyword {
+    matches(keyword, search)
+      and is_live(Row { group, keyword, is_exclusion: false }, live, imported)
+  })
+    and not any keyword: Keyword {
+      matches(keyword, search)
+        and is_live(Row { group, keyword, is_exclusion: true }, live, imported)
+    }
+}
+
+// The harm that must never happen is that an import stops, and leaves a search without the ad that
+// it had and the one that it's going to have.
+spec fn is_safe_to_stop(imported: [Change], live: Live, groups: [Group]) -> Bool {
+  every search: [Word] {
+    every earlier: Size {
+      every later in 0..groups.size {
+        if serves(earlier, search, live, []) and accepts(groups[later], search) {
+          serves(earlier, search, live, imported) or serves(later, search, live, imported)
+        }
+      }
+    }
+  }
+}
+
 pub fn between(take live: Live, groups: [Group]) -> Update {
+  claim identical(result.live, old live)
+  claim every row: Row {
+    is_live(row, result.live, result.changes) == is_in_sheet(row, groups)
+  }
+
+  claim every stop in 0..=result.changes.size {
+    is_safe_to_stop(result.changes[..stop], result.live, groups)
+  }
+
+  // A row that's in both sheets is left alone, so that it keeps its history.
+  claim every change in result.changes {
+    result.live.rows.has(change.row) != is_in_sheet(change.row, groups)
+  }
+
   changes = changes_between(live, groups)
+  prove every row: Row { is_live(row, live, changes) == is_in_sheet(row, groups) } by {
+    changed_once(row, changes, live, groups)
+  }
+
+  prove every stop in 0..=changes.size { is_safe_to_stop(changes[..stop], live, groups) } by {
+    stopping_is_safe(stop, changes, live, groups)
+  }
+
   peaks = peaks_of(changes, live)
   Update { live, changes, peaks }
 }
 
 fn changes_between(live: Live, groups: [Group]) -> List<Change> {
+  claim are_needed(result, live, groups) and has_every_change(result, live, groups)
+  claim is_in_order(result)
+
   wanted = rows_of(groups)
   var changes = List<Change>()
   for row in wanted {
+    invariant every done in wanted {
+      _rest.has(done) or live.rows.has(done) or has_change(changes, done)
+    }
+
     if not live.rows.has(row) {
       changes.push(Change { step: step_to_add(row.is_exclusion, live.names.has(row.group)), row })
     }
   }
 
   for row, _ in live.rows {
+    invariant every done in wanted { live.rows.has(done) or has_change(changes, done) }
+    invariant every done, _ in live.rows {
+      _rest.has(done) or wanted.has(done) or has_change(changes, done)
+    }
+
     if not wanted.has(row) {
       changes.push(Change { step: step_to_remove(row.is_exclusion, row.group < groups.size), row })
     }
@@ -64,13 +142,29 @@ table step_to_remove(is_exclusion: Bool, group_stays: Bool) -> Step {
 
 // Returns the new sheet's rows, in its order.
 fn rows_of(groups: [Group]) -> Set<Row> {
+  claim every row: Row { result.has(row) == is_in_sheet(row, groups) }
+
   var rows = Set<Row>()
   for at, group in groups {
-    for keyword in group.keywords { rows.put(Row { group: at, keyword, is_exclusion: false }) }
-    for keyword in group.exclusions { rows.put(Row { group: at, keyword, is_exclusion: true }) }
+    invariant every row: Row {
+      rows.has(row) == (row.group < at and is_in_sheet(row, groups))
+    }
+
+    add_rows(edit rows, at, group.keywords, false)
+    add_rows(edit rows, at, group.exclusions, true)
   }
 
   rows
+}
+
+fn add_rows(edit rows: Set<Row>, group: Size, keywords: [Keyword], is_exclusion: Bool) {
+  claim every row: Row {
+    rows.has(row)
+      == ((old rows).has(row)
+        or (row.group == group and row.is_exclusion == is_exclusion and keywords.has(row.keyword)))
+  }
+
+  for keyword in keywords { rows.put(Row { group, keyword, is_exclusion }) }
 }
 
 fn peaks_of(changes: [Change], live: Live) -> Map<Size, Int> {
