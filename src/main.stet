@@ -98,6 +98,15 @@ spec fn was_checked(groups: [Group]) -> Bool {
     and any report_oversized(checked, _) returned _ { checked == groups }
 }
 
+// This is the one update that was worked out, and it was checked for groups that grow too large.
+spec fn is_the_update(since: Update?) -> Bool {
+  (if since is some(found) {
+    any update.between(_, _) returned made { identical(made, found) }
+  } else {
+    not update.between called
+  }) and any report_oversized(_, checked) returned _ { identical(checked, since) }
+}
+
 fn run(options: Options) -> u8 {
   // There's one campaign and one plan, and the sheet and the report are both of that plan.
   claim read_campaign.calls.size <= 1 and plan.compile.calls.size <= 1
@@ -106,13 +115,24 @@ fn run(options: Options) -> u8 {
   }
 
   claim before sheet.to_csv(_, groups, _) { was_checked(groups) }
-  claim before report.write(_, shown, is_verbose, _) {
-    was_checked(shown.groups) and is_verbose == options.verbose
+  claim before report.write(_, shown, is_verbose, since) {
+    was_checked(shown.groups)
+      and is_verbose == options.verbose
+      and is_the_update(since)
+      and (since is none) == (options.since is none)
   }
+
+  // So are the changes.
+  claim update.between.calls.size <= 1
+  claim before update.between(_, groups) {
+    any plan.compile(_) returned compiled { compiled.groups == groups }
+  }
+
+  claim before Update.to_csv(since, _, groups) { was_checked(groups) and is_the_update(since) }
 
   claim before save(saved, file) {
     (options.out == file and sheet.to_csv returned saved)
-      or (options.changes == file and update.Update.to_csv returned saved)
+      or (options.changes == file and Update.to_csv returned saved)
   }
 
   claim before save(_, _) { check_outputs(options) returned _ }

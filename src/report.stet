@@ -76,6 +76,19 @@ spec fn size_line(group: Group) -> [u8] {
     + decimal_with_commas(group.limit else 0)
 }
 
+spec fn peak_line(group: Group, peak: Int) -> [u8] {
+  group.name
+    + " reaches "
+    + decimal_with_commas(peak)
+    + " rows during the update, and its limit is "
+    + decimal_with_commas(group.limit else 0)
+}
+
+// The group ends within its limit, but this peak of the update is over it.
+spec fn is_overflow(peak: Int, group: Group) -> Bool {
+  group.limit is some(limit) and peak > limit and not sheet.is_oversized(group)
+}
+
 pub fn write(source: Campaign, plan: Plan, is_verbose: Bool, since: Update? = none) -> Text {
   proved require is_compiled_from(plan.groups, source.groups)
   claim every search in source.samples {
@@ -85,6 +98,12 @@ pub fn write(source: Campaign, plan: Plan, is_verbose: Bool, since: Update? = no
   claim tells_of_overlaps(result, plan.groups, source.groups, is_verbose)
   claim every group in plan.groups {
     if sheet.is_oversized(group) { has_line(result, size_line(group)) }
+  }
+
+  claim every at in 0..plan.groups.size {
+    if since?.peaks.get(at) is some(peak) and is_overflow(peak, plan.groups[at]) {
+      has_line(result, peak_line(plan.groups[at], peak))
+    }
   }
 
   live_groups = since?.live.groups() else []
@@ -322,6 +341,12 @@ fn Report.oversized(self, since: Update?) -> List<Text> {
   claim every group in @plan.groups {
     if sheet.is_oversized(group) {
       any line in result { line == size_line(group) }
+    }
+  }
+
+  claim every at in 0..@plan.groups.size {
+    if since?.peaks.get(at) is some(peak) and is_overflow(peak, @plan.groups[at]) {
+      any line in result { line == peak_line(@plan.groups[at], peak) }
     }
   }
 

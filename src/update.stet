@@ -68,6 +68,31 @@ spec fn is_safe_to_stop(imported: [Change], live: Live, groups: [Group]) -> Bool
   }
 }
 
+// The group's rows in the live sheet, plus those that were added, less those that were removed.
+spec fn size_after(group: Size, live: Live, imported: [Change]) -> Int {
+  live.rows.keys().count(row => row.group == group)
+    + imported.count(change => change.row.group == group and change.step.is_add)
+    - imported.count(change => change.row.group == group and not change.step.is_add)
+}
+
+// Each group that has an Add row has a peak, which is the most rows that one of those leaves it
+// with.
+spec fn are_peaks(peaks: Map<Size, Int>, changes: [Change], live: Live) -> Bool {
+  (every at in 0..changes.size {
+    group = changes[at].row.group
+    if changes[at].step.is_add {
+      peaks.get(group) is some(peak) and size_after(group, live, changes[..at + 1]) <= peak
+    }
+  })
+    and every group, peak in peaks {
+      any at in 0..changes.size {
+        changes[at].step.is_add
+          and changes[at].row.group == group
+          and size_after(group, live, changes[..at + 1]) == peak
+      }
+    }
+}
+
 pub fn between(take live: Live, groups: [Group]) -> Update {
   claim identical(result.live, old live)
   claim every row: Row {
@@ -77,6 +102,8 @@ pub fn between(take live: Live, groups: [Group]) -> Update {
   claim every stop in 0..=result.changes.size {
     is_safe_to_stop(result.changes[..stop], result.live, groups)
   }
+
+  claim are_peaks(result.peaks, result.changes, result.live)
 
   // A row that's in both sheets is left alone, so that it keeps its history.
   claim every change in result.changes {
@@ -168,9 +195,24 @@ fn add_rows(edit rows: Set<Row>, group: Size, keywords: [Keyword], is_exclusion:
 }
 
 fn peaks_of(changes: [Change], live: Live) -> Map<Size, Int> {
+  claim are_peaks(result, changes, live)
+
   var sizes = Map<Size, Int>(), peaks = Map<Size, Int>()
-  for row, _ in live.rows { sizes.increment(row.group) }
-  for change in changes {
+  for done in 0..live.rows.size {
+    invariant every group: Size {
+      (sizes.get(group) else 0) == live.rows.keys()[..done].count(row => row.group == group)
+    }
+
+    sizes.increment(live.rows.key_at(done).group)
+  }
+
+  for done, change in changes {
+    invariant every group: Size {
+      (sizes.get(group) else 0) == size_after(group, live, changes[..done])
+    }
+
+    invariant are_peaks(peaks, changes[..done], live)
+
     group = change.row.group
     size = (sizes.get(group) else 0) + if change.step.is_add { 1 } else { -1 }
     sizes[group] = size
