@@ -1,6 +1,6 @@
 #!/bin/sh
-# Runs the built program, $PROGRAM, on the largest campaign that's allowed, and on some that are too
-# large to expand.
+# Runs the built program, $PROGRAM, on the largest campaign that's allowed, alone and as an update,
+# and on some that are too large to expand.
 set -eu
 
 list() { echo "list $1 = $(seq -f "$1%g" -s ', ' "$2")"; }
@@ -26,7 +26,17 @@ largest 9301 > campaign
 timeout 100 "$PROGRAM" campaign --out sheet.csv > report
 rows=$(grep -c ',Exact' sheet.csv)
 [ "$rows" = 4990000 ] || { echo "expected 4990000 keywords, got $rows"; exit 1; }
-rm sheet.csv
+
+# Every row changes, and every search loses its ad.
+sed 's/,brand/,make/' sheet.csv > live.csv
+timeout 200 "$PROGRAM" campaign --since live.csv --changes changes.csv --out again.csv > report
+cmp sheet.csv again.csv
+rows="$(grep -c ^Add, changes.csv) $(grep -c ^Remove, changes.csv)"
+[ "$rows" = '4990000 4990000' ] || { echo "expected 4990000 of each change, got $rows"; exit 1; }
+grep -q 'All: keywords +4,990,000 -4,990,000,' report && grep -q '4,989,980 more searches' report \
+  || { echo "unexpected report: $(cat report)"; exit 1; }
+rm sheet.csv live.csv changes.csv again.csv
+
 largest 9302 | expect_refusal 7
 
 # Neither the lists that a line uses nor its parts may be copied over and over before it's refused.
