@@ -22,7 +22,9 @@ report includes:
       Sports shoes and Sale both get "running cheap shoes": both have priority 2
 
 The exit code is 0 if all is well or there are only overlaps, 1 if a group is over its size limit,
-2 for a mistake in the input, and 3 if the sheet or the report couldn't be written.
+2 for a mistake in the input, and 3 if the sheet, the changes or the report couldn't be written. A run
+that ends with 2 writes nothing. That includes one where an output would overwrite an input or the
+other output.
 
 ## The campaign file
 
@@ -78,6 +80,52 @@ count again at each `group` line after the first. The first line that takes the 
 before it's expanded. This limit doesn't bound the added exclusions, the running time or a keyword's
 length.
 
+## Updating a live campaign
+
+An upload only adds rows, so stale ones stay live. Keep the sheet that you last uploaded, and import
+just the changes:
+
+    out/keywords shop.campaign --since live.csv --changes changes.csv --out next.csv
+
+`--since` compares the new sheet with the live one, and `--changes` saves the difference. `--out` still
+saves the whole sheet, which is the one to give to `--since` once the import has finished.
+
+The live sheet needs the sheet's four columns, in any order. Other columns, other campaigns' rows, blank
+lines and a byte order mark are ignored. Rows are the same if they have the same group, type, and words
+in the same order, ignoring case and spacing, and a repeat counts once. Bad CSV, a missing or repeated
+column, an empty group name, an unknown type and a keyword that no campaign file could give are refused
+with their line. So is a file that only has other campaigns' rows, with no line.
+
+The changes are like the sheet, with a first column, Action, that holds Add or Remove. A row that's in
+both sheets is left out, so it keeps its history. Import them from the top. Wherever that stops, every
+search that gets an ad from both sheets still gets one, since the order is:
+
+1. Add the exclusions of new groups.
+2. Add keywords.
+3. Remove exclusions from groups that stay.
+4. Add exclusions to groups that stay.
+5. Remove keywords.
+6. Remove the exclusions of groups that are gone.
+
+Within a step, Add rows have the new sheet's order and spelling, and Remove rows have the live one's.
+With `--since`, the report also has:
+
+    Changes since the last upload
+      All shoes: keywords +1 -1, exclusions +1 -1
+      Trail shoes (new): keywords +1 -0, exclusions +1 -0
+      Red shoes (gone): keywords +0 -1, exclusions +0 -1
+
+    Searches that lose their ad
+      "sandals" went to All shoes
+
+- **Only the words of each keyword in the live sheet are tried as searches,** so others may lose their
+  ad without being listed. Without `--verbose`, 20 are shown and the rest are counted.
+- If a sample search now reaches other groups than it did, its trace ends with a line such as
+  `Before: Red shoes` or `Before: no ad`.
+- Keywords are added before any are removed, so an Add row can leave a group over a limit that it ends
+  within. That's reported like any oversized group, with exit code 1, as in
+  `Boots reaches 5 rows during the update, and its limit is 4`. The changes are still saved whole.
+
 ## What to expect
 
 - The sheet is a UTF-8 CSV file with the columns Campaign, Ad Group, Keyword and Criterion Type. The
@@ -89,8 +137,8 @@ length.
   report says which, with an example, in which `*` is any other word. To separate them, give them
   different priorities, or give the lower group the same exclusion.
 - A million keywords in a few nested groups take 5 to 25 seconds, and about 1 GB of memory. The most
-  that a file may have took 7 seconds and 3 GB in one group. Running out of memory ends the program
-  with 102.
+  that a file may have took 7 seconds and 3 GB in one group. Replacing as many live keywords
+  with those took 16 seconds and 6 GB. Running out of memory ends the program with 102.
 - Some campaigns are slower, since their time grows with the square of their size or faster. Each of
   these takes 10 to 20 seconds: 400 groups that share 2,000 exclusions, two groups of 10,000 keywords
   that have to be compared pair by pair, and 100 groups that all use and exclude the same 30 words.
@@ -98,8 +146,9 @@ length.
 
 ## What's proved, and what's tested
 
-All but the first of the proofs start from the expanded groups. They hold for every campaign and every
-search, and take matching to mean what the table above says.
+All but the first of the proofs start from the expanded groups, and from the live sheet's rows once
+they've been read. They hold for every campaign and every search, and take matching to mean what the
+table above says.
 
 **Proved**
 
@@ -121,14 +170,21 @@ search, and take matching to mean what the table above says.
   the right type, and nothing else. Those are the rows that count toward a limit.
 - Each group with more rows than its limit is in the report, with both numbers. Before the sheet is
   saved, it's also named in an error message, whose printing is only tested. A run that has no other
-  error ends with 1 just when there's such a group.
+  error ends with 1 just when there's such a group, or one that's too large during the update.
+- Applying the changes to the live rows gives exactly the new sheet's rows, and no change is of a row
+  that's in both. Wherever the import stops, a search that gets an ad from both sheets still gets one.
+  Both are proved of the list of changes. Writing that list as CSV is only tested.
+- If an Add row leaves a group over a limit that it ends within, the group is in the report with its
+  highest such count, and is named in the error message. The count takes each change to add or remove
+  one row. That no change is listed twice is only tested.
 - If a search reaches two groups, the report names them together. Without `--verbose`, a pair of
   equal priority may be left out if no keyword's own words reach both, and then the report says that
   there are more. Each overlap that's listed has an example that reaches both groups, and a true
   reason. Printing those is only tested.
 - The first line of a trace names just the groups that accept the search. The lines below it are only
   tested.
-- The sheet that's saved and the report that's printed are of the same compiled groups.
+- The sheet and the changes that are saved, and the report that's printed, are of the same compiled
+  groups. Those come from the campaign file alone, with or without `--since`.
 - Compiling and finding the overlaps always end, and can't crash unless they run out of memory or
   stack. That says nothing of how long they take.
 
@@ -142,13 +198,18 @@ search, and take matching to mean what the table above says.
 - Reading the file and the command line, expanding patterns, applying the settings at the top of the
   file, and telling which spellings are the same word. That includes refusing a list's name as a choice
   and a misplaced `#`, and counting combinations.
-- That every redundant keyword is dropped, that exclusions are shortened, and the order of the rows.
-- The rest of the report: the summary, the keywords that no search can reach, how many ties are left
-  out without `--verbose`, and that it has no other lines.
+- Reading the live sheet, and telling which of its groups, types and words are the campaign's.
+- That every redundant keyword is dropped, that exclusions are shortened, and the order of the rows,
+  both in the sheet and within each step of the changes.
+- The rest of the report: the summary, each group's changes, the searches that lose their ad, the
+  keywords that no search can reach, how many ties are left out without `--verbose`, and that it has no
+  other lines.
 - That higher groups with many exclusions don't make the time explode, and that the brief report's
   memory doesn't grow with the ties that it leaves out.
-- That `--out` saves the sheet, whole or not at all, and the exit codes for errors.
+- That `--out` and `--changes` save their files, whole or not at all, that neither overwrites an input
+  or the other, and the exit codes for errors.
 
 Generated campaigns, with and without lists, choices, optional parts and settings at the top, are
 checked against a brute-force model. It reads back the sheet and every section of the report, both
-verbose and brief. No sheet has been uploaded to a real advertising platform.
+verbose and brief. It also imports the changes to generated live sheets a row at a time, and tries
+every short search after each. No sheet has been uploaded to a real advertising platform.
