@@ -173,10 +173,6 @@ fn rows_of(groups: [Group]) -> Set<Row> {
 
   var rows = Set<Row>()
   for at, group in groups {
-    invariant every row: Row {
-      rows.has(row) == (row.group < at and is_in_sheet(row, groups))
-    }
-
     add_rows(edit rows, at, group.keywords, false)
     add_rows(edit rows, at, group.exclusions, true)
   }

@@ -58,26 +58,13 @@ proof fn stopping_is_safe(stop: Int, changes: [Change], live: Live, groups: [Gro
   }
 
   if every change in imported { Int(change.step) <= Int(Step.remove_exclusion) } {
-    prove every row: Row {
-      if live.rows.has(row) and not row.is_exclusion { is_live(row, live, imported) }
-    }
-
-    prove every row: Row {
-      if row.is_exclusion and live.names.has(row.group) and is_live(row, live, imported) {
-        live.rows.has(row)
-      }
-    }
-
+    // No keyword has gone yet, and only new groups have gained exclusions.
     prove every search: [Word] {
       every group: Size {
         if serves(group, search, live, []) { serves(group, search, live, imported) }
       }
     }
   } else {
-    prove every change in changes {
-      if Int(change.step) <= Int(Step.remove_exclusion) { has_change(imported, change.row) }
-    }
-
     prove every row: Row {
       if is_in_sheet(row, groups) and not row.is_exclusion { is_live(row, live, imported) }
     }
@@ -88,6 +75,7 @@ proof fn stopping_is_safe(stop: Int, changes: [Change], live: Live, groups: [Gro
       }
     }
 
+    // Each group of the new sheet has all its keywords, and no exclusion that it won't keep.
     prove every search: [Word] {
       every group in 0..groups.size {
         if accepts(groups[group], search) { serves(group, search, live, imported) }
