@@ -1,7 +1,8 @@
 # Notes
 
 ## Open questions about the spec
-None.
+- **Should `--since` refuse a file of changes?** It doesn't, since other columns are ignored, and Action
+  is one. So if `changes.csv` is given by mistake, its Add and Remove rows are all taken to be live.
 
 ## Rules that must always hold
 1. An added exclusion never blocks a search unless a higher-priority group accepts it.

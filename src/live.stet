@@ -118,8 +118,8 @@ fn Reader.read_row(edit self, cells: [Text]) {
 
   group = @number(group_name)
   (kind, is_exclusion) = @types.get(name_key(type_name)) else fail BadRow {
-    message: "\"{type_name}\" isn't a type: expected Exact, Phrase or Broad, with Negative in front "
-      + "for an exclusion",
+    message: "\"{type_name}\" isn't a type: expected Exact, Phrase or Broad, with Negative in "
+      + "front for an exclusion",
   }
 
   // allow(slow-guard): it only goes through one keyword's words, which were just read.

@@ -576,7 +576,8 @@ fn upload(seed: u64) -> Upload {
       label: author.retyped(one.label),
     }
 
-    text += "{line.label},1,{line.words},{line.campaign},{line.group}\nExact,2,d d d,D,{line.group}\n"
+    text += "{line.label},1,{line.words},{line.campaign},{line.group}\n"
+    text += "Exact,2,d d d,D,{line.group}\n"
     if not line.is_in(before) { before.push(line) }
   }
 
