@@ -1,8 +1,7 @@
 # Notes
 
 ## Open questions about the spec
-- **Should `--since` refuse a file of changes?** It doesn't, since other columns are ignored, and Action
-  is one. So if `changes.csv` is given by mistake, its Add and Remove rows are all taken to be live.
+None.
 
 ## Rules that must always hold
 1. An added exclusion never blocks a search unless a higher-priority group accepts it.
@@ -20,6 +19,11 @@
     one.
 12. `--since` never changes the new sheet.
 13. No output overwrites an input or the other output, and a run that's refused writes nothing.
+14. No row of a group that's off is in the sheet, or is added by the changes.
+15. A campaign with no `off` line gets the same sheet, changes and report as it did before groups could
+    be switched off, unless its live sheet is refused for an Action column.
+
+In these rules, a group that's off has no keywords or exclusions, and so accepts no search.
 
 ## Other rules that a user would notice
 The owner has decided these:
@@ -38,6 +42,7 @@ The owner has decided these:
   memory.
 - A group that's over its limit during an update is reported only if one of its own Add rows leaves it
   so. That meets rule 4.
+- A live sheet with a column headed Action is refused, so that a file of changes isn't taken for one.
 
 The rest are the program's own:
 - In the sheet, groups keep the file's order. A group's keywords come first, then its own exclusions,
@@ -70,7 +75,11 @@ The rest are the program's own:
 - Braces stand for whole words, so `{colour}s` is refused. A combination with no words is skipped.
 - A list gives a pattern one choice for each of its phrases, repeats included. So `list verb = {buy|}`
   counts two combinations where it's written, and `{verb}` then has one choice.
-- Only the first mistake in a file is reported.
+- No group gives way to one that's off, and its keywords aren't tried as searches on the others.
+- `off #until spring` is refused, since that `#` doesn't stand alone. While a list waits for its next
+  entry, an indented `off` is that entry.
+- Only the first mistake in a file is reported. In the live sheet's header, an Action column comes before
+  a missing or repeated one.
 - In the live sheet, a line whose cells are all blank is a blank line. Any other row needs as many cells
   as the header, even if it's another campaign's. A file with no header lacks its columns.
 - To ignore spacing is to ignore spaces at the ends, and how many there are between words. So `AdGroup`
