@@ -94,7 +94,8 @@ The live sheet needs the sheet's four columns, in any order. Other columns, othe
 lines and a byte order mark are ignored. Rows are the same if they have the same group, type, and words
 in the same order, ignoring case and spacing, and a repeat counts once. Bad CSV, a missing or repeated
 column, an empty group name, an unknown type and a keyword that no campaign file could give are refused
-with their line. So is a file that only has other campaigns' rows, with no line.
+with their line. So is a column headed Action, which is the mark of a file of changes. A file that only
+has other campaigns' rows is refused with no line.
 
 The changes are like the sheet, with a first column, Action, that holds Add or Remove. A row that's in
 both sheets is left out, so it keeps its history. Import them from the top. Wherever that stops, every

@@ -130,6 +130,13 @@ fn Reader.read_row(edit self, cells: [Text]) {
 
 fn Reader.read_header(edit self, cells: [Text]) {
   keys = cells.map(cell => name_key(cell))
+  if keys.has(name_key(sheet.action_heading)) {
+    fail BadRow {
+      message: "there's a column called \"{sheet.action_heading}\", as in a file of changes: give "
+        + "--since the whole sheet that was last uploaded",
+    }
+  }
+
   @width = cells.size
   @columns = sheet.header.map(heading => {
     key = name_key(heading)

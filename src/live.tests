@@ -100,6 +100,23 @@ test "a file that isn't this campaign's sheet is refused" {
   expect refusal("{header}\n,,,\n") == "accepted"
 }
 
+test "a sheet with an Action column is refused at its header, whatever else that has" {
+  heading = each("Action", " ACTION\t", "\"\u{a0}action\"")
+  columns = each(
+    "%,Campaign,Ad Group,Keyword,Criterion Type",
+    "Campaign,Ad Group,Keyword,Criterion Type,%",
+    "Keyword,%,Keyword,%",
+  )
+  rows = each("", "Add,Other,Hats,hats,Exact\n")
+  expect refusal("\u{feff}\n,,\n{columns.replace("%", heading)}\n{rows}")
+    .starts_with(`3: there's a column called "Action"`)
+}
+
+test "Action is only refused as a whole heading" {
+  expect rows_in("Actions,Call to action,{header}Action,Action,Test,Action,action,Exact")
+    == [`2 +exact "action": Test|Action|action|Exact`]
+}
+
 test "a keyword that the program wrote is read back as itself, however oddly it was typed" {
   word = each(
     "\u{130}zmir",

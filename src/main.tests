@@ -427,6 +427,15 @@ test "a live sheet that can't be used is refused, with its file and line" with s
   })
 }
 
+test "a file of changes is refused as the live sheet" with scenarios {
+  uploaded = "Action,{sheet_header}Add,Shop,Shoes,shoes,Broad\r\nRemove,Shop,Shoes,boots,Broad\r\n"
+  with_live_sheet("campaign Shop\ngroup Shoes\n  any-order shoes\n", uploaded, () => {
+    expect refusal_of("in --since live.csv" + each("", " --changes changes.csv --out out"))
+      == `keywords: live.csv:1: there's a column called "Action", as in a file of changes: give `
+        + "--since the whole sheet that was last uploaded\n"
+  })
+}
+
 test "--changes needs a live sheet" with scenarios {
   with_live_sheet(shoes, live_shoes, () => {
     expect refusal_of("in --changes changes.csv --out out").contains("--changes needs --since")

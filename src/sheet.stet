@@ -74,6 +74,9 @@ spec fn body(campaign_name: Str, groups: [Group], vocabulary: Vocabulary) -> [u8
 
 pub const header: List<Text> = ["Campaign", "Ad Group", "Keyword", "Criterion Type"]
 
+// The column that a file of changes has in front of those.
+pub const action_heading = "Action"
+
 spec fn is_ready(writer: csv.Writer) -> Bool {
   not writer.escapes_formulas()
     and writer.separator_byte() == ','

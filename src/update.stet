@@ -261,7 +261,7 @@ pub fn Update.tallies(self) -> Map<Size, Tally> {
 
 pub fn Update.to_csv(self, campaign_name: Str, groups: [Group]) -> Text {
   var writer = csv.Writer.for_programs(',')
-  writer.write_row(["Action"] + sheet.header)
+  writer.write_row([Text(sheet.action_heading)] + sheet.header)
   for change in @changes {
     row = change.row
     if change.step.is_add {
