@@ -22,7 +22,13 @@ type BadLine { message: Text }
 // The settings that a group may have, or that the top of the file may give to every group.
 type Settings { priority: Int? = none, limit: Size? = none, exclusions: List<Keyword> = [] }
 
-type Draft { name: Text, line: Int, settings: Settings = Settings {}, keywords: List<Keyword> = [] }
+type Draft {
+  name: Text,
+  line: Int,
+  is_off: Bool = false,
+  settings: Settings = Settings {},
+  keywords: List<Keyword> = [],
+}
 
 // A list whose latest line ended with a comma. No pattern can use it until it's complete.
 type OpenList { name: Text, phrases: List<Phrase> = [] }
@@ -108,6 +114,7 @@ fn Reader.read_line(edit self, line: Str, number: Int) {
       set_once(edit @settings(is_indented).priority, priority, "the priority")
     }
     "limit" => set_once(edit @settings(is_indented).limit, read_limit(rest), "the limit")
+    "off" => @switch_off(rest, is_indented)
     "exclude" => @add_exclusions(rest, is_indented)
     else => {
       if match_labeled(directive) is none {
@@ -210,6 +217,16 @@ fn Reader.start_group(edit self, name: Str, line: Int) {
   @drafts[key] = Draft { name, line }
 }
 
+fn Reader.switch_off(edit self, rest: Str, is_indented: Bool) {
+  edit draft = @current_group(is_indented)
+  if not rest.is_empty() {
+    fail BadLine { message: "only a comment can follow off, with a space after its #" }
+  }
+
+  if draft.is_off { fail BadLine { message: "the group is already off" } }
+  draft.is_off = true
+}
+
 fn Reader.add_sample(edit self, text: Str) {
   search = @vocabulary.search(text)
   if search.is_empty() { fail PatternError.no_words }
@@ -251,7 +268,11 @@ fn Reader.finish(take self) -> Campaign {
     fail Mistake { line: none, message: "the campaign has no groups" }
   }
 
-  groups = @drafts.map((_, draft) => draft.to_group(@defaults))
+  groups = @drafts.map((_, draft) => {
+    group = draft.to_group(@defaults)
+    if draft.is_off { group.switched_off() } else { group }
+  })
+
   Campaign { name, groups, samples: @samples, vocabulary: @vocabulary }
 }
 

@@ -199,3 +199,37 @@ test "a file may have exactly 5,000,000 combinations, even if nearly all have no
   expect mistake(text + each(" exact c", " exclude exact c", "list c = d"))
     .starts_with("2003: this line takes the file over its limit of 5,000,000 combinations")
 }
+
+test "off may be anywhere in a group, which then only keeps its settings" {
+  var lines = List.filled_by(3, at => [" priority 2", " exact a", " exclude exact b"][at])
+  lines.insert(each(0..=3), each(" off", "\toff  # until the spring", " off #"))
+  source =
+    parse("campaign A\nlimit 5\nexclude exact c\ngroup B\n{lines.join("\n")}\ngroup C\n exact d")
+  expect source.groups[0] == Group { name: "B", is_off: true, priority: 2, limit: 5 }
+  expect not source.groups[1].is_off
+}
+
+test "off is refused unless it's alone, indented below a group, and the first there" {
+  expect mistake(each("\noff", "\n off", "group A\noff"))
+    == "2: this line has to be indented below a group"
+  expect mistake("group A\n off\n exact a\n off") == "4: the group is already off"
+  expect mistake("group A\n off {each("now", "off", "exact a", "#spring", "#1", "a # b")}")
+    == "2: only a comment can follow off, with a space after its #"
+  expect mistake("group A\n off# note") == `2: a line can't start with "off#"`
+}
+
+test "off is still a word, a name and a list's entry" {
+  expect reading("group off\nlist c = a,\n off\n exact \{c} off") == "a off, off off"
+}
+
+test "a group that's off is checked like any other" {
+  expect mistake("campaign A\ngroup B\n off") == "2: the group has no keywords"
+  expect mistake("group A\n off\ngroup a") == `3: there's already a group called "a"`
+  expect mistake("group A\n off\n limit lots") == "3: a limit is a whole number of rows"
+}
+
+test "a group that's off counts toward the limit on combinations" {
+  text = "campaign A\nexclude exact a\ngroup B\n exact b\ngroup C\n off\n exact \{c|d}"
+  expect parse(text, 5).groups.size == 2
+  expect parse(text, 4) fails Mistake { line: some(7), .. }
+}

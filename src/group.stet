@@ -1,12 +1,19 @@
 // An ad group, either as its author wrote it, with the patterns expanded, or as it's in the sheet.
 import ./keyword { Keyword, Word, any_matches }
 
+// A group that's off keeps its place and its settings. It has no rows, so it accepts no search, and
+// no other group gives way to it.
 pub data Group {
   name: Text,
+  is_off: Bool = false,
   priority: Int = 0,
   limit: Size? = none,  // the most rows that it may have in the sheet
   keywords: List<Keyword> = [],
   exclusions: List<Keyword> = [],
+} where not is_off or (keywords.is_empty() and exclusions.is_empty())
+
+pub fn Group.switched_off(self) -> Group {
+  Group { name: @name, is_off: true, priority: @priority, limit: @limit }
 }
 
 pub spec fn accepts(group: Group, search: [Word]) -> Bool {

@@ -801,3 +801,50 @@ test "groups that are too large at any time are listed together, and the changes
     expect run_command("in --since live.csv") == ended
   })
 }
+
+test "a group that's off has no rows, isn't given way to, and is only in the table" with scenarios {
+  text = """
+    campaign C
+    exclude any-order free
+    group Sale
+      priority 1
+      limit 0
+      any-order \{cheap|cheap red|free} shoes
+      exact shoes
+      off
+    group Shoes
+      any-order shoes
+    group Tied
+      off
+      any-order shoes
+    """
+  with_campaign(text, () => {
+    expect run_command("in -o out -v") == CommandResult {
+      exit_code: 0,
+      stdout: """
+        Group       Priority  Keywords  Exclusions  Rows  Limit  Dropped  Added
+        Sale (off)         1         0           0     0      0        0      0
+        Shoes              0         1           1     2      -        0      0
+        Tied (off)         0         0           0     0      -        0      0
+
+        """,
+    }
+
+    expect sheet_rows() == ["C,Shoes,shoes,Broad", "C,Shoes,free,Negative Broad"]
+  })
+}
+
+test "a misplaced off, or a mistake in a group that's off, is refused with its line"
+    with scenarios {
+  (lines, message) = each(
+    (
+      "  off\n  any-order \{colour} sandals",
+      `6: no list called "colour" is defined above this line`,
+    ),
+    ("  off\n  any-order sandals\n  off", "7: the group is already off"),
+    ("  any-order sandals\noff", "6: this line has to be indented below a group"),
+  )
+  with_campaign("campaign Shop\ngroup Shoes\n  any-order shoes\ngroup Sale\n{lines}\n", () => {
+    expect refusal() == "keywords: in:{message}\n"
+  })
+}

@@ -93,6 +93,7 @@ pub fn find(router: Router, written: [Group], most_mixed_ties: Size?) -> Found {
       every one in 0..compiled.size { is_dealt_with(one, done, found, compiled, written) }
     }
 
+    if lower.is_off { continue }
     safety = Safety(written[second], written_router)
     var memo = Memo()
     for first, higher in compiled {

@@ -161,6 +161,10 @@ fn Report.abridged(self, lines: [Text], noun: Str, qualifier: Str) -> List<Text>
   lines[..brief_lines] + [left_out(lines.size - brief_lines, noun, qualifier)]
 }
 
+fn marked_name(group: Group) -> Text {
+  if group.is_off { "{group.name} (off)" } else { group.name }
+}
+
 fn Report.summary(self) -> Text {
   var rows: List<List<Text>> = [
     ["Group", "Priority", "Keywords", "Exclusions", "Rows", "Limit", "Dropped", "Added"],
@@ -168,7 +172,7 @@ fn Report.summary(self) -> Text {
   for at, group in @plan.groups {
     changes = @plan.changes[at]
     rows.push([
-      group.name,
+      marked_name(group),
       "{group.priority}",
       group.keywords.size.with_commas(),
       group.exclusions.size.with_commas(),

@@ -61,7 +61,9 @@ pub fn steer(groups: [Group], written: [Group]) -> List<List<Keyword>> {
 
   router = Router(groups)
   strays = stray_searches(router, written)
-  List.filled_by(groups.size, at => steer_group(groups[at], router, strays[at], written))
+  List.filled_by(groups.size, at => {
+    if groups[at].is_off { [] } else { steer_group(groups[at], router, strays[at], written) }
+  })
 }
 
 // Tries the words of every written keyword as a search. Returns, for each group, those that it
