@@ -9,6 +9,7 @@ import ./vocabulary { Vocabulary }
 pub data Campaign {
   name: Text,
   groups: List<Group>,
+  off_groups: List<Group>,  // those that are off, as they would be if they were on
   samples: List<List<Word>>,
   vocabulary: Vocabulary,
 }
@@ -268,12 +269,18 @@ fn Reader.finish(take self) -> Campaign {
     fail Mistake { line: none, message: "the campaign has no groups" }
   }
 
-  groups = @drafts.map((_, draft) => {
+  var groups = List<Group>(), off_groups = List<Group>()
+  for _, draft in @drafts {
     group = draft.to_group(@defaults)
-    if draft.is_off { group.switched_off() } else { group }
-  })
+    if draft.is_off {
+      groups.push(group.switched_off())
+      off_groups.push(group)
+    } else {
+      groups.push(group)
+    }
+  }
 
-  Campaign { name, groups, samples: @samples, vocabulary: @vocabulary }
+  Campaign { name, groups, off_groups, samples: @samples, vocabulary: @vocabulary }
 }
 
 fn Draft.to_group(self, defaults: Settings) -> Group {

@@ -848,3 +848,137 @@ test "a misplaced off, or a mistake in a group that's off, is refused with its l
     expect refusal() == "keywords: in:{message}\n"
   })
 }
+
+test "a trace names a group that's off, unless a written exclusion turns the search away"
+    with scenarios {
+  text = """
+    campaign Shop
+    exclude any-order free
+
+    group Running
+      priority 2
+      any-order running shoes
+
+    group Shoes
+      priority 1
+      any-order shoes
+
+    group Clearance
+      limit 1
+      off  # until the spring
+      any-order \{shoes|sandals}
+      exact cheap sandals
+      exclude any-order kids
+
+    search running shoes
+    search cheap sandals
+    search kids sandals
+    search free sandals
+    """
+  rows = crlf("""
+    Campaign,Ad Group,Keyword,Criterion Type
+    Shop,Running,running shoes,Broad
+    Shop,Running,free,Negative Broad
+    Shop,Shoes,shoes,Broad
+    Shop,Shoes,free,Negative Broad
+    Shop,Shoes,running,Negative Broad
+    """)
+  printed = """
+    Group            Priority  Keywords  Exclusions  Rows  Limit  Dropped  Added
+    Running                 2         1           1     2      -        0      0
+    Shoes                   1         1           2     3      -        0      1
+    Clearance (off)         0         0           0     0      1        0      0
+
+    Added exclusions
+      Shoes: any-order "running"
+
+    Sample searches
+      "running shoes" -> Running
+        Running: matches any-order "running shoes"
+        Shoes: matches any-order "shoes", blocked by added any-order "running"
+        Clearance: would match, but is off
+      "cheap sandals" -> no ad
+        Clearance: would match, but is off
+      "kids sandals" -> no ad
+      "free sandals" -> no ad
+
+    """
+  with_campaign(text, () => {
+    expect run_command("in --out /dev/stdout --verbose")
+      == CommandResult { exit_code: 0, stdout: rows + printed }
+  })
+}
+
+test "groups that are off come last in a trace, in the campaign's order" with scenarios {
+  text = """
+    campaign Shop
+
+    group Winter sale
+      phrase \{cheap|half off} boots
+      off
+
+    group Boots
+      any-order boots
+      exact off road shoes
+
+    group Outlet
+      off
+      any-order cheap
+
+    search cheap boots
+    search off road shoes
+    """
+  rows = crlf("""
+    Campaign,Ad Group,Keyword,Criterion Type
+    Shop,Boots,boots,Broad
+    Shop,Boots,off road shoes,Exact
+    """)
+  printed = """
+    Group              Priority  Keywords  Exclusions  Rows  Limit  Dropped  Added
+    Winter sale (off)         0         0           0     0      -        0      0
+    Boots                     0         2           0     2      -        0      0
+    Outlet (off)              0         0           0     0      -        0      0
+
+    Sample searches
+      "cheap boots" -> Boots
+        Boots: matches any-order "boots"
+        Winter sale: would match, but is off
+        Outlet: would match, but is off
+      "off road shoes" -> Boots
+        Boots: matches exact "off road shoes"
+
+    """
+  with_campaign(text, () => {
+    expect run_command("in --out /dev/stdout")
+      == CommandResult { exit_code: 0, stdout: rows + printed }
+  })
+}
+
+test "if every group is off, the sheet is just its header" with scenarios {
+  text = """
+    campaign Shop
+    limit 10
+
+    group Sale
+      off
+      any-order cheap shoes
+
+    search cheap shoes
+    """
+  rows = crlf("""
+    Campaign,Ad Group,Keyword,Criterion Type
+    """)
+  printed = """
+    Group       Priority  Keywords  Exclusions  Rows  Limit  Dropped  Added
+    Sale (off)         0         0           0     0     10        0      0
+
+    Sample searches
+      "cheap shoes" -> no ad
+        Sale: would match, but is off
+
+    """
+  with_campaign(text, () => {
+    expect run_command("in --out /dev/stdout")
+      == CommandResult { exit_code: 0, stdout: rows + printed }
+  })
+}

@@ -20,6 +20,7 @@ const brief_lines = 20
 type Report {
   plan: read Plan,
   router: Router,
+  off_router: Router,  // of the groups that are off, as they would be if they were on
   live: read Live?,
   live_router: Router,  // this has no groups if there's no live sheet
   added: List<Set<Keyword>>,
@@ -110,6 +111,7 @@ pub fn write(source: Campaign, plan: Plan, is_verbose: Bool, since: Update? = no
   report = Report {
     plan,
     router: Router(plan.groups),
+    off_router: Router(source.off_groups),
     live: since?.live,
     live_router: Router(live_groups),
     added: plan.changes.map(changes => Set.of(changes.added)),
@@ -275,7 +277,14 @@ fn Report.trace(self, search: [Word]) -> List<Text> {
       exclusion = @router.blocker(place.group, search) else return matched
       "{matched}, {@blocked_by(place.group, exclusion)}"
     })
+    + @off_matches(search)
     + @earlier_outcome(search)
+}
+
+fn Report.off_matches(self, search: [Word]) -> List<Text> {
+  @off_router.destinations(search).map(place => {
+    "  {@off_router.groups[place.group].name}: would match, but is off"
+  })
 }
 
 // Returns a line if the live sheet sends the search to other groups than the new one does.

@@ -161,3 +161,10 @@ test "a search that reaches the same groups has no Before, however they're order
   expect not report_since(["b,x,Exact", "a,x,Broad"], ["A; exact x", "B; exact x; search x"])
     .contains("Before")
 }
+
+test "a group that's off would match a search, even one that it would give to a higher group" {
+  expect lines_under("Sample searches", [
+    "All; off; any-order shoes",
+    "Red; priority 1; any-order red shoes; search red shoes",
+  ]) == [`"red shoes" -> Red`, `Red: matches any-order "red shoes"`, "All: would match, but is off"]
+}
