@@ -982,3 +982,80 @@ test "if every group is off, the sheet is just its header" with scenarios {
       == CommandResult { exit_code: 0, stdout: rows + printed }
   })
 }
+
+test "a live group that's switched off is removed, and is marked in the report" with scenarios {
+  text = """
+    campaign Shop
+
+    group Summer sale
+      off
+      priority 1
+      limit 1
+      any-order sandals
+      exclude any-order free
+
+    group Boots
+      priority 1
+      any-order \{boots|wellies}
+
+    group Christmas
+      off
+      any-order slippers
+
+    search sandals
+    """
+  uploaded = crlf("""
+    Campaign,Ad Group,Keyword,Criterion Type
+    Shop,Hats,hats,Broad
+    Shop,Boots,boots,Broad
+    Shop,Boots,wellies,Negative Broad
+    Shop,SUMMER SALE,free,Negative Broad
+    Shop,SUMMER SALE,sandals,Broad
+    """)
+  changes = crlf("""
+    Action,Campaign,Ad Group,Keyword,Criterion Type
+    Add,Shop,Boots,wellies,Broad
+    Remove,Shop,Boots,wellies,Negative Broad
+    Remove,Shop,Hats,hats,Broad
+    Remove,Shop,SUMMER SALE,sandals,Broad
+    Remove,Shop,SUMMER SALE,free,Negative Broad
+    """)
+  printed = """
+    Group              Priority  Keywords  Exclusions  Rows  Limit  Dropped  Added
+    Summer sale (off)         1         0           0     0      1        0      0
+    Boots                     1         2           0     2      -        0      0
+    Christmas (off)           0         0           0     0      -        0      0
+
+    Changes since the last upload
+      Summer sale (off): keywords +0 -1, exclusions +0 -1
+      Boots: keywords +1 -0, exclusions +0 -1
+      Hats (gone): keywords +0 -1, exclusions +0 -0
+
+    Searches that lose their ad
+      "hats" went to Hats
+      "sandals" went to SUMMER SALE
+
+    Sample searches
+      "sandals" -> no ad
+        Summer sale: would match, but is off
+        Before: SUMMER SALE
+
+    """
+  with_live_sheet(text, uploaded, () => {
+    expect run_command("in --since live.csv --changes /dev/stdout")
+      == CommandResult { exit_code: 0, stdout: changes + printed }
+  })
+}
+
+test "a group that's off isn't too large during the update, and is new once it's back on"
+    with scenarios {
+  text = "campaign Shop\ngroup Shoes\n  limit 1\n  any-order shoes\n"
+  uploaded = live_shoes + "Shop,Shoes,boots,Broad\r\nShop,Shoes,free,Negative Broad\r\n"
+  with_live_sheet(text + "  off\n", uploaded, () => {
+    expect run_command("in --since live.csv --out out").exit_code == 0
+    expect run_command("in --since out").stdout.ends_with("last upload\n  none\n")
+    scenarios.write_file("in", text)
+    expect run_command("in --since out").stdout
+      .ends_with("  Shoes (new): keywords +1 -0, exclusions +0 -0\n")
+  })
+}

@@ -197,7 +197,11 @@ fn Report.changes(self, since: Update) -> List<Text> {
   tallies.keys().sorted().map(number => {
     name = match @plan.groups.get(number) {
       none => "{since.live.shown_name(number)} (gone)"
-      some(group) => if since.live.names.has(number) { group.name } else { "{group.name} (new)" }
+      some(group) => if since.live.names.has(number) {
+        marked_name(group)
+      } else {
+        "{group.name} (new)"
+      }
     }
 
     tally = tallies[number]

@@ -146,7 +146,7 @@ fn changes_between(live: Live, groups: [Group]) -> List<Change> {
     }
 
     if not wanted.has(row) {
-      changes.push(Change { step: step_to_remove(row.is_exclusion, row.group < groups.size), row })
+      changes.push(Change { step: step_to_remove(row.is_exclusion, is_on(row.group, groups)), row })
     }
   }
 
@@ -154,6 +154,9 @@ fn changes_between(live: Live, groups: [Group]) -> List<Change> {
   changes.sort_by_int(change => Int(change.step))
   changes
 }
+
+// A group that's off leaves the live campaign in the same steps as one that's gone.
+fn is_on(group: Size, groups: [Group]) -> Bool { group < groups.size and not groups[group].is_off }
 
 table step_to_add(is_exclusion: Bool, group_stays: Bool) -> Step {
   true  | false => :prepare_new_group

@@ -42,3 +42,18 @@ test "each row is spelled as in its own sheet" {
   expect changes_from([`"a,  ""B""",Shoes  Red, broad`], [`A, "b"; any-order Red Shoes`])
     == [`Add,Test,"A, ""b""",red shoes,Broad`, `Remove,Test,"a,  ""B""",Shoes  Red, broad`]
 }
+
+test "a group that's off keeps its exclusions until its keywords have gone, and gains no row" {
+  expect changes_from(
+    ["Off,a,Negative Exact", "Gone,b,Negative Exact", "Off,c,Exact", "On,d,Negative Exact"],
+    ["Off; off; exact c; exact e; exclude exact a", "On; exact f; exclude exact g"],
+  )
+    == [
+      "Add,Test,On,f,Exact",
+      "Remove,Test,On,d,Negative Exact",
+      "Add,Test,On,g,Negative Exact",
+      "Remove,Test,Off,c,Exact",
+      "Remove,Test,Off,a,Negative Exact",
+      "Remove,Test,Gone,b,Negative Exact",
+    ]
+}
