@@ -9,7 +9,17 @@ import ./sheet
 import ./update
 
 data Term { kind: Text, words: Text }
-data Ad { name: Text, priority: Int, limit: Int?, keywords: List<Term>, exclusions: List<Term> }
+
+data Ad {
+  name: Text,
+  priority: Int,
+  limit: Int?,
+  keywords: List<Term>,
+  exclusions: List<Term>,
+  idle: Idle? = none,  // if the group is off, its terms are here instead
+}
+
+data Idle { keywords: List<Term>, exclusions: List<Term> }
 
 fn Term.hits(self, search: Str) -> Bool {
   match @kind {
@@ -21,6 +31,13 @@ fn Term.hits(self, search: Str) -> Bool {
 
 fn Ad.takes(self, search: Str) -> Bool {
   @keywords.any(term => term.hits(search)) and not @exclusions.any(term => term.hits(search))
+}
+
+fn Ad.is_off(self) -> Bool { @idle is not none }
+
+fn Ad.switched_on(self) -> Ad {
+  idle = @idle else return self
+  Ad { ..self, keywords: idle.keywords, exclusions: idle.exclusions, idle: none }
 }
 
 // Every search of up to four words. No keyword has the word z.
@@ -46,6 +63,7 @@ data Slip { line: Int, hint: Text }
 type Author {
   rng: random.Rng,
   has_shorthand: Bool,
+  has_off_groups: Bool,
   is_careless: Bool = false,
   text: Text = "campaign C\n",
   lists: Map<Text, List<Text>> = Map(),  // the complete ones, by name
@@ -159,15 +177,37 @@ fn Author.write_top(edit self) -> Ad {
 fn Author.write_group(edit self, name: Str, top: Ad) -> Ad {
   if @text.contains("\ngroup ") { @count(@shared_combinations) }
   @text += "group {name}\n"
+  is_off = @has_off_groups and @rng.below(3) == 0
+  off_place = if is_off { @rng.below(3) } else { -1 }
+  if off_place == 0 { @text += " off\n" }
   priority = @write_setting(" priority", @rng.below(4) - 1) else top.priority
   limit = @write_setting(" limit", @rng.below(8)) else top.limit
   keywords = @write_terms(" ", 1 + @rng.below(4))
+  if off_place == 1 { @text += " off # for now\n" }
   exclusions = top.exclusions + @write_terms(" exclude ", @rng.below(5) - 2)
-  Ad { name, priority, limit, keywords, exclusions }
+  if off_place == 2 { @text += " off\n" }
+  if not is_off { return Ad { name, priority, limit, keywords, exclusions } }
+  Ad { name, priority, limit, keywords: [], exclusions: [], idle: Idle { keywords, exclusions } }
+}
+
+// A test that uses this is run with and without shorthand, and with and without groups that are
+// off.
+fn any_author(seed: u64) -> Author {
+  Author {
+    rng: random.new(seed),
+    has_shorthand: each(false, true),
+    has_off_groups: each(false, true),
+  }
 }
 
 test "a file is refused at its first slip, and otherwise means just what was written" (seed: u64) {
-  var author = Author { rng: random.new(seed), has_shorthand: true, is_careless: true }
+  var author = Author {
+    rng: random.new(seed),
+    has_shorthand: true,
+    has_off_groups: each(false, true),
+    is_careless: true,
+  }
+
   top = author.write_top()
   written = List.filled_by(1 + author.rng.below(3), number => {
     if author.rng.below(3) == 0 { author.write_list() }
@@ -187,9 +227,11 @@ test "a file is refused at its first slip, and otherwise means just what was wri
   }
 
   expect author.slips == []
-  expect source.groups.map(group => {
+  expect source.groups.map(group => group.is_off) == written.map(ad => ad.is_off())
+  idle = written.filter(ad => ad.is_off()).map(ad => ad.switched_on())
+  expect (source.groups + source.off_groups).map(group => {
     (group.keywords + group.exclusions).map(keyword => source.vocabulary.describe(keyword))
-  }) == written.map(ad => (ad.keywords + ad.exclusions).map(term => term.shown()))
+  }) == (written + idle).map(ad => (ad.keywords + ad.exclusions).map(term => term.shown()))
 }
 
 fn read_back(ad: Ad, csv: Str) -> Ad {
@@ -211,9 +253,8 @@ fn read_back(ad: Ad, csv: Str) -> Ad {
 
 data Run { written: List<Ad>, uploaded: List<Ad>, samples: List<Text>, report: Text, brief: Text }
 
-// Each test is run both with and without shorthand.
 fn run(seed: u64, most_groups: Int = 5) -> Run {
-  var author = Author { rng: random.new(seed), has_shorthand: each(false, true) }
+  var author = any_author(seed)
   top = author.write_top()
   count = 2 + author.rng.below(most_groups - 1)
   written = List.filled_by(count, number => author.write_group("G{number}", top))
@@ -284,6 +325,40 @@ test "two groups are listed, with a true example, just when a search reaches bot
       }
     }
   }
+}
+
+test "a group that's off has no row, and is only named in the table and the traces" (seed: u64) {
+  Run { uploaded, report: printed, .. } = run(seed)
+  for ad in uploaded.filter(one => one.is_off()) {
+    expect ad.keywords == [] and ad.exclusions == []
+    for line in printed.lines().filter(one => one.contains(ad.name)) {
+      expect line.starts_with("{ad.name} (off) ")
+        or line == "    {ad.name}: would match, but is off"
+    }
+  }
+}
+
+test "switching groups off gives the same sheet as deleting them" (seed: u64) {
+  var author = Author {
+    rng: random.new(seed),
+    has_shorthand: each(false, true),
+    has_off_groups: true,
+  }
+
+  top = author.write_top()
+  var without = copy author.text
+  for number in 0..5 {
+    start = author.text.size
+    if not author.write_group("G{number}", top).is_off() { without += author.text[start..] }
+  }
+
+  sheets = [copy author.text, without].map(text => {
+    // A file needs at least one group.
+    source = campaign.parse(text + "group Last\n exact a\n")
+    sheet.to_csv(source.name, plan.compile(source.groups).groups, source.vocabulary)
+  })
+
+  expect sheets[0] == sheets[1]
 }
 
 test "a group is reported just when it has more rows than its limit" (seed: u64) {
@@ -366,8 +441,12 @@ test "the summary and the added exclusions agree with the sheet" (seed: u64) {
     sizes = "{ad.keywords.size} {ad.exclusions.size} {ad.keywords.size + ad.exclusions.size}"
     limit = if ad.limit is some(rows) { "{rows}" } else { "-" }
     dropped = written[at].keywords.size - ad.keywords.size
-    expect printed.lines()[at + 1].replace(",", "").words().list().join(" ")
-      == "{ad.name} {ad.priority} {sizes} {limit} {dropped} {added.size}"
+    row = printed.lines()[at + 1].replace(",", "").words().list().join(" ")
+    if ad.is_off() {
+      expect row == "{ad.name} (off) {ad.priority} 0 0 0 {limit} 0 0"
+    } else {
+      expect row == "{ad.name} {ad.priority} {sizes} {limit} {dropped} {added.size}"
+    }
   }
 }
 
@@ -394,6 +473,10 @@ test "a trace shows each group's first matching keyword, and what blocks it" (se
       } else {
         expect reasons(search, ad, written[at]).any(reason => line == "{matched}, {reason}")
       }
+    }
+
+    for ad in written.filter(one => one.is_off() and one.switched_on().takes(search)) {
+      expect (lines.pop() else "") == "  {ad.name}: would match, but is off"
     }
   }
 
@@ -503,6 +586,19 @@ fn read_line(text: Str) -> Line {
   Line { campaign: name, group, words, label }
 }
 
+// The rows that a group that's off may have had while it was on.
+fn Ad.idle_lines(self) -> List<Line> {
+  idle = @idle else return []
+  [("", idle.keywords), ("Negative ", idle.exclusions)].flat_map(((sign, terms)) => {
+    terms.map(term => Line {
+      campaign: "C",
+      group: @name,
+      words: term.words,
+      label: sign + term.kind.replace("any-order", "broad"),
+    })
+  })
+}
+
 // The groups, in the order and spelling of their first rows.
 fn ads_in(lines: [Line]) -> List<Ad> {
   var ads = Map<Text, Ad>()
@@ -539,10 +635,11 @@ data Upload {
   usual: Text,
 }
 
-// The live sheet has some rows of the new one and some of an unrelated one. They're in any order
-// and spelling, and are mixed with repeats and another campaign's rows.
+// The live sheet has some rows of the new one, some of the groups that are off, and some of an
+// unrelated sheet. They're in any order and spelling, and are mixed with repeats and another
+// campaign's rows.
 fn upload(seed: u64) -> Upload {
-  var author = Author { rng: random.new(seed), has_shorthand: each(false, true) }
+  var author = any_author(seed)
   top = author.write_top()
   written = List.filled_by(1 + author.rng.below(4), number => author.write_group("G{number}", top))
   samples = List.filled_by(10, _ => searches[author.rng.below(searches.size)])
@@ -553,7 +650,8 @@ fn upload(seed: u64) -> Upload {
     .map(row => read_line(row))
 
   kept_share = author.rng.below(5)
-  var drawn = after.filter(_ => author.rng.below(4) < kept_share)
+  var drawn =
+    (after + written.flat_map(ad => ad.idle_lines())).filter(_ => author.rng.below(4) < kept_share)
   for _ in 0..author.rng.below(12) {
     kind = ["Exact", "Phrase", "Broad", "Broad"][author.rng.below(4)]
     label = if author.rng.below(3) == 0 { "Negative {kind}" } else { Text(kind) }
@@ -626,7 +724,9 @@ test "the changes are the six steps, each in its sheet's order and spelling" (se
 
 fn Upload.change_lines(self) -> List<Text> {
   var lines = List<Text>()
-  for ad in ads_in(@after + @before) {
+  gone =
+    ads_in(@before).filter(ad => not @written.any(other => folded(other.name) == folded(ad.name)))
+  for ad in @written + gone {
     old_rows = @before.filter(line => line.is_of(ad.name))
     new_rows = @after.filter(line => line.is_of(ad.name))
     added = new_rows.filter(line => not line.is_in(old_rows))
@@ -637,7 +737,16 @@ fn Upload.change_lines(self) -> List<Text> {
         + "-{removed.count(line => line.is_exclusion() == kind)}"
     })
 
-    mark = if old_rows.is_empty() { " (new)" } else if new_rows.is_empty() { " (gone)" } else { "" }
+    mark = if ad.is_off() {
+      " (off)"
+    } else if old_rows.is_empty() {
+      " (new)"
+    } else if new_rows.is_empty() {
+      " (gone)"
+    } else {
+      ""
+    }
+
     lines.push("{ad.name}{mark}: keywords {counts[0]}, exclusions {counts[1]}")
   }
 
