@@ -53,10 +53,14 @@ spec fn Reader.is_counted(self) -> Bool {
     and @defaults.exclusions.size <= @shared_combinations
 }
 
+spec fn row_count(groups: [Group]) -> Int {
+  groups.sum(group => group.keywords.size + group.exclusions.size)
+}
+
 pub fn parse(text: Str, limit: Limit = max_combinations) -> Campaign {
   // Neither patterns nor the copies of shared exclusions can multiply a file past the limit.
   claim if succeeds {
-    result.groups.sum(group => group.keywords.size + group.exclusions.size) <= 5_000_000
+    row_count(result.groups) + row_count(result.off_groups) <= 5_000_000
   }
 
   var reader = Reader { lists: Lists(), vocabulary: Vocabulary(), budget: Budget(limit) }
@@ -255,8 +259,7 @@ fn Reader.settings(self, is_indented: Bool) -> edit Settings fails BadLine {
 
 fn Reader.finish(take self) -> Campaign {
   claim if succeeds and (old self).is_counted() {
-    result.groups.sum(group => group.keywords.size + group.exclusions.size)
-      <= (old self).budget.spent
+    row_count(result.groups) + row_count(result.off_groups) <= (old self).budget.spent
   }
 
   if @open_list is some(list) {
@@ -270,7 +273,12 @@ fn Reader.finish(take self) -> Campaign {
   }
 
   var groups = List<Group>(), off_groups = List<Group>()
-  for _, draft in @drafts {
+  for done in 0..@drafts.size {
+    invariant row_count(groups) + row_count(off_groups)
+      == @drafts.values()[..done].sum(one => one.keywords.size + one.settings.exclusions.size)
+        + done * @defaults.exclusions.size
+
+    draft = @drafts.value_at(done)
     group = draft.to_group(@defaults)
     if draft.is_off {
       groups.push(group.switched_off())

@@ -16,6 +16,7 @@ pub data Plan { groups: List<Group>, changes: List<Changes> }
 // The compiled group has the same settings, and has only lost keywords that it still covers.
 spec fn is_faithful(compiled: Group, written: Group) -> Bool {
   compiled.name == written.name
+    and compiled.is_off == written.is_off
     and compiled.priority == written.priority
     and compiled.limit == written.limit
     and is_covered(written.keywords, compiled.keywords)
@@ -126,6 +127,13 @@ pub fn compile(written: [Group]) -> Plan {
   claim sends_plain_searches_up(result.groups, written)
   claim result.changes.size == written.size and every at in 0..written.size {
     is_account_of(result.changes[at], result.groups[at], written[at])
+  }
+
+  // A group that's off has no row in the sheet, not even an added exclusion.
+  claim every at in 0..written.size {
+    if written[at].is_off {
+      result.groups[at].keywords == [] and result.groups[at].exclusions == []
+    }
   }
 
   pruned = written.map(group => without_redundancy(group))

@@ -54,6 +54,10 @@ pub fn steer(groups: [Group], written: [Group]) -> List<List<Keyword>> {
     every exclusion in result[at] { is_safe(exclusion, groups[at], groups) }
   }
 
+  claim every at in 0..groups.size {
+    if groups[at].is_off { result[at].is_empty() }
+  }
+
   claim every at in 0..groups.size { leaves_nothing_safe(result[at], groups[at], groups) }
   claim every at in 0..groups.size {
     steers_plain_searches(result[at], groups[at], groups, written)

@@ -110,6 +110,14 @@ pub fn between(take live: Live, groups: [Group]) -> Update {
     result.live.rows.has(change.row) != is_in_sheet(change.row, groups)
   }
 
+  // A group that's off gains no row, and so is never over its limit.
+  claim every at in 0..groups.size {
+    if groups[at].is_off {
+      (every change in result.changes { not (change.step.is_add and change.row.group == at) })
+        and not is_ever_oversized(groups[at], at, result)
+    }
+  }
+
   changes = changes_between(live, groups)
   prove every row: Row { is_live(row, live, changes) == is_in_sheet(row, groups) } by {
     changed_once(row, changes, live, groups)

@@ -7,12 +7,16 @@ spec fn are_needed(changes: [Change], live: Live, groups: [Group]) -> Bool {
     row = change.row
     if live.rows.has(row) {
       not is_in_sheet(row, groups)
-        and change.step == step_to_remove(row.is_exclusion, row.group < groups.size)
+        and change.step == step_to_remove(row.is_exclusion, stays(row.group, groups))
     } else {
       is_in_sheet(row, groups)
         and change.step == step_to_add(row.is_exclusion, live.names.has(row.group))
     }
   }
+}
+
+spec fn stays(group: Size, groups: [Group]) -> Bool {
+  group < groups.size and not groups[group].is_off
 }
 
 spec fn has_change(changes: [Change], row: Row) -> Bool {
@@ -70,7 +74,7 @@ proof fn stopping_is_safe(stop: Int, changes: [Change], live: Live, groups: [Gro
     }
 
     prove every row: Row {
-      if row.is_exclusion and row.group < groups.size and is_live(row, live, imported) {
+      if row.is_exclusion and stays(row.group, groups) and is_live(row, live, imported) {
         is_in_sheet(row, groups)
       }
     }
