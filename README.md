@@ -58,6 +58,7 @@ other output.
 | `exclude KIND PATTERN` | The group turns away whatever this matches, by one of those three kinds. |
 | `priority N` | The higher number wins. The default is 0. |
 | `limit N` | The most rows, keywords and exclusions together, that the group may have. There's none by default. |
+| `off` | Leaves the group's rows out of the sheet. See "Switching a group off". |
 | `list NAME = A, B` | A list of patterns, for use further down. After a final comma, it goes on in an indented line. |
 | `search WORDS` | A sample search to trace. It never changes the sheet. |
 
@@ -79,6 +80,25 @@ entry, keyword and exclusion is added up in the file's order, and the exclusions
 count again at each `group` line after the first. The first line that takes the total over is refused
 before it's expanded. This limit doesn't bound the added exclusions, the running time or a keyword's
 length.
+
+## Switching a group off
+
+    group Sale
+      off  # until the spring
+      any-order cheap shoes
+
+An indented `off`, anywhere in a group, leaves that group's rows out of the sheet, and the other groups
+get the rows that they would without it. If every group is off, the sheet is just its header. `off` is
+refused if it isn't indented below a group, comes twice in one, or is followed by anything but a comment.
+
+- The group is still read and checked, and counts toward the limit on combinations.
+- It's in the report's table as `Sale (off)`, with its priority, its limit and 0 for every count. It's
+  never over its limit, and has no dropped keywords, added exclusions, overlaps or unreachable keywords.
+- A trace says `Sale: would match, but is off` if the group has a keyword for the search, unless an
+  exclusion that you wrote for it, or for all groups, turns the search away. These lines follow those of
+  the other groups, in the campaign's order, and come before any `Before:` line.
+- With `--since`, its live rows are removed in the same steps as a gone group's, and its line of changes
+  is marked `(off)`. With no live rows, it has no line. Once it's back on, it's `(new)` as usual.
 
 ## Updating a live campaign
 
@@ -106,7 +126,7 @@ search that gets an ad from both sheets still gets one, since the order is:
 3. Remove exclusions from groups that stay.
 4. Add exclusions to groups that stay.
 5. Remove keywords.
-6. Remove the exclusions of groups that are gone.
+6. Remove the exclusions of groups that are gone or off.
 
 Within a step, Add rows have the new sheet's order and spelling, and Remove rows have the live one's.
 With `--since`, the report also has:
@@ -149,12 +169,14 @@ With `--since`, the report also has:
 
 All but the first of the proofs start from the expanded groups, and from the live sheet's rows once
 they've been read. They hold for every campaign and every search, and take matching to mean what the
-table above says.
+table above says. In all but the first, a group that's off has no keywords or exclusions, and so
+accepts no search.
 
 **Proved**
 
-- A file that's accepted gives at most 5,000,000 keywords and exclusions in all its groups, before any
-  are dropped or added. Which line is refused, and that a file within the limit isn't, is only tested.
+- A file that's accepted gives at most 5,000,000 keywords and exclusions in all its groups, on or off,
+  before any are dropped or added. Which line is refused, and that a file within the limit isn't, is only
+  tested.
 - An added exclusion never takes a search from a group unless a higher-priority group accepts it.
   Each candidate goes through a proved check as the program runs, and is left out if it fails.
 - A search that a group accepted still reaches a group of at least that priority, and no group gains
@@ -178,6 +200,8 @@ table above says.
 - If an Add row leaves a group over a limit that it ends within, the group is in the report with its
   highest such count, and is named in the error message. The count takes each change to add or remove
   one row. That no change is listed twice is only tested.
+- A group that's off has no row in the sheet, not even an added exclusion. No change adds a row to it,
+  and it's never over its limit. Telling which groups are off is only tested.
 - If a search reaches two groups, the report names them together. Without `--verbose`, a pair of
   equal priority may be left out if no keyword's own words reach both, and then the report says that
   there are more. Each overlap that's listed has an example that reaches both groups, and a true
@@ -199,7 +223,9 @@ table above says.
 - Reading the file and the command line, expanding patterns, applying the settings at the top of the
   file, and telling which spellings are the same word. That includes refusing a list's name as a choice
   and a misplaced `#`, and counting combinations.
-- Reading the live sheet, and telling which of its groups, types and words are the campaign's.
+- Reading the live sheet, and telling which of its groups, types and words are the campaign's. That
+  includes refusing an Action column.
+- That switching groups off gives the same sheet as deleting them, and what the report says of them.
 - That every redundant keyword is dropped, that exclusions are shortened, and the order of the rows,
   both in the sheet and within each step of the changes.
 - The rest of the report: the summary, each group's changes, the searches that lose their ad, the
@@ -210,7 +236,7 @@ table above says.
 - That `--out` and `--changes` save their files, whole or not at all, that neither overwrites an input
   or the other, and the exit codes for errors.
 
-Generated campaigns, with and without lists, choices, optional parts and settings at the top, are
-checked against a brute-force model. It reads back the sheet and every section of the report, both
-verbose and brief. It also imports the changes to generated live sheets a row at a time, and tries
-every short search after each. No sheet has been uploaded to a real advertising platform.
+Generated campaigns, with and without lists, choices, optional parts, settings at the top and groups
+that are off, are checked against a brute-force model. It reads back the sheet and every section of the
+report, both verbose and brief. It also imports the changes to generated live sheets a row at a time, and
+tries every short search after each. No sheet has been uploaded to a real advertising platform.
