@@ -41,6 +41,7 @@ pub fn typical_search(conditions: [Keyword]) -> List<Word>? {
   // The other words break up phrases that weren't asked for, and rule out any exact match.
   var search: List<Word> = [other_word]
   for done, condition in conditions {
+    // Each piece follows an other word, so it can't join the one before it in a phrase.
     invariant search.last() == other_word and has_no_accident(search, conditions)
 
     spec before = search

@@ -73,6 +73,7 @@ proof fn stopping_is_safe(stop: Int, changes: [Change], live: Live, groups: [Gro
       if is_in_sheet(row, groups) and not row.is_exclusion { is_live(row, live, imported) }
     }
 
+    // Only a group that's gone or off still has stale exclusions, and it's to get no search.
     prove every row: Row {
       if row.is_exclusion and stays(row.group, groups) and is_live(row, live, imported) {
         is_in_sheet(row, groups)
