@@ -167,10 +167,12 @@ With `--since`, the report also has:
 
 ## What's proved, and what's tested
 
-All but the first of the proofs start from the expanded groups, and from the live sheet's rows once
-they've been read. They hold for every campaign and every search, and take matching to mean what the
-table above says. In all but the first, a group that's off has no keywords or exclusions, and so
-accepts no search.
+A group *accepts* a search if one of the keywords that you wrote for it matches, and none of your
+exclusions for it does. A search *reaches* a group if the group's rows in the sheet let it through, added
+exclusions included. Matching means what the table above says, and a group that's off accepts nothing.
+
+The proofs hold for every campaign and every search. Apart from the limit of 5,000,000, they start once
+the files have been read and the patterns expanded, so they wouldn't catch a misread line.
 
 **Proved**
 
@@ -179,24 +181,26 @@ accepts no search.
   tested.
 - An added exclusion never takes a search from a group unless a higher-priority group accepts it.
   Each candidate goes through a proved check as the program runs, and is left out if it fails.
-- A search that a group accepted still reaches a group of at least that priority, and no group gains
-  a search.
-- A group gets none of a higher group's searches, if it excludes all that the higher one does. If it
-  does keep one, the higher group's keywords for it in the sheet couldn't be excluded without losing
-  a search.
+- A search that a group accepts reaches a group of at least that priority. No search reaches a group
+  that doesn't accept it.
+- If a group excludes all that a higher one does, none of the higher one's searches reach it. A search
+  only reaches both a higher and a lower group if excluding the higher one's keyword from the lower
+  would lose some other search.
 - A search for just the words of a keyword, even a dropped one, always goes to the highest groups that
   accept it.
 - Each keyword is either kept or recorded as dropped, along with one that stays in the same group and
-  matches all its searches. The exclusions that are recorded as added are just those that follow the
-  group's own. Printing these records and their counts is only tested.
+  matches all its searches. Each exclusion in the sheet that you didn't write is recorded as added.
+  Printing these records and their counts is only tested.
 - After its header, the sheet's text is one row for each keyword and exclusion of each group, with
-  the right type, and nothing else. Those are the rows that count toward a limit.
+  the right type, and nothing else. Those are the rows that count toward a limit. That the campaign's
+  name and the words are spelled as in your file is only tested.
 - Each group with more rows than its limit is in the report, with both numbers. Before the sheet is
   saved, it's also named in an error message, whose printing is only tested. A run that has no other
   error ends with 1 just when there's such a group, or one that's too large during the update.
 - Applying the changes to the live rows gives exactly the new sheet's rows, and no change is of a row
   that's in both. Wherever the import stops, a search that gets an ad from both sheets still gets one.
-  Both are proved of the list of changes. Writing that list as CSV is only tested.
+  Until it ends, a search may also get an ad that neither sheet gives it. Writing the changes as CSV is
+  only tested.
 - If an Add row leaves a group over a limit that it ends within, the group is in the report with its
   highest such count, and is named in the error message. The count takes each change to add or remove
   one row. That no change is listed twice is only tested.
@@ -206,12 +210,13 @@ accepts no search.
   equal priority may be left out if no keyword's own words reach both, and then the report says that
   there are more. Each overlap that's listed has an example that reaches both groups, and a true
   reason. Printing those is only tested.
-- The first line of a trace names just the groups that accept the search. The lines below it are only
+- The first line of a trace names just the groups that the search reaches. The lines below it are only
   tested.
 - The sheet and the changes that are saved, and the report that's printed, are of the same compiled
   groups. Those come from the campaign file alone, with or without `--since`.
-- Compiling and finding the overlaps always end, and can't crash unless they run out of memory or
-  stack. That says nothing of how long they take.
+- Dropping keywords, adding exclusions and finding overlaps always end, and can't crash unless they run
+  out of memory or stack. That says nothing of how long they take. That the rest of a run doesn't crash
+  is only tested.
 
 **Checked as the program runs**
 
@@ -231,8 +236,9 @@ accepts no search.
 - The rest of the report: the summary, each group's changes, the searches that lose their ad, the
   keywords that no search can reach, how many ties are left out without `--verbose`, and that it has no
   other lines.
-- That higher groups with many exclusions don't make the time explode, and that the brief report's
-  memory doesn't grow with the ties that it leaves out.
+- That some large or tangled campaigns finish in time. Others take minutes, as when a higher group has
+  tens of thousands of keywords, and thousands of exclusions that a lower group lacks.
+- That the brief report's memory doesn't grow with the ties that it leaves out.
 - That `--out` and `--changes` save their files, whole or not at all, that neither overwrites an input
   or the other, and the exit codes for errors.
 
