@@ -1059,3 +1059,67 @@ test "a group that's off isn't too large during the update, and is new once it's
       .ends_with("  Shoes (new): keywords +1 -0, exclusions +0 -0\n")
   })
 }
+
+test "a stray comma after a list doesn't swallow the group's next line" with scenarios {
+  (text, line) = each(
+    (
+      """
+        campaign Shop
+        group Sale
+          any-order cheap shoes
+        list colour = red, blue,
+          off  # until spring, or later
+          exact \{colour} shoes
+        """,
+      5,
+    ),
+    (
+      """
+        campaign Shop
+        group Shoes
+        list colour = red,
+          blue,
+
+          exclude any-order free
+          any-order \{colour} shoes
+        search free red shoes
+        """,
+      6,
+    ),
+  )
+  with_campaign(text, () => {
+    expect refusal()
+      == "keywords: in:{line}: this could be an entry or a group's line: remove the comma above, "
+        + "or put the entry after another on the same line\n"
+  })
+}
+
+test "an entry may look like a group's line wherever it can't be one" with scenarios {
+  text = """
+    campaign Shop
+    list style = exact fit,
+      red, off white,
+      off-road,
+      Priority mail
+    group Shoes
+      exact \{style} shoes
+    """
+  with_campaign(text, () => {
+    expect run_command("in -o out") == CommandResult {
+      exit_code: 0,
+      stdout: """
+        Group  Priority  Keywords  Exclusions  Rows  Limit  Dropped  Added
+        Shoes         0         5           0     5      -        0      0
+
+        """,
+    }
+
+    expect sheet_rows() == [
+      "Shop,Shoes,red shoes,Exact",
+      "Shop,Shoes,off-road shoes,Exact",
+      "Shop,Shoes,exact fit shoes,Exact",
+      "Shop,Shoes,off white shoes,Exact",
+      "Shop,Shoes,priority mail shoes,Exact",
+    ]
+  })
+}
