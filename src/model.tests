@@ -234,6 +234,26 @@ test "a file is refused at its first slip, and otherwise means just what was wri
   }) == (written + idle).map(ad => (ad.keywords + ad.exclusions).map(term => term.shown()))
 }
 
+fn refused_line(text: Str) -> Int? {
+  _ = campaign.parse(text) catch e { return e.line }
+  none
+}
+
+test "no line of a group is taken for an entry after a stray comma" (seed: u64) {
+  var author = any_author(seed)
+  top = author.write_top()
+  first_line = author.line()
+  for number in 0..2 { _ = author.write_group("G{number}", top) }
+  lines = author.text.lines()
+  for at in first_line..lines.size {
+    if lines[at].starts_with("group ") { continue }
+    gap = ["", "\n", " # a note\n"][author.rng.below(3)]
+    above = "{lines[..at].join("\n")}\nlist stray = a,{["", "\n b,"][author.rng.below(2)]}\n{gap}"
+    line = lines[at].replace(" ", [" ", "\t", "\u{a0}"][author.rng.below(3)])
+    expect refused_line("{above}{line}\n{lines[at + 1..].join("\n")}") == above.count("\n") + 1
+  }
+}
+
 fn read_back(ad: Ad, csv: Str) -> Ad {
   var uploaded = Ad { ..ad, keywords: [], exclusions: [] }
   for row in csv.lines() {
