@@ -22,6 +22,7 @@ None.
 14. No row of a group that's off is in the sheet, or is added by the changes.
 15. A campaign with no `off` line gets the same sheet, changes and report as it did before groups could
     be switched off, unless its live sheet is refused for an Action column.
+16. A line that I wrote for a group never quietly becomes a list's entry.
 
 In these rules, a group that's off has no keywords or exclusions, and so accepts no search.
 
@@ -76,8 +77,9 @@ The rest are the program's own:
 - A list gives a pattern one choice for each of its phrases, repeats included. So `list verb = {buy|}`
   counts two combinations where it's written, and `{verb}` then has one choice.
 - No group gives way to one that's off, and its keywords aren't tried as searches on the others.
-- `off #until spring` is refused, since that `#` doesn't stand alone. While a list waits for its next
-  entry, an indented `off` is that entry.
+- `off #until spring` is refused, since that `#` doesn't stand alone.
+- A comma is part of the first word of a list's later line, so `off, on` is two entries. An indented
+  `group`, `search`, `list` or `campaign` line isn't a group's, so there it's an entry too.
 - Only the first mistake in a file is reported. In the live sheet's header, an Action column comes before
   a missing or repeated one.
 - In the live sheet, a line whose cells are all blank is a blank line. Any other row needs as many cells

@@ -69,6 +69,10 @@ optional list write `{colour?}`, and to join two lists write `list unwanted = {r
 A list's entry is never empty, so even with `list verb = {buy|}`, write `{verb?}` to leave it out.
 Matching ignores case, and is otherwise literal: "shoe" doesn't match "shoes".
 
+A list's later line is refused if its first word is `off`, `exclude`, `exact`, `phrase`, `any-order`,
+`priority` or `limit`, in lower case, so that a stray comma can't swallow a group's line. Put an entry
+such as `off white` after another on the same line. `off-road` and `Priority mail` can begin one.
+
 A `#` starts a comment at the start of a line, or where it stands alone. In a pattern, `c#` and `#1` are
 words, but a word that begins with `#` is refused unless a digit from 0 to 9 comes next. So a hashtag
 can't be a keyword. An entry such as `#1 rated` is refused at the start of a list's later line, where it

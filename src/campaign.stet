@@ -99,12 +99,19 @@ fn Reader.read_line(edit self, line: Str, number: Int) {
 
   content = unicode.trim(without_comment(line))
   if content.is_empty() { return }
+  (directive, rest) = first_word(content)
   if @open_list.take() is some(list) {
     if not is_indented { fail BadLine { message: "the list above ends with a comma" } }
+    if starts_group_line(directive) {
+      fail BadLine {
+        message: "this could be an entry or a group's line: remove the comma above, or put the "
+          + "entry after another on the same line",
+      }
+    }
+
     return @add_entries(list, content)
   }
 
-  (directive, rest) = first_word(content)
   if is_indented and directive == "list" {
     fail BadLine { message: "a list is for every group, so it can't be indented" }
   }
@@ -114,6 +121,10 @@ fn Reader.read_line(edit self, line: Str, number: Int) {
     "list" => @start_list(rest)
     "group" => @start_group(required_name(rest), number)
     "search" => @add_sample(rest)
+    // This comes before a group's lines, so that there can't be one that a list would swallow.
+    _ if not starts_group_line(directive) => fail BadLine {
+      message: "a line can't start with \"{directive}\"",
+    }
     "priority" => {
       priority = rest.to_int() else fail BadLine { message: "a priority is a whole number" }
       set_once(edit @settings(is_indented).priority, priority, "the priority")
@@ -122,14 +133,14 @@ fn Reader.read_line(edit self, line: Str, number: Int) {
     "off" => @switch_off(rest, is_indented)
     "exclude" => @add_exclusions(rest, is_indented)
     else => {
-      if match_labeled(directive) is none {
-        fail BadLine { message: "a line can't start with \"{directive}\"" }
-      }
-
       keywords = @read_keywords(content)
       @current_group(is_indented).keywords.append(keywords)
     }
   }
+}
+
+fn starts_group_line(word: Str) -> Bool {
+  word is "priority" | "limit" | "off" | "exclude" or match_labeled(word) is not none
 }
 
 // A # only starts a comment at the start of a line or by itself, so that c# and #1 are words.

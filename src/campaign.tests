@@ -219,7 +219,20 @@ test "off is refused unless it's alone, indented below a group, and the first th
 }
 
 test "off is still a word, a name and a list's entry" {
-  expect reading("group off\nlist c = a,\n off\n exact \{c} off") == "a off, off off"
+  expect reading("group off\nlist c = a, off\n exact \{c} off") == "a off, off off"
+}
+
+test "a list's later line can't begin like a group's line, anywhere in the file" {
+  word = each("off", "exclude", "exact", "phrase", "any-order", "priority", "limit")
+  (above, below) = each(("\n", "group B\n"), ("group B\n", ""))
+  file = "{above}list c = a,\n %\n{below} exact \{c}"
+  for ending in ["", " b", "\tb, c", " # note"] {
+    expect reading(file.replace("%", word + ending)) == "refused at 4"
+  }
+
+  for entries in ["b, {word}", "{word}, b", "{word}s", "{word}-b", word.upper_ascii()] {
+    expect reading(file.replace("%", entries)) == "a, {entries.lower_ascii()}"
+  }
 }
 
 test "a group that's off is checked like any other" {
