@@ -1123,3 +1123,71 @@ test "an entry may look like a group's line wherever it can't be one" with scena
     ]
   })
 }
+
+test "a curly apostrophe is a straight one in a word, but not in a name" with scenarios {
+  text = """
+    campaign Shop
+    group Men’s
+      priority 1
+      any-order \{men's|men’s} shoes
+    group All
+      any-order shoes
+      exclude any-order women’s
+    search women's shoes
+    search men‘s running shoes
+    search shoes.
+    """
+  with_campaign(text, () => {
+    expect run_command("in -o out") == CommandResult {
+      exit_code: 0,
+      stdout: """
+        Group  Priority  Keywords  Exclusions  Rows  Limit  Dropped  Added
+        Men’s         1         1           0     1      -        1      0
+        All           0         1           2     3      -        0      1
+
+        Sample searches
+          "women's shoes" -> no ad
+            All: matches any-order "shoes", blocked by its own any-order "women's"
+          "men's running shoes" -> Men’s
+            Men’s: matches any-order "men's shoes"
+            All: matches any-order "shoes", blocked by added any-order "men's"
+          "shoes." -> no ad
+
+        """,
+    }
+
+    expect sheet_rows() == [
+      "Shop,Men’s,men's shoes,Broad",
+      "Shop,All,shoes,Broad",
+      "Shop,All,women's,Negative Broad",
+      "Shop,All,men's,Negative Broad",
+    ]
+  })
+}
+
+test "a live row that only differs in an apostrophe stays, and one that goes is spelled as it was"
+    with scenarios {
+  text = "campaign Shop\ngroup Boots\n  exact men's boots\n  exact women’s boots\n"
+  uploaded = crlf("""
+    Campaign,Ad Group,Keyword,Criterion Type
+    Shop,Boots,men’s boots,Exact
+    Shop,Boots,women's boots,Exact
+    Shop,Boots,Kid’s boots,Exact
+    """)
+  changes = "Action,{sheet_header}Remove,Shop,Boots,Kid’s boots,Exact\r\n"
+  printed = """
+    Group  Priority  Keywords  Exclusions  Rows  Limit  Dropped  Added
+    Boots         0         2           0     2      -        0      0
+
+    Changes since the last upload
+      Boots: keywords +0 -1, exclusions +0 -0
+
+    Searches that lose their ad
+      "kid's boots" went to Boots
+
+    """
+  with_live_sheet(text, uploaded, () => {
+    expect run_command("in --since live.csv --changes /dev/stdout")
+      == CommandResult { exit_code: 0, stdout: changes + printed }
+  })
+}
