@@ -1191,3 +1191,46 @@ test "a live row that only differs in an apostrophe stays, and one that goes is 
       == CommandResult { exit_code: 0, stdout: changes + printed }
   })
 }
+
+// A campaign, a live sheet and a command, with a % wherever a word is read.
+const word_places = """
+  campaign Shop
+  exclude exact % free
+  list kind = % boots,
+    % hats
+  list men's = sandals
+  group Shoes
+    priority 1
+    phrase % \{kind}
+    exact \{%|kids} shoes
+  group All
+    any-order %
+    exclude any-order cheap %
+  search % boots
+  ---{sheet_header}Shop,All,%,Broad
+  ---in --out /dev/stdout --since live.csv --verbose --search "%"
+  """
+
+// Runs that command with `word` in one of the places, and `usual` in the others.
+fn run_with_word(word: Str, place: Int, usual: Str) -> CommandResult {
+  parts = word_places.split('%').list()
+  filled = parts[..=place].join(usual) + word + parts[place + 1..].join(usual)
+  [text, uploaded, command] = filled.split_text("---").list() else panic("there are three")
+  scenarios.write_file("in", text)
+  scenarios.write_file("live.csv", uploaded)
+  run_command(command)
+}
+
+test "a run is the same with a curly apostrophe as with a straight one, in any word and place"
+    with scenarios {
+  start = each("", "men", "\u{3a3}\u{3a3}", "I\u{307}")
+  end = each("", "s", "'", "\u{301}", "\u{200d}", "\u{fe0f}")
+  curly = each("‘", "’")
+  usual = "{start}'{end}".replace("\u{200d}", "").replace("\u{fe0f}", "")
+  with_campaign("", () => {
+    for place in 0..word_places.count("%") {
+      expect run_with_word("{start}{curly}{end}", place, usual)
+        == run_with_word("{start}'{end}", place, usual)
+    }
+  })
+}
