@@ -20,9 +20,10 @@ None.
 12. `--since` never changes the new sheet.
 13. No output overwrites an input or the other output, and a run that's refused writes nothing.
 14. No row of a group that's off is in the sheet, or is added by the changes.
-15. A campaign with no `off` line gets the same sheet, changes and report as it did before groups could
-    be switched off, unless its live sheet is refused for an Action column.
+15. Apart from curly apostrophes, every run that's still accepted gives the same sheet, changes and
+    report as it did before.
 16. A line that I wrote for a group never quietly becomes a list's entry.
+17. Whether an apostrophe is curly or straight never changes which groups a search reaches.
 
 In these rules, a group that's off has no keywords or exclusions, and so accepts no search.
 
@@ -65,14 +66,16 @@ The rest are the program's own:
   mark counts as `;`.
 - Control characters and other invisible ones are refused, in `--search` and anywhere in the file, even
   in a comment. A joiner or a variation selector is allowed, as Persian and emoji need, unless it
-  follows a space, an ASCII character, or a Latin, Greek or Cyrillic letter.
+  follows a space, an ASCII character, or a Latin, Greek or Cyrillic letter. In a word, it can't follow
+  a curly apostrophe either, since that's read as a straight one.
 - A name or a sample search may have any word that begins with `#`. A `#` that touches a brace, a bar or
   a comma doesn't stand alone, so in a pattern it's refused. While a list waits for its next entry, a
   line such as `#1 rated` is still a comment if it isn't indented.
 - Names of groups and lists ignore case and spacing, and can't be used twice. A group needs at least
   one keyword.
-- A choice is refused if it's a complete list's name, ignoring case and spacing. That name is still a
-  word outside braces, in a longer choice, above the list and in the list's own entries.
+- A choice is refused if it's a complete list's name, ignoring case, spacing and whether an apostrophe is
+  curly. That name is still a word outside braces, in a longer choice, above the list and in the list's
+  own entries.
 - Braces stand for whole words, so `{colour}s` is refused. A combination with no words is skipped.
 - A list gives a pattern one choice for each of its phrases, repeats included. So `list verb = {buy|}`
   counts two combinations where it's written, and `{verb}` then has one choice.

@@ -67,7 +67,11 @@ of those choices, and a `?` before the closing brace, or an empty choice, also l
 out. Choices are always plain words, so one that's just the name of a list above it is refused. For an
 optional list write `{colour?}`, and to join two lists write `list unwanted = {rivals}, {junk}`.
 A list's entry is never empty, so even with `list verb = {buy|}`, write `{verb?}` to leave it out.
-Matching ignores case, and is otherwise literal: "shoe" doesn't match "shoes".
+
+Matching ignores case, and reads the curly apostrophes ‘ and ’ as ', which is how the sheet and the report
+spell a word. Names of campaigns, groups and lists keep the apostrophe that you typed. Matching is
+otherwise literal: "shoe" doesn't match "shoes". Other punctuation stays part of its word, so "shoes."
+isn't "shoes", as "dr. martens" needs its full stop.
 
 A list's later line is refused if its first word is `off`, `exclude`, `exact`, `phrase`, `any-order`,
 `priority` or `limit`, in lower case, so that a stray comma can't swallow a group's line. Put an entry
@@ -116,10 +120,10 @@ saves the whole sheet, which is the one to give to `--since` once the import has
 
 The live sheet needs the sheet's four columns, in any order. Other columns, other campaigns' rows, blank
 lines and a byte order mark are ignored. Rows are the same if they have the same group, type, and words
-in the same order, ignoring case and spacing, and a repeat counts once. Bad CSV, a missing or repeated
-column, an empty group name, an unknown type and a keyword that no campaign file could give are refused
-with their line. So is a column headed Action, which is the mark of a file of changes. A file that only
-has other campaigns' rows is refused with no line.
+in the same order, ignoring case, spacing and whether a word's apostrophe is curly, and a repeat counts
+once. Bad CSV, a missing or repeated column, an empty group name, an unknown type and a keyword that no
+campaign file could give are refused with their line. So is a column headed Action, which is the mark of
+a file of changes. A file that only has other campaigns' rows is refused with no line.
 
 The changes are like the sheet, with a first column, Action, that holds Add or Remove. A row that's in
 both sheets is left out, so it keeps its history. Import them from the top. Wherever that stops, every

@@ -84,9 +84,7 @@ fn Reader.read_line(edit self, line: Str, number: Int) {
   claim if succeeds and (old self).is_counted() { @is_counted() }
 
   // This covers comments and indentation too, where a lone CR would hide a line or indent it.
-  if vocabulary.first_invisible(line) is some(c) {
-    fail BadLine { message: "the line has an invisible character, U+{Int(c).hex(4).upper_ascii()}" }
-  }
+  if vocabulary.first_invisible(line) is some(c) { fail PatternError.invisible(c) }
 
   (indent, unindented) = unicode.split_prefix_where(line, c => c.is_space())
   is_indented = not indent.is_empty()
@@ -244,6 +242,7 @@ fn Reader.switch_off(edit self, rest: Str, is_indented: Bool) {
 }
 
 fn Reader.add_sample(edit self, text: Str) {
+  if vocabulary.first_invisible_in_words(text) is some(c) { fail PatternError.invisible(c) }
   search = @vocabulary.search(text)
   if search.is_empty() { fail PatternError.no_words }
   @samples.push(search)

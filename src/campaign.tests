@@ -246,3 +246,17 @@ test "a group that's off counts toward the limit on combinations" {
   expect parse(text, 5).groups.size == 2
   expect parse(text, 4) fails Mistake { line: some(7), .. }
 }
+
+test "names tell a curly apostrophe from a straight one" {
+  lists = "list a's = b\nlist a’s = c\n"
+  expect reading("{lists}group D\n exact \{a’s} \{a's}") == "c b"
+  expect reading("list a’s = c\ngroup D\n exact \{a's}") == "refused at 4"
+  source = parse("campaign A’\u{200d}s\ngroup B's\n exact c\ngroup B’s\n exact c")
+  expect source.name == "A’\u{200d}s"
+  expect source.groups.map(group => group.name) == ["B's", "B’s"]
+}
+
+test "a choice can't be a list's name with another apostrophe" {
+  expect reading("list a{each("'", "‘", "’")}s = b\nexclude exact \{a{each("'", "‘", "’")}s|c}")
+    == "refused at 3"
+}

@@ -131,3 +131,14 @@ test "a keyword that the program wrote is read back as itself, however oddly it 
   expect parse(text, source).rows.keys()
     == [Row { group: 0, keyword: source.groups[0].keywords[0], is_exclusion: false }]
 }
+
+test "a keyword that an earlier sheet spelled with a curly apostrophe is still the same one" {
+  source = campaign_of(["Hats; exact i\u{307}\u{307}’s"])
+  expect parse("{header}Test,Hats,i\u{307}’s,Exact", source).rows.keys()
+    == [Row { group: 0, keyword: source.groups[0].keywords[0], is_exclusion: false }]
+}
+
+test "the names in a live sheet tell a curly apostrophe from a straight one" {
+  found = parse("{header}Test,Men’s,a,Exact", campaign_of(["Men's; exact a"]))
+  expect found.names.keys() == [1]
+}

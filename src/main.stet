@@ -148,7 +148,7 @@ fn run(options: Options) -> u8 {
   for typed in options.searches {
     search = source.vocabulary.search(typed)
     if search.is_empty() { fail Failure.bad_input("--search needs at least one word") }
-    if vocabulary.first_invisible(typed) is not none {
+    if vocabulary.first_invisible_in_words(typed) is not none {
       fail Failure.bad_input("--search has an invisible character")
     }
 

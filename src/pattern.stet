@@ -2,7 +2,7 @@
 import unicode
 import ./budget { Budget, Limit }
 import ./keyword { Word }
-import ./vocabulary { Vocabulary, is_punctuation, name_key }
+import ./vocabulary { Vocabulary, first_invisible_in_words, is_punctuation, name_key, straightened }
 
 pub type Phrase = List<Word>
 
@@ -21,8 +21,9 @@ pub fn Lists.add(edit self, name: Str, take phrases: List<Phrase>) {
   @names[choice_key(name)] = name
 }
 
-// `name_key` tells a Turkish capital I from a plain i, but as words they're the same.
-fn choice_key(choice: Str) -> Text { name_key(choice).replace("i\u{307}", "i") }
+// `name_key` tells a Turkish capital I from a plain i, and a curly apostrophe from a straight one,
+// but as words they're the same.
+fn choice_key(choice: Str) -> Text { name_key(straightened(choice)).replace("i\u{307}", "i") }
 
 pub type PatternError =
   | no_words
@@ -31,6 +32,7 @@ pub type PatternError =
   | joined_brace
   | unknown_list(Text)
   | list_as_choice(Text)
+  | invisible(Char)
   | bad_character(Char)
   | bad_start(Text)
   | hashtag(Text)
@@ -46,6 +48,7 @@ pub fn PatternError.message(self) -> Text {
     :list_as_choice(name) => "\"{name}\" is a list, so it can't be a choice: write \{{name}} in a "
       + "pattern of its own, or \{{name}?} to make it optional, or rename the list if you meant "
       + "the word"
+    :invisible(c) => "the line has an invisible character, U+{Int(c).hex(4).upper_ascii()}"
     :bad_character(c) => "a keyword can't contain {c}"
     :bad_start(word) => "\"{word}\" starts with a sign, which an upload would take for an operator"
     :hashtag(word) =>
@@ -168,6 +171,7 @@ fn read_choices(inside: Str, lists: Lists, edit vocabulary: Vocabulary) -> Slot 
 }
 
 fn read_words(text: Str, edit vocabulary: Vocabulary) -> Phrase {
+  if first_invisible_in_words(text) is some(c) { fail PatternError.invisible(c) }
   unicode.words(text).map(word => {
     check_word(word)
     vocabulary.word(word)

@@ -6,10 +6,14 @@ pub type Vocabulary { spellings: Set<Text> }
 
 pub fn Vocabulary.new() -> Vocabulary { Vocabulary { spellings: Set.of(["*"]) } }
 
-// Spellings that differ only in case, or in how an accent was typed, are the same word.
+// In a word, but not in a name, a curly apostrophe is read as a straight one.
+pub fn straightened(text: Str) -> Text { text.replace("‘", "'").replace("’", "'") }
+
+// Spellings that differ only in case, or in how an accent or an apostrophe was typed, are the same
+// word.
 pub fn Vocabulary.word(edit self, typed: Str) -> Word {
   // `lower` would keep the dot of a Turkish capital I as an accent on the i.
-  spelling = unicode.nfc(unicode.lower(unicode.nfc(typed)).replace("i\u{307}", "i"))
+  spelling = unicode.nfc(unicode.lower(unicode.nfc(straightened(typed))).replace("i\u{307}", "i"))
   @spellings.add(spelling)
   @spellings.position(spelling) else panic("the word was just added")
 }
@@ -17,7 +21,7 @@ pub fn Vocabulary.word(edit self, typed: Str) -> Word {
 // A sheet's own spelling is always the same word again, even if `word` would take another dot off
 // it.
 pub fn Vocabulary.word_in_sheet(edit self, spelled: Str) -> Word {
-  @spellings.position(spelled) else @word(spelled)
+  @spellings.position(spelled) else @spellings.position(straightened(spelled)) else @word(spelled)
 }
 
 // Names that differ only in case or spacing have the same key.
@@ -41,11 +45,14 @@ pub fn first_invisible(text: Str) -> Char? {
   none
 }
 
-// Like `first_invisible`, but for words that `word` has spelled. A joiner may follow an accent or
-// an i's dot that was typed separately, and it then follows the letter itself in the sheet.
+// A joiner can't follow a straight apostrophe, so in a word it can't follow a curly one either.
+pub fn first_invisible_in_words(text: Str) -> Char? { first_invisible(straightened(text)) }
+
+// The same, for words that `word` has spelled. A joiner may follow an accent or an i's dot that was
+// typed separately, and it then follows the letter itself in the sheet.
 pub fn first_untypable(spelled: Str) -> Char? {
-  if first_invisible(spelled) is none { return none }
-  first_invisible(unicode.nfd(spelled).replace("i", "i\u{307}"))
+  if first_invisible_in_words(spelled) is none { return none }
+  first_invisible_in_words(unicode.nfd(spelled).replace("i", "i\u{307}"))
 }
 
 // Persian, the Indic scripts, emoji and others need invisible joiners and selectors to be spelled.
