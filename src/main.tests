@@ -1234,3 +1234,17 @@ test "a run is the same with a curly apostrophe as with a straight one, in any w
     }
   })
 }
+
+test "a Braille blank or a mark left by pasting is refused like any invisible character"
+    with scenarios {
+  code = each(0x2800, 0xfff9, 0xfffa, 0xfffb, 0xfffc)
+  c = Char.of(u32(code)) else panic("it's a character")
+  said = "an invisible character, U+{code.hex(4).upper_ascii()}\n"
+  text = "campaign Shop\ngroup Shoes\n  any-order shoes\n"
+  with_live_sheet(text, "{live_shoes}Shop,Shoes,{c}free,Negative Broad\r\n", () => {
+    expect refusal_of("in --since live.csv") == "keywords: live.csv:3: the keyword has {said}"
+    expect refusal_of("in --search free{c}") == "keywords: --search has an invisible character\n"
+    scenarios.write_file("in", "{text}  exclude any-order free{c}\n")
+    expect refusal_of("in --search 'free shoes'") == "keywords: in:4: the line has {said}"
+  })
+}
