@@ -98,10 +98,22 @@ test "a joiner that was pasted with a word is refused" {
     == "1: the line has an invisible character, U+200D"
 }
 
+// The format characters that have a shape of their own, or that lay out hieroglyphs.
+fn is_drawn_format(c: Char) -> Bool {
+  c is '\u{600}'..='\u{605}' | '\u{6dd}' | '\u{70f}' | '\u{890}' | '\u{891}' | '\u{8e2}'
+    or c is '\u{110bd}' | '\u{110cd}' | '\u{13430}'..='\u{1343f}'
+}
+
+// Unicode counts these as symbols, although they show nothing.
+const blank_symbols = "\u{2800}\u{fffc}"
+
 test "no invisible character is accepted anywhere in a line of English" {
   for code in 0..0x110000 {
     c = Char.of(u32(code)) else continue
-    is_hidden = unicode.is_default_ignorable(c) or unicode.category(c).label is "Cc" | "Zl" | "Zp"
+    is_hidden = unicode.is_default_ignorable(c)
+      or unicode.category(c).label is "Cc" | "Zl" | "Zp"
+      or (unicode.category(c).label == "Cf" and not is_drawn_format(c))
+      or blank_symbols.chars.has(c)
     if not is_hidden or c is '\t' | '\n' { continue }
     line = "  exact 2 men's # note"
     for at in 0..line.size {
