@@ -64,10 +64,11 @@ The rest are the program's own:
 - A keyword can't contain `, ; ? ! " “ ” | ( ) [ ] { } *`, and none of its words can start with
   `- + = @`. In a sample search, that punctuation separates words, apart from `*`. A Greek question
   mark counts as `;`.
-- Control characters and other invisible ones are refused, in `--search` and anywhere in the file, even
-  in a comment. A joiner or a variation selector is allowed, as Persian and emoji need, unless it
-  follows a space, an ASCII character, or a Latin, Greek or Cyrillic letter. In a word, it can't follow
-  a curly apostrophe either, since that's read as a straight one.
+- Invisible characters are refused in `--search`, in a live keyword and anywhere in the file, even in a
+  comment. They're the control characters, those that Unicode calls ignorable, U+2800, and U+FFF9 to
+  U+FFFC. A joiner or a variation selector is allowed, as Persian and emoji need, unless it follows a
+  space, an ASCII character, or a Latin, Greek or Cyrillic letter. In a word, it can't follow a curly
+  apostrophe either, since that's read as a straight one.
 - A name or a sample search may have any word that begins with `#`. A `#` that touches a brace, a bar or
   a comma doesn't stand alone, so in a pattern it's refused. While a list waits for its next entry, a
   line such as `#1 rated` is still a comment if it isn't indented.

@@ -37,12 +37,17 @@ pub fn is_punctuation(c: Char) -> Bool {
 pub fn first_invisible(text: Str) -> Char? {
   var previous = ' '
   for c in text.chars {
-    is_invisible = c != '\t' and (c.is_unsafe_to_print() or unicode.is_default_ignorable(c))
-    if is_invisible and not shapes(c, previous) { return c }
+    if is_invisible(c) and not shapes(c, previous) { return c }
     previous = c
   }
 
   none
+}
+
+fn is_invisible(c: Char) -> Bool {
+  // Unicode doesn't call the Braille blank ignorable, nor the marks for annotations and pictures.
+  if c is '\u{2800}' | '\u{fff9}'..='\u{fffc}' { return true }
+  c != '\t' and (c.is_unsafe_to_print() or unicode.is_default_ignorable(c))
 }
 
 // A joiner can't follow a straight apostrophe, so in a word it can't follow a curly one either.
