@@ -52,3 +52,35 @@ test "an exclusion is only refused for a search that really is lost" (
     }
   }
 }
+
+fn gaps_of(rival: Group, own: Group) -> List<Keyword> {
+  rival.exclusions.filter(gap => not own.exclusions.any(exclusion => exclusion.covers(gap)))
+}
+
+// Goes through every gap in order, with no shortcuts, and remembers nothing.
+fn first_unwanted(conditions: [Keyword], own: Group, groups: [Group]) -> List<Word>? {
+  search = try typical_search(conditions)
+  if own.exclusions.any(exclusion => exclusion.is_match(search)) { return none }
+  rivals = groups.filter(group => group.priority > own.priority and is_taken(group, search))
+  rival = rivals.min_by(group => gaps_of(group, own).size) else return search
+  for gap in gaps_of(rival, own) {
+    if first_unwanted(conditions + [gap], own, groups) is some(found) { return found }
+  }
+
+  none
+}
+
+// The report shows this search, so no shortcut may change which one it is.
+test "the lost search is the first that a plain walk finds, whatever was asked before" (seed: u64) {
+  groups = random_campaign(seed, most_exclusions: each(2, 8)).groups
+  router = Router(groups)
+  for own in groups {
+    safety = Safety(own, router)
+    members = families_of(own.keywords).flat_map(family => family.members)
+    var memo = Memo()
+    for exclusion in groups.flat_map(group => group.keywords + group.exclusions) {
+      losses = members.filter_map(member => first_unwanted([copy exclusion, member], own, groups))
+      expect safety.lost_search(exclusion, edit memo) == losses.first()
+    }
+  }
+}

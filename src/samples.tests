@@ -28,12 +28,15 @@ pub fn update_of(rows: [Str], source: Campaign, compiled: [Group]) -> Update {
 }
 
 // Two to four groups over the words a to d, some with exclusions and some with the same priority.
-pub fn random_campaign(seed: u64) -> Campaign {
+pub fn random_campaign(seed: u64, most_exclusions: Int = 2) -> Campaign {
   var rng = random.new(seed), groups = List<Text>()
   for number in 0..2 + rng.below(3) {
     var group = "G{number}; priority {rng.below(3)}"
     for _ in 0..=rng.below(3) { group += "; {random_keyword(edit rng)}" }
-    for _ in 0..max(rng.below(5) - 2, 0) { group += "; exclude {random_keyword(edit rng)}" }
+    for _ in 0..max(rng.below(most_exclusions + 3) - 2, 0) {
+      group += "; exclude {random_keyword(edit rng)}"
+    }
+
     groups.push(group)
   }
 

@@ -34,3 +34,8 @@ expect_checksum() {
 
 account 1 any-order w 150 | expect_checksum '2832060403 2310113'
 account 1 any-order junk 150 | expect_checksum '1114686288 2449410'
+
+# Words that lead past more groups, another kind of exclusion, and some groups that have none.
+account 5 any-order w 150 | expect_checksum '62980090 2472941'
+account 1 phrase w 150 | expect_checksum '2689542742 2310320'
+account 3 any-order w 147 | expect_checksum '641048826 2248138'
