@@ -13,11 +13,13 @@ pub data Entry<T> { keyword: Keyword, value: T }
 pub type Index<T: Equal> {
   children: Children = Map(),
   values: List<List<T>> = [[], [], []],  // by node, starting with the three roots
+  marks: List<u64> = [0, 0, 0],          // by node, those of the words that lead on from it
   pub readonly entries: ProofOnly<List<Entry<T>>> = proof_only([]),
   trails: ProofOnly<List<Trail>> = proof_only([]),             // by entry
   labels: ProofOnly<List<Label>> = proof_only(root_labels()),  // by node
 }
   claim @labels.size == @values.size and are_labels_of(@labels, @children)
+  claim @marks.size == @values.size and are_marks_of(@marks, @children)
   // Whatever was added can be reached.
   claim @trails.size == @entries.size
     and every at in 0..@entries.size { leads_to(@trails[at], @entries[at], @children, @values) }
@@ -33,6 +35,9 @@ pub fn Index.new() -> Index<T> {
 }
 
 fn root(kind: Match) -> Node { Int(kind) }
+
+// Most of a long search's words lead nowhere from a given node, and this shows it without a lookup.
+fn mark(word: Word) -> u64 { u64(1) << (word % 64) }
 
 pub fn distinct_words(words: [Word]) -> List<Word> {
   claim is_ascending(result) and have_same_words(result, words)
@@ -50,6 +55,7 @@ pub fn Index.add(edit self, keyword: Keyword, take value: T) {
   spec var nodes: List<Node> = [node]
   for at, word in path {
     invariant @labels.size == @values.size and are_labels_of(@labels, @children)
+    invariant @marks.size == @values.size and are_marks_of(@marks, @children)
     invariant node < @labels.size
       and @labels[node].kind == keyword.kind
       and @labels[node].words == path[..at]
@@ -61,9 +67,11 @@ pub fn Index.add(edit self, keyword: Keyword, take value: T) {
       every held in @values[other] { is_labeled(held, @labels[other], @entries) }
     }
 
+    @marks[node] |= mark(word)
     node = @children.get_or_insert((node, word), @values.size)
     if node == @values.size {
       @values.push([])
+      @marks.push(0)
       @labels = proof_only(@labels + [Label { kind: keyword.kind, words: path[..at + 1] }])
     }
 
@@ -133,6 +141,8 @@ fn Index.collect_subsets<T: Copy + Owned>(
     }
   }
 
+  marks = @marks[parent]
+  if marks == 0 { return }
   for at, word in words {
     invariant only_has_matches(found, @entries, search)
     invariant every i in 0..@entries.size {
@@ -145,6 +155,7 @@ fn Index.collect_subsets<T: Copy + Owned>(
       }
     }
 
+    if (marks & mark(word)) == 0 { continue }
     node = @children.get((parent, word)) else continue
     found.extend(@values[node])
     prove every i in 0..@entries.size {
@@ -248,10 +259,17 @@ pub fn KeywordSet.first_cover(self, narrow: Keyword) -> Keyword? {
   none
 }
 
+// It's quicker to try this many keywords one by one than to sort a search and look up its words.
+const few_keywords = 16
+
 // Of the keywords that match, returns the one that's earliest in the list.
 pub fn KeywordSet.first_match(self, search: [Word]) -> read Keyword? {
   claim if result is some(keyword) { @keywords.has(keyword) and matches(keyword, search) }
   claim (result is not none) == any_matches(@keywords, search)
+
+  if @keywords.size <= few_keywords {
+    return @keywords.first_where(keyword => keyword.is_match(search))
+  }
 
   @keywords[try @positions.matching(search).min()]
 }

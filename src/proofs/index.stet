@@ -24,6 +24,10 @@ spec fn are_labels_of(labels: [Label], children: Children) -> Bool {
   }
 }
 
+spec fn are_marks_of(marks: [u64], children: Children) -> Bool {
+  every edge, _ in children { edge.0 < marks.size and (marks[edge.0] & mark(edge.1)) != 0 }
+}
+
 spec fn is_ascending(words: [Word]) -> Bool {
   every j in 0..words.size {
     every i in 0..j { words[i] < words[j] }
