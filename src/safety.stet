@@ -86,12 +86,37 @@ spec fn are_spare(keywords: [Keyword], own: Group, groups: [Group]) -> Bool {
 // Keywords that between them make a search spare.
 type Reason = List<Keyword>
 
-// The latest reason that was found for each keyword of a rival. Without these, every combination of
-// the rivals' gaps would be tried.
-pub type Memo = Map<Place, Reason>
+// What earlier questions about the same group have found.
+pub type Memo {
+  // The latest reason that was found for each keyword of a rival. Without these, every combination
+  // of the rivals' gaps would be tried.
+  reasons: Map<Place, Reason> = Map(),
+  // How the latest search was lost: a keyword of the group, and the gaps that led past the rivals.
+  escape: List<Keyword> = [],
+}
+
+pub fn Memo.new() -> Memo { Memo {} }
 
 pub spec fn Safety.is_sound(self, memo: Memo) -> Bool {
-  every _, reason in memo { are_spare(reason, @own, @groups) }
+  (every _, reason in memo.reasons { are_spare(reason, @own, @groups) })
+    and (memo.escape.is_empty() or @own.keywords.has(memo.escape[0]))
+}
+
+pub fn Safety.allows(self, exclusion: Keyword, edit memo: Memo) -> Bool {
+  proved require @is_sound(memo)
+  claim @is_sound(memo)
+  claim result == is_safe(exclusion, @own, @groups)
+
+  // The gaps that lost one search usually lose the next, which saves finding one for each rival.
+  if memo.escape.size > 1
+      and @explore([copy exclusion] + memo.escape, edit memo) is :unwanted(_, path) {
+    memo.escape = path[1..]
+    return false
+  }
+
+  // This settles most cases, without going through the group's keywords.
+  if @explore([exclusion], edit memo) is :spare(_) { return true }
+  @lost_search(exclusion, edit memo) is none
 }
 
 // Returns a search that the exclusion would take from the group, and that no higher group accepts.
@@ -101,8 +126,6 @@ pub fn Safety.lost_search(self, exclusion: Keyword, edit memo: Memo) -> List<Wor
   claim (result is none) == is_safe(exclusion, @own, @groups)
   claim if result is some(search) { is_lost(search, exclusion, @own, @groups) }
 
-  // This settles most cases, without going through the group's keywords.
-  if @explore([exclusion], edit memo) is :spare(_) { return none }
   for done, family in @own_families {
     invariant every earlier in @own_families[..done] {
       loses_none_of(exclusion, earlier, @own, @groups)
@@ -132,13 +155,17 @@ fn Safety.lost_by_family(self, exclusion: Keyword, family: Family, edit memo: Me
 
   if @explore([exclusion, family.stem], edit memo) is :spare(_) { return none }
   for member in family.members {
-    if @explore([copy exclusion, member], edit memo) is :unwanted(search) { return search }
+    if @explore([copy exclusion, member], edit memo) is :unwanted(search, path) {
+      memo.escape = path[1..]
+      return search
+    }
   }
 
   none
 }
 
-type Finding = unwanted(List<Word>) | spare(Reason)
+// The path is the conditions, and then the gaps that led to the search.
+type Finding = unwanted(search: List<Word>, path: List<Keyword>) | spare(Reason)
 
 // Finds a search that meets the conditions, and that the group doesn't exclude and no higher group
 // accepts. If there's none, says why, in as few keywords as it easily can.
@@ -146,8 +173,9 @@ fn Safety.explore(self, conditions: [Keyword], edit memo: Memo) -> Finding {
   proved require @is_sound(memo)
   decreases open_count(@groups, conditions)
   claim @is_sound(memo)
-  claim if result is :unwanted(search) {
-    all_match(conditions, search)
+  claim if result is :unwanted(search, path) {
+    conditions.is_prefix_of(path)
+      and all_match(conditions, search)
       and not any_matches(@own.exclusions, search)
       and not is_accepted_above(@groups, @own.priority, search)
   }
@@ -158,8 +186,8 @@ fn Safety.explore(self, conditions: [Keyword], edit memo: Memo) -> Finding {
 
   typical = typical_search(conditions) else return :spare(conditions)
   if @own_exclusions.first_match(typical) is some(exclusion) { return :spare([exclusion]) }
-  rival = @best_rival(typical) else return :unwanted(typical)
-  if memo.get(rival) is some(known) and applies(known, typical) { return :spare(known) }
+  rival = @best_rival(typical) else return :unwanted(typical, conditions)
+  if memo.reasons.get(rival) is some(known) and applies(known, typical) { return :spare(known) }
 
   // The rival takes all of these searches but those in its gaps. It no longer accepts the typical
   // search once a gap is a condition, so it isn't chosen again and the recursion ends.
@@ -176,14 +204,14 @@ fn Safety.explore(self, conditions: [Keyword], edit memo: Memo) -> Finding {
     }
 
     match @explore(conditions + [gap], edit memo) {
-      :unwanted(search) => return :unwanted(search)
+      :unwanted(search, path) => return :unwanted(search, path)
       // A reason that doesn't need this gap settles the other gaps too.
       :spare(found) if applies(found, typical) => return :spare(found)
       :spare(found) => add_all_but(gap, found, edit reason)
     }
   }
 
-  if gaps.size > 0 { memo[rival] = reason }
+  if gaps.size > 0 { memo.reasons[rival] = reason }
   :spare(reason)
 }
 

@@ -80,6 +80,7 @@ test "the lost search is the first that a plain walk finds, whatever was asked b
     var memo = Memo()
     for exclusion in groups.flat_map(group => group.keywords + group.exclusions) {
       losses = members.filter_map(member => first_unwanted([copy exclusion, member], own, groups))
+      expect safety.allows(exclusion, edit memo) == losses.is_empty()
       expect safety.lost_search(exclusion, edit memo) == losses.first()
     }
   }

@@ -236,7 +236,7 @@ fn Steering.add(edit self, proposed: Keyword) {
     }
   }
 
-  if @safety.lost_search(proposed, edit @memo) is not none { return }
+  if not @safety.allows(proposed, edit @memo) { return }
   exclusion = shortened(proposed, @safety, edit @memo, edit @refused)
   @blockers.add(exclusion)
   @added.push(exclusion)
@@ -262,11 +262,7 @@ fn shortened(
     if words.is_empty() { continue }
     shorter = Keyword { kind: :any_order, words }
     if refused.has(shorter) { continue }
-    if safety.lost_search(shorter, edit memo) is none {
-      shortest = shorter
-    } else {
-      refused.add(shorter)
-    }
+    if safety.allows(shorter, edit memo) { shortest = shorter } else { refused.add(shorter) }
   }
 
   shortest
