@@ -123,7 +123,7 @@ pub fn find(router: Router, written: [Group], most_mixed_ties: Size?) -> Found {
 
       search = direct_example else shortened_example(example, first, second, router)
       cause = if not is_tie {
-        obstacle(matched_keyword(first, search, router), second, safety, edit memo, router)
+        obstacle(matched_keyword(first, search, router), second, safety, edit memo, written_router)
       } else if direct_example is none {
         Cause.mixed_tie
       } else {
@@ -294,22 +294,25 @@ fn obstacle(
   lower: Size,
   safety: Safety,
   edit memo: Memo,
-  router: Router,
+  written: Router,
 ) -> Cause {
-  proved require is_compiled_from(router.groups, safety.groups)
+  proved require written.groups == safety.groups
   proved require lower < safety.groups.size and safety.own == safety.groups[lower]
   proved require not is_safe(exclusion, safety.own, safety.groups) and safety.is_sound(memo)
   claim safety.is_sound(memo)
   claim result is :would_lose(named, search)
     and named == exclusion
-    and is_lost(search, exclusion, router.groups[lower], router.groups)
+    and is_lost(search, exclusion, safety.own, safety.groups)
 
   lost = safety.lost_search(exclusion, edit memo)
     else panic("steering adds each safe exclusion that's needed")
   search = shortened(lost, shorter => {
-    reached = router.destinations(shorter)
-    exclusion.is_match(shorter)
-      and reached.any(place => place.group == lower)
+    if not exclusion.is_match(shorter) { return false }
+
+    // The added exclusions never change which groups are the highest that a search reaches, and
+    // it's much quicker to go without them.
+    reached = written.destinations(shorter)
+    reached.any(place => place.group == lower)
       and reached.all(place => safety.groups[place.group].priority <= safety.own.priority)
   })
 
