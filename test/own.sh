@@ -38,3 +38,14 @@ models() {
 
 models 500 exact 'any-order {junk}' | expect_table 'Models 1 500,000 5,000 505,000 - 0 0' \
   'All 0 1 500,000 500,001 - 0 500,000'
+
+for kind in exact phrase any-order; do
+  for excluded in exact phrase any-order; do
+    models 200 $kind "$excluded {junk}" | expect_table 'Models 1 200,000 5,000 205,000 - 0 0' \
+      'All 0 1 200,000 200,001 - 0 200,000'
+  done
+
+  # No group takes over the searches that are excluded here, so All has to keep every keyword.
+  models 100 $kind 'exact {brand} {model} shoes' \
+    | expect_table 'Models 1 100,000 100,000 200,000 - 0 0' 'All 0 1 0 1 - 0 0'
+done
