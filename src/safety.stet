@@ -187,6 +187,12 @@ fn Safety.explore(self, conditions: [Keyword], edit memo: Memo) -> Finding {
   typical = typical_search(conditions) else return :spare(conditions)
   if @own_exclusions.first_match(typical) is some(exclusion) { return :spare([exclusion]) }
   rival = @best_rival(typical) else return :unwanted(typical, conditions)
+
+  // With an exact condition, the typical search is the only one, so the rival's gaps don't matter.
+  if conditions.first_where(condition => condition.kind == :exact) is some(exact) {
+    return :spare([exact])
+  }
+
   if memo.reasons.get(rival) is some(known) and applies(known, typical) { return :spare(known) }
 
   // The rival takes all of these searches but those in its gaps. It no longer accepts the typical
