@@ -72,6 +72,16 @@ pub fn Router.matches(self, search: [Word]) -> List<Place> {
   found
 }
 
+// Returns the position of each of that group's keywords that matches, perhaps more than once.
+pub fn Router.matching_keywords(self, group: Size, search: [Word]) -> List<Size> {
+  require group < @groups.size
+  claim every at in 0..@groups[group].keywords.size {
+    if matches(@groups[group].keywords[at], search) { result.has(at) }
+  }
+
+  @places.matching(search).filter(place => place.group == group).map(place => place.keyword)
+}
+
 // Returns the first exclusion that keeps the search out of that group. A group's own come before
 // those that were added, so an added one is only named if it made the difference.
 pub fn Router.blocker(self, group: Size, search: [Word]) -> read Keyword? {

@@ -1,6 +1,7 @@
 // Decides whether an exclusion may be added to a group. Whatever proposes one has to ask here.
 import ./conditions { all_match, typical_search }
 import ./families { Family, are_families_of, families_of }
+import ./filing { Filing }
 import ./group { Group, accepts, is_accepted_above }
 import ./index { KeywordSet }
 import ./keyword { Keyword, Word, any_matches, has_all_searches, matches }
@@ -93,6 +94,8 @@ pub type Memo {
   reasons: Map<Place, Reason> = Map(),
   // How the latest search was lost: a keyword of the group, and the gaps that led past the rivals.
   escape: List<Keyword> = [],
+  // The gaps of each rival that has come up, by its position.
+  filings: Map<Size, Frozen<Filing>> = Map(),
 }
 
 pub fn Memo.new() -> Memo { Memo {} }
@@ -100,6 +103,9 @@ pub fn Memo.new() -> Memo { Memo {} }
 pub spec fn Safety.is_sound(self, memo: Memo) -> Bool {
   (every _, reason in memo.reasons { are_spare(reason, @own, @groups) })
     and (memo.escape.is_empty() or @own.keywords.has(memo.escape[0]))
+    and every at, filing in memo.filings {
+      at < @groups.size and filing.value.is_of(@gaps[at], @groups[at].keywords)
+    }
 }
 
 pub fn Safety.allows(self, exclusion: Keyword, edit memo: Memo) -> Bool {
@@ -199,16 +205,27 @@ fn Safety.explore(self, conditions: [Keyword], edit memo: Memo) -> Finding {
   // search once a gap is a condition, so it isn't chosen again and the recursion ends.
   gaps = @gaps[rival.group]
   var reason: Reason = [@groups[rival.group].keywords[rival.keyword]]
-  for done, gap in gaps {
+  if gaps.is_empty() { return :spare(reason) }
+  filing = @filed_gaps(rival.group, edit memo)
+  var untried = filing.value.under(rival.keyword)
+  while untried.next() is some(at) {
+    decreases untried.size()
     invariant @is_sound(memo)
     invariant reason.has(@groups[rival.group].keywords[rival.keyword])
+    invariant every other: Size {
+      if untried.has(other) { other < gaps.size }
+    }
+
     invariant every search: [Word] {
-      if (all_match(conditions, search) or all_match(reason, search))
-          and any_matches(gaps[..done], search) {
-        is_spare(search, @own, @groups)
+      every other in 0..gaps.size {
+        if (all_match(conditions, search) or all_match(reason, search))
+            and matches(gaps[other], search) {
+          untried.has(other) or is_spare(search, @own, @groups)
+        }
       }
     }
 
+    gap = gaps[at]
     match @explore(conditions + [gap], edit memo) {
       :unwanted(search, path) => return :unwanted(search, path)
       // A reason that doesn't need this gap settles the other gaps too.
@@ -217,8 +234,22 @@ fn Safety.explore(self, conditions: [Keyword], edit memo: Memo) -> Finding {
     }
   }
 
-  if gaps.size > 0 { memo.reasons[rival] = reason }
+  prove every search: [Word] {
+    if (all_match(conditions, search) or all_match(reason, search)) and any_matches(gaps, search) {
+      is_spare(search, @own, @groups)
+    }
+  }
+
+  prove are_spare(reason, @own, @groups)
+  memo.reasons[rival] = reason
   :spare(reason)
+}
+
+fn Safety.filed_gaps(self, rival: Size, edit memo: Memo) -> Frozen<Filing> {
+  proved require rival < @groups.size and @is_sound(memo)
+  claim @is_sound(memo) and result.value.is_of(@gaps[rival], @groups[rival].keywords)
+
+  memo.filings.get_or_insert_by(rival, () => Frozen.of(Filing(@gaps[rival], rival, @router)))
 }
 
 fn applies(reason: Reason, search: [Word]) -> Bool {
