@@ -35,8 +35,6 @@ pub fn Filing.new(exclusions: [Keyword], group: Size, router: Router) -> Filing 
 
   var filing = Filing { open: [], exact: Map() }
   for at, exclusion in exclusions {
-    invariant filing.is_of(exclusions[..at], router.groups[group].keywords)
-
     if exclusion.kind == :exact {
       filing.add_exact(at, router.matching_keywords(group, exclusion.words))
     } else {

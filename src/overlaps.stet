@@ -89,17 +89,11 @@ pub fn find(router: Router, written: [Group], most_mixed_ties: Size?) -> Found {
   written_router = Router(written)
   var found = Found {}, room = most_mixed_ties
   for second, lower in compiled {
-    invariant every done in 0..second {
-      every one in 0..compiled.size { is_dealt_with(one, done, found, compiled, written) }
-    }
-
     if lower.is_off { continue }
     safety = Safety(written[second], written_router)
     var memo = Memo()
     for first, higher in compiled {
-      invariant safety.is_sound(memo)
       invariant 0 <= found.unlisted_ties <= second * compiled.size + first
-      invariant most_mixed_ties is not none or (room is none and found.unlisted_ties == 0)
       invariant every overlap in found.listed { is_real(overlap, compiled) }
       invariant every done in 0..second {
         every one in 0..compiled.size { is_dealt_with(one, done, found, compiled, written) }

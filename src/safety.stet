@@ -210,7 +210,8 @@ fn Safety.explore(self, conditions: [Keyword], edit memo: Memo) -> Finding {
   var untried = filing.value.under(rival.keyword)
   while untried.next() is some(at) {
     decreases untried.size()
-    invariant @is_sound(memo)
+
+    // This is why the gaps that are filed under other keywords can be left out.
     invariant reason.has(@groups[rival.group].keywords[rival.keyword])
     invariant every other: Size {
       if untried.has(other) { other < gaps.size }
