@@ -1,7 +1,9 @@
 # Notes
 
 ## Open questions about the spec
-None.
+- Does your platform also take a curly apostrophe for a straight one? The program assumes so. A live
+  `women’s` isn't replaced by `women's`. If a group has both, they count as one repeated row, so when it
+  goes, only the first gets a Remove row.
 
 ## Rules that must always hold
 1. An added exclusion never blocks a search unless a higher-priority group accepts it.
@@ -33,13 +35,14 @@ The owner has decided these:
   single blocking word "red", although no group accepts "red hats".
 - A group's limit counts its keywords and exclusions, and an oversized group is written whole.
 - Matching is literal, for no named platform. Spellings are one word if they're the same in lower case,
-  with İ as the capital of i. So ß and SS, ı and I, and the two sigmas stay as they are.
+  with İ as the capital of i, and ‘ and ’ as '. So ß and SS, ı and I, and the two sigmas stay as they are.
 - Without `--verbose`, ties that no keyword's own words show may be counted after the first 20. That
   meets rule 5.
 - A list's entry is never empty. With `list verb = {buy|}`, it takes `{verb?}` to leave the word out.
 - The sheet is a file for an importer. Names such as `=1+1` go in as written, and with
   `--out /dev/stdout` the report follows the sheet in the same stream.
 - A run has no time limit, and the slow shapes in README.md can stay.
+- The questions in the first two reviews need no change, apart from the stray comma and the apostrophe.
 - A keyword's length needs no limit, although lists that each say the one before twice can use up the
   memory.
 - A group that's over its limit during an update is reported only if one of its own Add rows leaves it

@@ -168,10 +168,21 @@ With `--since`, the report also has:
 - A million keywords in a few nested groups take 5 to 25 seconds, and about 1 GB of memory. The most
   that a file may have took 7 seconds and 3 GB in one group. Replacing as many live keywords
   with those took 16 seconds and 6 GB. Running out of memory ends the program with 102.
+- An account of 150 groups, each with 20 keywords and three one-word exclusions, takes 2 to 10 seconds.
+  A funnel whose phrase group excludes its 40,000 exact keywords by hand takes under one.
 - Some campaigns are slower, since their time grows with the square of their size or faster. Each of
-  these takes 10 to 20 seconds: 400 groups that share 2,000 exclusions, two groups of 10,000 keywords
-  that have to be compared pair by pair, and 100 groups that all use and exclude the same 30 words.
-  A run has no time limit.
+  these takes 5 to 20 seconds: 400 groups that share 2,000 exclusions, two groups of 10,000 keywords
+  that have to be compared pair by pair, 150 tiers that each exclude the next one's word when the top
+  one is off, and 300 tiers that each exclude the words of all those above.
+- A run has no time limit, and these still take from most of a minute to many minutes:
+  - An account like the one above with 300 groups, or with 150 whose exclusions are pairs of the words
+    that its keywords use.
+  - A group with tens of thousands of phrase or any-order exclusions whose searches a higher group takes.
+    An example is that funnel with one more group above the catch-all, which has the keywords in any
+    order and excludes the phrases by hand. Leave that line out, and the program adds those exclusions.
+  - A group with 500,000 exact keywords and an any-order one, below a group whose 10,000 keywords narrow
+    that one. It's quick if the exact keywords have a group of their own.
+  - Thousands of small groups, such as 6,000 that share 50 exclusions.
 
 ## What's proved, and what's tested
 
@@ -234,8 +245,9 @@ the files have been read and the patterns expanded, so they wouldn't catch a mis
 **Only tested**
 
 - Reading the file and the command line, expanding patterns, applying the settings at the top of the
-  file, and telling which spellings are the same word. That includes refusing a list's name as a choice
-  and a misplaced `#`, and counting combinations.
+  file, and telling which spellings are the same word. That includes curly apostrophes, counting
+  combinations, and refusing invisible characters, a group's line after a stray comma, a list's name as a
+  choice and a misplaced `#`.
 - Reading the live sheet, and telling which of its groups, types and words are the campaign's. That
   includes refusing an Action column.
 - That switching groups off gives the same sheet as deleting them, and what the report says of them.
@@ -244,8 +256,8 @@ the files have been read and the patterns expanded, so they wouldn't catch a mis
 - The rest of the report: the summary, each group's changes, the searches that lose their ad, the
   keywords that no search can reach, how many ties are left out without `--verbose`, and that it has no
   other lines.
-- That some large or tangled campaigns finish in time. Others take minutes, as when a higher group has
-  tens of thousands of keywords, and thousands of exclusions that a lower group lacks.
+- Which lost search is given as the reason for an overlap.
+- That some large or tangled campaigns finish in time. "What to expect" lists others that take minutes.
 - That the brief report's memory doesn't grow with the ties that it leaves out.
 - That `--out` and `--changes` save their files, whole or not at all, that neither overwrites an input
   or the other, and the exit codes for errors.
