@@ -67,6 +67,12 @@ pub fn Router.matches(self, search: [Word]) -> List<Place> {
   }
 
   var found = @places.matching(search)
+
+  // The proof is much slower without this step.
+  prove every at in 0..@groups.size {
+    if any_matches(@groups[at].keywords, search) { has_group(found, at) }
+  }
+
   found.sort_by(place => (place.group, place.keyword))
   found.dedup_by(place => place.group)
   found
