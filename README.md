@@ -168,7 +168,7 @@ With `--since`, the report also has:
 - A million keywords in a few nested groups take 5 to 25 seconds, and about 1 GB of memory. The most
   that a file may have took 7 seconds and 3 GB in one group. Replacing as many live keywords
   with those took 16 seconds and 6 GB. Running out of memory ends the program with 102.
-- An account of 150 groups, each with 20 keywords and three one-word exclusions, takes 2 to 10 seconds.
+- An account of 150 groups, each with 20 keywords and three one-word exclusions, takes 2 to 15 seconds.
   A funnel whose phrase group excludes its 40,000 exact keywords by hand takes under one.
 - Some campaigns are slower, since their time grows with the square of their size or faster. Each of
   these takes 5 to 20 seconds: 400 groups that share 2,000 exclusions, two groups of 10,000 keywords
