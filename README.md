@@ -87,7 +87,7 @@ choices, where a `?` adds one choice, and repeats and combinations with no words
 entry, keyword and exclusion is added up in the file's order, and the exclusions above the first group
 count again at each `group` line after the first. The first line that takes the total over is refused
 before it's expanded. This limit doesn't bound the added exclusions, the running time or a keyword's
-length.
+length, so lists that each say the one before twice can use up the memory.
 
 ## Switching a group off
 
@@ -183,6 +183,21 @@ With `--since`, the report also has:
   - A group with 500,000 exact keywords and an any-order one, below a group whose 10,000 keywords narrow
     that one. It's quick if the exact keywords have a group of their own.
   - Thousands of small groups, such as 6,000 that share 50 exclusions.
+
+## Known limits
+
+- A comma always splits a list, so `1,000` is two entries, and nothing else does, not even `、`. A list
+  with no final comma ends on that line. In a choice, the name of a list that's defined further down is a
+  plain word.
+- An indented `group` or `search` line is obeyed, or is an entry if it follows a list's final comma.
+- A live row counts whatever a Status column says. One whose Campaign cell is blank, or has an invisible
+  character, is taken for another campaign's.
+- Names take ß for ss, and words don't.
+- The platform is assumed to take ’ for '. If a live group has a row in both spellings, that's a repeated
+  row, and only the first gets a Remove row.
+- Some listed overlaps can be separated by hand, with an exclusion that's longer than the higher keyword.
+- Ties that a keyword's own words show are never cut short, so many groups of one priority that share a
+  keyword give a very long report.
 
 ## What's proved, and what's tested
 
