@@ -1248,3 +1248,281 @@ test "a Braille blank or a mark left by pasting is refused like any invisible ch
     expect refusal_of("in --search 'free shoes'") == "keywords: in:4: the line has {said}"
   })
 }
+
+test "a higher group's own exclusion leaves an overlap, which the traces show" with scenarios {
+  text = """
+    campaign Shop
+    group All
+      any-order shoes
+    group Red
+      priority 1
+      any-order red shoes
+      exclude any-order cheap
+    search red shoes
+    search big red shoes
+    """
+  rows = crlf("""
+    Campaign,Ad Group,Keyword,Criterion Type
+    Shop,All,shoes,Broad
+    Shop,All,red shoes,Negative Exact
+    Shop,Red,red shoes,Broad
+    Shop,Red,cheap,Negative Broad
+    """)
+  printed = """
+    Group  Priority  Keywords  Exclusions  Rows  Limit  Dropped  Added
+    All           0         1           1     2      -        0      1
+    Red           1         1           1     2      -        0      0
+
+    Sample searches
+      "red shoes" -> Red
+        All: matches any-order "shoes", blocked by added exact "red shoes"
+        Red: matches any-order "red shoes"
+      "big red shoes" -> All and Red (overlap)
+        All: matches any-order "shoes"
+        Red: matches any-order "red shoes"
+      "cheap red shoes" -> All
+        All: matches any-order "shoes"
+        Red: matches any-order "red shoes", blocked by its own any-order "cheap"
+
+    Overlaps that couldn't be separated
+      Red and All both get "red shoes *": All can't exclude any-order "red shoes"
+        It would lose "red shoes cheap", which Red excludes.
+
+    """
+  with_campaign(text, () => {
+    expect run_command("in --out /dev/stdout --search 'cheap red shoes'")
+      == CommandResult { exit_code: 0, stdout: rows + printed }
+  })
+}
+
+test "a group gives way in full if others take all that the higher one excludes" with scenarios {
+  text = """
+    campaign Shop
+    group All
+      any-order shoes
+    group Red
+      priority 1
+      any-order red shoes
+      exclude exact red shoes sale
+      exclude any-order kids
+    group Kids
+      priority 2
+      any-order kids shoes
+    group Sale
+      priority 2
+      exact red shoes sale
+    """
+  rows = crlf("""
+    Campaign,Ad Group,Keyword,Criterion Type
+    Shop,All,shoes,Broad
+    Shop,All,red,Negative Broad
+    Shop,All,kids,Negative Broad
+    Shop,Red,red shoes,Broad
+    Shop,Red,kids,Negative Broad
+    Shop,Red,red shoes sale,Negative Exact
+    Shop,Kids,kids shoes,Broad
+    Shop,Sale,red shoes sale,Exact
+    """)
+  printed = """
+    Group  Priority  Keywords  Exclusions  Rows  Limit  Dropped  Added
+    All           0         1           2     3      -        0      2
+    Red           1         1           2     3      -        0      0
+    Kids          2         1           0     1      -        0      0
+    Sale          2         1           0     1      -        0      0
+
+    """
+  with_campaign(text, () => {
+    expect run_command("in --out /dev/stdout")
+      == CommandResult { exit_code: 0, stdout: rows + printed }
+  })
+}
+
+test "the verbose report has what was dropped and added, before its warnings" with scenarios {
+  text = """
+    campaign Shop
+    limit 4
+    group Shoes
+      priority 1
+      exact red shoes
+      phrase \{red|} shoes
+    group Red
+      phrase red \{shoes|boots}
+      exact free hats
+      exclude any-order free
+    """
+  printed = """
+    Group  Priority  Keywords  Exclusions  Rows  Limit  Dropped  Added
+    Shoes         1         1           0     1      4        2      0
+    Red           0         3           2     5      4        0      1
+
+    Dropped keywords
+      Shoes: phrase "red shoes" is covered by phrase "shoes"
+      Shoes: exact "red shoes" is covered by phrase "shoes"
+
+    Added exclusions
+      Red: phrase "shoes"
+
+    Keywords that no search can reach
+      Red: phrase "red shoes" is blocked by added phrase "shoes"
+      Red: exact "free hats" is blocked by its own any-order "free"
+
+    Over the size limit
+      Red has 5 rows, and its limit is 4
+
+    """
+  with_campaign(text, () => {
+    expect run_command("in --verbose") == CommandResult {
+      exit_code: 1,
+      stdout: printed,
+      stderr: "keywords: over the size limit: Red\n",
+    }
+  })
+}
+
+test "a direct tie doesn't count toward the twenty mixed ones that are shown" with scenarios {
+  text = """
+    campaign Shop
+    group Hats
+      phrase hats
+    group Boots
+      phrase boots
+    group Socks
+      phrase socks
+    group Coats
+      phrase coats
+    group Belts
+      phrase belts
+    group Bags
+      phrase bags
+    group Ties
+      phrase ties
+    group Sale
+      exact cheap ties
+    """
+  printed = """
+    Group  Priority  Keywords  Exclusions  Rows  Limit  Dropped  Added
+    Hats          0         1           0     1      -        0      0
+    Boots         0         1           0     1      -        0      0
+    Socks         0         1           0     1      -        0      0
+    Coats         0         1           0     1      -        0      0
+    Belts         0         1           0     1      -        0      0
+    Bags          0         1           0     1      -        0      0
+    Ties          0         1           0     1      -        0      0
+    Sale          0         1           0     1      -        0      0
+
+    Overlaps that couldn't be separated
+      Ties and Sale both get "cheap ties": both have priority 0
+      Hats and Boots both get "hats boots": both have priority 0
+      Hats and Socks both get "hats socks": both have priority 0
+      Boots and Socks both get "boots socks": both have priority 0
+      Hats and Coats both get "hats coats": both have priority 0
+      Boots and Coats both get "boots coats": both have priority 0
+      Socks and Coats both get "socks coats": both have priority 0
+      Hats and Belts both get "hats belts": both have priority 0
+      Boots and Belts both get "boots belts": both have priority 0
+      Socks and Belts both get "socks belts": both have priority 0
+      Coats and Belts both get "coats belts": both have priority 0
+      Hats and Bags both get "hats bags": both have priority 0
+      Boots and Bags both get "boots bags": both have priority 0
+      Socks and Bags both get "socks bags": both have priority 0
+      Coats and Bags both get "coats bags": both have priority 0
+      Belts and Bags both get "belts bags": both have priority 0
+      Hats and Ties both get "hats ties": both have priority 0
+      Boots and Ties both get "boots ties": both have priority 0
+      Socks and Ties both get "socks ties": both have priority 0
+      Coats and Ties both get "coats ties": both have priority 0
+      Belts and Ties both get "belts ties": both have priority 0
+      and 1 more pair of equal priority, which --verbose lists
+
+    """
+  with_campaign(text, () => {
+    expect run_command("in") == CommandResult { exit_code: 0, stdout: printed }
+  })
+}
+
+test "the searches that lose their ad and the unreachable keywords are each cut short"
+    with scenarios {
+  sizes = List.filled_by(22, at => "{at + 1}")
+  text = """
+    campaign Shop
+    list size = {sizes[..21].join(", ")}
+    group Boots
+      exact size \{size} boots
+      exclude any-order size
+    """
+  uploaded = sheet_header + sizes.map(size => "Shop,Boots,size {size} boots,Exact\r\n").join("")
+  shown = sizes[..20].map(size => "\"size {size} boots\"")
+  blocked = `is blocked by its own any-order "size"`
+  printed = """
+    Group  Priority  Keywords  Exclusions  Rows  Limit  Dropped  Added
+    Boots         0        21           1    22      -        0      0
+
+    Changes since the last upload
+      Boots: keywords +0 -1, exclusions +1 -0
+
+    Searches that lose their ad
+      {shown.map(search => "{search} went to Boots").join("\n  ")}
+      and 2 more searches, which --verbose lists
+
+    Keywords that no search can reach
+      {shown.map(words => "Boots: exact {words} {blocked}").join("\n  ")}
+      and 1 more keyword of Boots, which --verbose lists
+
+    """
+  with_live_sheet(text, uploaded, () => {
+    expect run_command("in --since live.csv") == CommandResult { exit_code: 0, stdout: printed }
+  })
+}
+
+test "a live row stays however its letters were typed, and one in both apostrophes is removed once"
+    with scenarios {
+  text = """
+    campaign Shop
+    group Shoes
+      exact \u{130}zmir cafe\u{301}
+      exact \u{6a9}\u{641}\u{634}\u{200c}\u{647}\u{627}
+      exact e\u{301}\u{200d}x
+    """
+  uploaded = sheet_header + crlf("""
+    Shop,Shoes,izmir CAF\u{c9},Exact
+    Shop,Shoes,\u{6a9}\u{641}\u{634}\u{200c}\u{647}\u{627},Exact
+    Shop,Shoes,\u{e9}\u{200d}x,Exact
+    Shop,Shoes,Men’s shoes,Exact
+    Shop,Shoes,men's shoes,Exact
+    """)
+  changes = "Action,{sheet_header}Remove,Shop,Shoes,Men’s shoes,Exact\r\n"
+  printed = """
+    Group  Priority  Keywords  Exclusions  Rows  Limit  Dropped  Added
+    Shoes         0         3           0     3      -        0      0
+
+    Changes since the last upload
+      Shoes: keywords +0 -1, exclusions +0 -0
+
+    Searches that lose their ad
+      "men's shoes" went to Shoes
+
+    """
+  with_live_sheet(text, uploaded, () => {
+    expect run_command("in --since live.csv --changes /dev/stdout")
+      == CommandResult { exit_code: 0, stdout: changes + printed }
+  })
+}
+
+test "a choice that's a list's name with a curly apostrophe is refused" with scenarios {
+  text = "campaign Shop\nlist men's = boots, brogues\ngroup Shoes\n  exact \{men’s|kids} sale\n"
+  with_campaign(text, () => {
+    expect refusal().starts_with(`keywords: in:4: "men's" is a list`)
+  })
+}
+
+test "a sample search needs a word, and is then refused for a joiner after a curly apostrophe"
+    with scenarios {
+  text = "campaign Shop\ngroup Shoes\n  any-order shoes\n"
+  with_campaign(text, () => {
+    expect refusal_of("in --search '\r'") == "keywords: --search needs at least one word\n"
+    expect refusal_of("in --search 'men’\u{200d}s shoes'")
+      == "keywords: --search has an invisible character\n"
+    scenarios.write_file("in", "{text}search men’\u{200d}s shoes\n")
+    expect refusal() == "keywords: in:4: the line has an invisible character, U+200D\n"
+  })
+}
