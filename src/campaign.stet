@@ -4,6 +4,7 @@ import ./budget { Budget, Limit, max_combinations }
 import ./group { Group }
 import ./keyword { Keyword, Match, Word }
 import ./pattern { Lists, PatternError, Phrase }
+import ./reading { TextError, WordError, name_key }
 import ./vocabulary { Vocabulary }
 
 pub data Campaign {
@@ -37,7 +38,7 @@ type OpenList { name: Text, phrases: List<Phrase> = [] }
 type Reader {
   name: Text? = none,
   defaults: Settings = Settings {},
-  drafts: Map<Text, Draft> = Map(),  // by `vocabulary.name_key` of the group's name
+  drafts: Map<Text, Draft> = Map(),  // by `name_key` of the group's name
   lists: Lists,
   open_list: OpenList? = none,
   samples: List<List<Word>> = [],
@@ -71,6 +72,8 @@ pub fn parse(text: Str, limit: Limit = max_combinations) -> Campaign {
       message = match e {
         BadLine(bad) => bad.message
         PatternError(error) => error.message()
+        TextError(error) => error.message("the line")
+        WordError(error) => error.message()
       }
 
       fail Mistake { line: index + 1, message }
@@ -83,12 +86,10 @@ pub fn parse(text: Str, limit: Limit = max_combinations) -> Campaign {
 fn Reader.read_line(edit self, line: Str, number: Int) {
   claim if succeeds and (old self).is_counted() { @is_counted() }
 
-  // This covers comments and indentation too, where a lone CR would hide a line or indent it.
-  if vocabulary.first_invisible(line) is some(c) { fail PatternError.invisible(c) }
-
+  reading.check_line(line)
   (indent, unindented) = unicode.split_prefix_where(line, c => c.is_space())
   is_indented = not indent.is_empty()
-  if @open_list is not none and is_indented and pattern.starts_with_rank(unindented) {
+  if @open_list is not none and is_indented and reading.starts_with_rank(unindented) {
     fail BadLine {
       message: "this could be an entry or a comment: put it after another entry on the same line, "
         + "or put a space after the # to start a comment",
@@ -118,7 +119,7 @@ fn Reader.read_line(edit self, line: Str, number: Int) {
     "campaign" => set_once(edit @name, required_name(rest), "the campaign's name")
     "list" => @start_list(rest)
     "group" => @start_group(required_name(rest), number)
-    "search" => @add_sample(rest)
+    "search" => @samples.push(reading.search_words(rest, edit @vocabulary))
     // This comes before a group's lines, so that there can't be one that a list would swallow.
     _ if not starts_group_line(directive) => fail BadLine {
       message: "a line can't start with \"{directive}\"",
@@ -197,7 +198,7 @@ fn Reader.start_list(edit self, text: Str) {
   (written, some(entries)) = text.cut('=')
     else fail BadLine { message: "expected a list such as: list colour = red, navy blue" }
   name = required_name(unicode.trim(written))
-  if name.chars.any(c => vocabulary.is_punctuation(c)) {
+  if name.chars.any(c => reading.is_punctuation(c)) {
     fail BadLine { message: "a list's name can't contain punctuation" }
   }
 
@@ -214,7 +215,7 @@ fn Reader.add_entries(edit self, take list: OpenList, entries: Str) {
 }
 
 fn Reader.start_group(edit self, name: Str, line: Int) {
-  key = vocabulary.name_key(name)
+  key = name_key(name)
   if @drafts.has(key) {
     fail BadLine { message: "there's already a group called \"{name}\"" }
   }
@@ -239,13 +240,6 @@ fn Reader.switch_off(edit self, rest: Str, is_indented: Bool) {
 
   if draft.is_off { fail BadLine { message: "the group is already off" } }
   draft.is_off = true
-}
-
-fn Reader.add_sample(edit self, text: Str) {
-  if vocabulary.first_invisible_in_words(text) is some(c) { fail PatternError.invisible(c) }
-  search = @vocabulary.search(text)
-  if search.is_empty() { fail PatternError.no_words }
-  @samples.push(search)
 }
 
 // Indentation has to agree with position, so that a line that was meant for every group is never
@@ -273,7 +267,7 @@ fn Reader.finish(take self) -> Campaign {
   }
 
   if @open_list is some(list) {
-    key = vocabulary.name_key(list.name)
+    key = name_key(list.name)
     fail Mistake { line: none, message: "the list \"{key}\" ends with a comma" }
   }
 

@@ -157,7 +157,7 @@ fn after_hash() -> Char {
 }
 
 // The words of the first group's keywords and exclusions, or else the line that's refused.
-fn reading(lines: Str) -> Text {
+fn words_read(lines: Str) -> Text {
   source = parse("campaign A\n{lines}") catch e { return "refused at {e.line else 0}" }
   group = source.groups[0]
   (group.keywords + group.exclusions)
@@ -178,12 +178,12 @@ test "anywhere in a pattern, a word only begins with # if a digit from 0 to 9 is
   )
   next = after_hash()
   word = "#{next}x"
-  expect reading(lines.replace("%", word))
+  expect words_read(lines.replace("%", word))
     == if next is '0'..='9' { words.replace("%", word) } else { "refused at {line}" }
 }
 
 test "a # that's neither a comment nor part of a word is refused" {
-  expect reading(each("group B\n exact \{a|#}", "\nlist c = a, #, b", "\nlist c = a,#"))
+  expect words_read(each("group B\n exact \{a|#}", "\nlist c = a, #, b", "\nlist c = a,#"))
     == "refused at 3"
 }
 
@@ -192,8 +192,8 @@ test "a line that begins with # is a comment, unless it could be a list's next e
   next = after_hash()
   line = "{indent}#{next} b,\n"
   group = "group B\n exact \{c}\n"
-  expect reading("{line}list c = a\n{line}{group}{line}") == "a"
-  expect reading("list c = a,\n\n # note\n{line} d\n{group}")
+  expect words_read("{line}list c = a\n{line}{group}{line}") == "a"
+  expect words_read("list c = a,\n\n # note\n{line} d\n{group}")
     == if indent != "" and next is '0'..='9' { "refused at 5" } else { "a, d" }
 }
 
@@ -231,7 +231,7 @@ test "off is refused unless it's alone, indented below a group, and the first th
 }
 
 test "off is still a word, a name and a list's entry" {
-  expect reading("group off\nlist c = a, off\n exact \{c} off") == "a off, off off"
+  expect words_read("group off\nlist c = a, off\n exact \{c} off") == "a off, off off"
 }
 
 test "a list's later line can't begin like a group's line, anywhere in the file" {
@@ -239,11 +239,11 @@ test "a list's later line can't begin like a group's line, anywhere in the file"
   (above, below) = each(("\n", "group B\n"), ("group B\n", ""))
   file = "{above}list c = a,\n %\n{below} exact \{c}"
   for ending in ["", " b", "\tb, c", " # note"] {
-    expect reading(file.replace("%", word + ending)) == "refused at 4"
+    expect words_read(file.replace("%", word + ending)) == "refused at 4"
   }
 
   for entries in ["b, {word}", "{word}, b", "{word}s", "{word}-b", word.upper_ascii()] {
-    expect reading(file.replace("%", entries)) == "a, {entries.lower_ascii()}"
+    expect words_read(file.replace("%", entries)) == "a, {entries.lower_ascii()}"
   }
 }
 
@@ -261,14 +261,14 @@ test "a group that's off counts toward the limit on combinations" {
 
 test "names tell a curly apostrophe from a straight one" {
   lists = "list a's = b\nlist a’s = c\n"
-  expect reading("{lists}group D\n exact \{a’s} \{a's}") == "c b"
-  expect reading("list a’s = c\ngroup D\n exact \{a's}") == "refused at 4"
+  expect words_read("{lists}group D\n exact \{a’s} \{a's}") == "c b"
+  expect words_read("list a’s = c\ngroup D\n exact \{a's}") == "refused at 4"
   source = parse("campaign A’\u{200d}s\ngroup B's\n exact c\ngroup B’s\n exact c")
   expect source.name == "A’\u{200d}s"
   expect source.groups.map(group => group.name) == ["B's", "B’s"]
 }
 
 test "a choice can't be a list's name with another apostrophe" {
-  expect reading("list a{each("'", "‘", "’")}s = b\nexclude exact \{a{each("'", "‘", "’")}s|c}")
+  expect words_read("list a{each("'", "‘", "’")}s = b\nexclude exact \{a{each("'", "‘", "’")}s|c}")
     == "refused at 3"
 }

@@ -4,10 +4,10 @@ import printf
 import unicode
 import ./campaign { Campaign, Mistake }
 import ./group { Group }
-import ./keyword { Keyword, Match, Word }
-import ./pattern { PatternError }
+import ./keyword { Keyword, Match }
+import ./reading { TextError, WordError, name_key }
 import ./sheet
-import ./vocabulary { Vocabulary, name_key }
+import ./vocabulary { Vocabulary }
 
 // What makes two rows the same, in either sheet. A group's number is its position in the campaign,
 // and the groups that are gone have the numbers after those.
@@ -66,7 +66,8 @@ pub fn parse(bytes: [u8], source: Campaign) -> Live {
     reader.read_row(rows.row) catch e {
       message = match e {
         BadRow(bad) => bad.message
-        PatternError(error) => error.message()
+        TextError(error) => error.message("the keyword")
+        WordError(error) => error.message()
       }
 
       fail Mistake { line: rows.line, message }
@@ -110,7 +111,8 @@ fn Reader.read_row(edit self, cells: [Text]) {
   }
 
   spelled = @columns.map(column => cells[column])
-  [campaign_name, group_name, words, type_name] = spelled else panic("a sheet has four columns")
+  [campaign_name, group_name, keyword_cell, type_name] =
+    spelled else panic("a sheet has four columns")
   if name_key(campaign_name) != @campaign_key {
     @has_other_campaigns = true
     return
@@ -122,8 +124,10 @@ fn Reader.read_row(edit self, cells: [Text]) {
       + "front for an exclusion",
   }
 
+  words = reading.live_words(keyword_cell, edit @live.vocabulary)
+
   // allow(slow-guard): it only goes through one keyword's words, which were just read.
-  row = Row { group, keyword: Keyword { kind, words: @read_words(words) }, is_exclusion }
+  row = Row { group, keyword: Keyword { kind, words }, is_exclusion }
   if not @live.names.has(group) { @live.names[group] = group_name }
   if not @live.rows.has(row) { @live.rows[row] = spelled }
 }
@@ -153,19 +157,4 @@ fn Reader.number(edit self, group_name: Str) -> Size {
   if key.is_empty() { fail BadRow { message: "the group has no name" } }
   @numbers.add(key)
   @numbers.position(key) else panic("the group was just added")
-}
-
-fn Reader.read_words(edit self, cell: Str) -> List<Word> {
-  if vocabulary.first_untypable(cell) is some(c) {
-    code = Int(c).hex(4).upper_ascii()
-    fail BadRow { message: "the keyword has an invisible character, U+{code}" }
-  }
-
-  words = unicode.words(cell).map(word => {
-    pattern.check_word(word)
-    @live.vocabulary.word_in_sheet(word)
-  })
-
-  if words.is_empty() { fail PatternError.no_words }
-  words
 }

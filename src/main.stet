@@ -5,12 +5,14 @@ import io
 import system
 import ./campaign { Campaign, Mistake }
 import ./group { Group }
+import ./keyword { Word }
 import ./live { Live }
 import ./plan
+import ./reading
 import ./report
 import ./sheet
 import ./update { Update }
-import ./vocabulary
+import ./vocabulary { Vocabulary }
 
 // Compiles a campaign's patterns into keywords, and steers each search to its intended group.
 data Options {
@@ -41,6 +43,15 @@ fn read_campaign(file: cli.File) -> Campaign {
     fail Failure.bad_input(match e {
       io.Error(error) => error.unquoted()
       Mistake(mistake) => located(mistake, file)
+    })
+  }
+}
+
+fn read_search(typed: Str, edit vocabulary: Vocabulary) -> List<Word> {
+  reading.search_words(typed, edit vocabulary) catch e {
+    fail Failure.bad_input(match e {
+      :no_words => "--search needs at least one word"
+      :invisible(_) => "--search has an invisible character"
     })
   }
 }
@@ -146,13 +157,7 @@ fn run(options: Options) -> u8 {
 
   var source = read_campaign(options.campaign)
   for typed in options.searches {
-    search = source.vocabulary.search(typed)
-    if search.is_empty() { fail Failure.bad_input("--search needs at least one word") }
-    if vocabulary.first_invisible_in_words(typed) is not none {
-      fail Failure.bad_input("--search has an invisible character")
-    }
-
-    source.samples.push(search)
+    source.samples.push(read_search(typed, edit source.vocabulary))
   }
 
   uploaded = options.since.map(file => read_live(file, source))

@@ -2,7 +2,8 @@
 import unicode
 import ./budget { Budget, Limit }
 import ./keyword { Word }
-import ./vocabulary { Vocabulary, first_invisible_in_words, is_punctuation, name_key, straightened }
+import ./reading { TextError, choice_key, name_key, pattern_words }
+import ./vocabulary { Vocabulary }
 
 pub type Phrase = List<Word>
 
@@ -21,25 +22,15 @@ pub fn Lists.add(edit self, name: Str, take phrases: List<Phrase>) {
   @names[choice_key(name)] = name
 }
 
-// `name_key` tells a Turkish capital I from a plain i, and a curly apostrophe from a straight one,
-// but as words they're the same.
-fn choice_key(choice: Str) -> Text { name_key(straightened(choice)).replace("i\u{307}", "i") }
-
 pub type PatternError =
-  | no_words
   | too_many(Limit)
   | unclosed_brace
   | joined_brace
   | unknown_list(Text)
   | list_as_choice(Text)
-  | invisible(Char)
-  | bad_character(Char)
-  | bad_start(Text)
-  | hashtag(Text)
 
 pub fn PatternError.message(self) -> Text {
   match self {
-    :no_words => "expected at least one word"
     :too_many(limit) => "this line takes the file over its limit of {limit.with_commas()} "
       + "combinations: use fewer or shorter lists, or split the campaign into several files"
     :unclosed_brace => "a \{ is never closed"
@@ -48,12 +39,6 @@ pub fn PatternError.message(self) -> Text {
     :list_as_choice(name) => "\"{name}\" is a list, so it can't be a choice: write \{{name}} in a "
       + "pattern of its own, or \{{name}?} to make it optional, or rename the list if you meant "
       + "the word"
-    :invisible(c) => "the line has an invisible character, U+{Int(c).hex(4).upper_ascii()}"
-    :bad_character(c) => "a keyword can't contain {c}"
-    :bad_start(word) => "\"{word}\" starts with a sign, which an upload would take for an operator"
-    :hashtag(word) =>
-      "\"{word}\" can't be in a keyword: put a space after the # to start a comment, "
-        + "or leave the # out"
   }
 }
 
@@ -91,7 +76,7 @@ pub fn expand(
     count = combination_count(slots) else fail PatternError.too_many(budget.limit)
     if not budget.spend(count) { fail PatternError.too_many(budget.limit) }
     if slots.all(slot => slot.choices.value.all(choice => choice.is_empty())) {
-      fail PatternError.no_words
+      fail TextError.no_words
     }
 
     patterns.push(Pattern { slots, count })
@@ -139,7 +124,7 @@ fn read_slots(pattern: Str, lists: Lists, edit vocabulary: Vocabulary) -> List<S
   var slots = List<Slot>(), rest = pattern
   loop {
     (plain, opened) = rest.cut('{')
-    slots.push(Slot { choices: Frozen.of([read_words(plain, edit vocabulary)]) })
+    slots.push(Slot { choices: Frozen.of([pattern_words(plain, edit vocabulary)]) })
     braced = opened else return slots
     (inside, some(after)) = braced.cut('}') else fail PatternError.unclosed_brace
     if not (is_gap(plain.char_list().last()) and is_gap(after.chars.first())) {
@@ -164,29 +149,8 @@ fn read_choices(inside: Str, lists: Lists, edit vocabulary: Vocabulary) -> Slot 
 
   choices = body.split('|').map(choice => {
     if lists.names.get(choice_key(choice)) is some(name) { fail PatternError.list_as_choice(name) }
-    read_words(choice, edit vocabulary)
+    pattern_words(choice, edit vocabulary)
   })
 
   Slot { choices: Frozen.of(choices), is_optional }
 }
-
-fn read_words(text: Str, edit vocabulary: Vocabulary) -> Phrase {
-  if first_invisible_in_words(text) is some(c) { fail PatternError.invisible(c) }
-  unicode.words(text).map(word => {
-    check_word(word)
-    vocabulary.word(word)
-  })
-}
-
-// Fails if a keyword can't have this word.
-pub fn check_word(word: Str) {
-  for c in word.chars {
-    if is_punctuation(c) or c == '*' { fail PatternError.bad_character(c) }
-  }
-
-  if word[0] is '-' | '+' | '=' | '@' { fail PatternError.bad_start(word) }
-  if word[0] == '#' and not starts_with_rank(word) { fail PatternError.hashtag(word) }
-}
-
-// A rank, such as #1, is the only kind of word that begins with #.
-pub fn starts_with_rank(text: Str) -> Bool { text.bytes is ['#', '0'..='9', ..] }

@@ -1,6 +1,6 @@
 fn expanded(pattern: Str) -> Text {
   var vocabulary = Vocabulary(), lists = Lists(), budget = Budget(5_000_000)
-  lists.add("colour", [vocabulary.search("red"), vocabulary.search("navy blue")])
+  lists.add("colour", ["red", "navy blue"].map(entry => pattern_words(entry, edit vocabulary)))
   expand([pattern], lists, edit vocabulary, edit budget)
     .map(phrase => vocabulary.spell(phrase))
     .join(", ")

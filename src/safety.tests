@@ -1,9 +1,10 @@
+import ./reading { search_words }
 import ./samples { SmallKeyword, campaign_of, random_campaign }
 
 // What the first group would lose by an any-order exclusion of these words.
 fn loss(words: Str, groups: [Str]) -> Text {
   var source = campaign_of(groups)
-  exclusion = Keyword { kind: :any_order, words: source.vocabulary.search(words) }
+  exclusion = Keyword { kind: :any_order, words: search_words(words, edit source.vocabulary) }
   router = Router(source.groups)
   var memo = Memo()
   search = Safety(source.groups[0], router).lost_search(exclusion, edit memo) else return "nothing"
