@@ -117,7 +117,7 @@ pub fn find(router: Router, written: [Group], most_mixed_ties: Size?) -> Found {
 
       search = direct_example else shortened_example(example, first, second, router)
       cause = if not is_tie {
-        obstacle(matched_keyword(first, search, router), second, safety, edit memo, written_router)
+        obstacle(matched_keyword(first, search, router), second, safety, edit memo)
       } else if direct_example is none {
         Cause.mixed_tie
       } else {
@@ -210,8 +210,8 @@ fn mixed_example(first: Size, second: Size, router: Router) -> List<Word>? {
   for done, keyword in router.groups[first].keywords {
     invariant are_left(others, one, two) and never_mix(one.keywords[..done], two.keywords, one, two)
 
-    if not is_open(keyword, first, second, router) { continue }
-    while others.size > 0 and not is_open(others[0], first, second, router) {
+    if not can_mix(keyword, first, second, router) { continue }
+    while others.size > 0 and not can_mix(others[0], first, second, router) {
       invariant are_left(others, one, two)
 
       others = others[1..]
@@ -240,9 +240,10 @@ fn shortened_example(search: [Word], first: Size, second: Size, router: Router) 
   })
 }
 
-fn is_open(keyword: Keyword, first: Size, second: Size, router: Router) -> Bool {
+// Whether the keyword can be part of a mixed example.
+fn can_mix(keyword: Keyword, first: Size, second: Size, router: Router) -> Bool {
   require first < router.groups.size, second < router.groups.size
-  claim result or is_closed(keyword, router.groups[first], router.groups[second])
+  claim result or is_unmixable(keyword, router.groups[first], router.groups[second])
 
   keyword.kind != :exact and unblocked_search([keyword], first, second, router) is not none
 }
@@ -282,15 +283,9 @@ fn matched_keyword(group: Size, search: [Word], router: Router) -> Keyword {
   router.groups[group].keywords[place.keyword]
 }
 
-// Says why the higher group's keyword wasn't excluded from the lower one.
-fn obstacle(
-  exclusion: Keyword,
-  lower: Size,
-  safety: Safety,
-  edit memo: Memo,
-  written: Router,
-) -> Cause {
-  proved require written.groups == safety.groups
+// Says why the higher group's keyword wasn't excluded from the lower one. `safety` is about
+// that group, among the groups as they were written.
+fn obstacle(exclusion: Keyword, lower: Size, safety: Safety, edit memo: Memo) -> Cause {
   proved require lower < safety.groups.size and safety.own == safety.groups[lower]
   proved require not is_safe(exclusion, safety.own, safety.groups) and safety.is_sound(memo)
   claim safety.is_sound(memo)
@@ -305,7 +300,7 @@ fn obstacle(
 
     // The added exclusions never change which groups are the highest that a search reaches, and
     // it's much quicker to go without them.
-    reached = written.destinations(shorter)
+    reached = safety.router.destinations(shorter)
     reached.any(place => place.group == lower)
       and reached.all(place => safety.groups[place.group].priority <= safety.own.priority)
   })

@@ -36,7 +36,7 @@ spec fn are_all_gaps(gaps: [Keyword], rival: Group, own: Group) -> Bool {
 pub type Safety {
   pub readonly own: read Group,
   pub readonly groups: [Group],
-  router: read Router,
+  pub readonly router: read Router,
   own_families: List<Family>,
   own_exclusions: KeywordSet,
   gaps: List<List<Keyword>>,  // by group
@@ -177,7 +177,7 @@ type Finding = unwanted(search: List<Word>, path: List<Keyword>) | spare(Reason)
 // accepts. If there's none, says why, in as few keywords as it easily can.
 fn Safety.explore(self, conditions: [Keyword], edit memo: Memo) -> Finding {
   proved require @is_sound(memo)
-  decreases open_count(@groups, conditions)
+  decreases possible_rivals(@groups, conditions)
   claim @is_sound(memo)
   claim if result is :unwanted(search, path) {
     conditions.is_prefix_of(path)
@@ -287,11 +287,11 @@ fn Safety.best_rival(self, search: [Word]) -> Place? {
     .min_by(place => @gaps[place.group].size)
 }
 
-// None of the conditions is one of the group's exclusions.
-spec fn is_open(group: Group, conditions: [Keyword]) -> Bool {
+// A group can't accept a search once one of its exclusions is a condition.
+spec fn can_be_rival(group: Group, conditions: [Keyword]) -> Bool {
   every condition in conditions { not group.exclusions.has(condition) }
 }
 
-spec fn open_count(groups: [Group], conditions: [Keyword]) -> Int {
-  groups.count(group => is_open(group, conditions))
+spec fn possible_rivals(groups: [Group], conditions: [Keyword]) -> Int {
+  groups.count(group => can_be_rival(group, conditions))
 }

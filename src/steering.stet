@@ -137,16 +137,16 @@ fn steer_group(
 
   var steering = Steering { safety: Safety(own, router), blockers: KeywordSet.of(own.exclusions) }
 
-  open_keywords = KeywordSet.of(own.keywords.filter(keyword => keyword.kind != :exact))
+  inexact = KeywordSet.of(own.keywords.filter(keyword => keyword.kind != :exact))
   for at, rival in router.groups {
     invariant steering.safety.own == own and steering.safety.groups == router.groups
     invariant every earlier in router.groups[..at] {
       if earlier.priority > own.priority {
-        steering.has_given_way(earlier.keywords, earlier, open_keywords.keywords)
+        steering.has_given_way(earlier.keywords, earlier, inexact.keywords)
       }
     }
 
-    if rival.priority > own.priority { steering.give_way(at, open_keywords, router) }
+    if rival.priority > own.priority { steering.give_way(at, inexact, router) }
   }
 
   // This covers the exact keywords of both sides. It also saves the plainest search of a keyword
@@ -168,7 +168,7 @@ fn steer_group(
 
   // The first pass dealt with the phrase and any-order keywords, and the second with the exact
   // ones.
-  proof both_passes_suffice(steering, open_keywords.keywords)
+  proof both_passes_suffice(steering, inexact.keywords)
   prune(steering.added).kept
 }
 

@@ -57,16 +57,16 @@ spec fn either_excludes(one: Group, two: Group, search: [Word]) -> Bool {
 }
 
 // The keyword can't be part of a mixed example.
-spec fn is_closed(keyword: Keyword, one: Group, two: Group) -> Bool {
+spec fn is_unmixable(keyword: Keyword, one: Group, two: Group) -> Bool {
   keyword.kind == :exact or every search: [Word] {
     if matches(keyword, search) { either_excludes(one, two, search) }
   }
 }
 
-// `others` are the second group's keywords, less some that are closed.
+// `others` are the second group's keywords, less some that are unmixable.
 spec fn are_left(others: [Keyword], one: Group, two: Group) -> Bool {
   (every other in others { two.keywords.has(other) })
-    and every other in two.keywords { others.has(other) or is_closed(other, one, two) }
+    and every other in two.keywords { others.has(other) or is_unmixable(other, one, two) }
 }
 
 // No mixed example has a keyword from each of these lists.

@@ -64,21 +64,21 @@ spec fn Steering.has_given_way(self, theirs: [Keyword], rival: Group, ours: [Key
 }
 
 // An exact keyword of either side only matches its own words, which the second pass has tried.
-proof fn both_passes_suffice(steering: Steering, open: [Keyword]) {
+proof fn both_passes_suffice(steering: Steering, inexact: [Keyword]) {
   own = steering.safety.own
   groups = steering.safety.groups
 
-  require every keyword in own.keywords { keyword.kind == :exact or open.has(keyword) }
+  require every keyword in own.keywords { keyword.kind == :exact or inexact.has(keyword) }
   require groups.has(own), steers_plain_searches(steering.added, own, groups, groups)
   require every rival in groups {
-    if rival.priority > own.priority { steering.has_given_way(rival.keywords, rival, open) }
+    if rival.priority > own.priority { steering.has_given_way(rival.keywords, rival, inexact) }
   }
 
   claim leaves_nothing_safe(steering.added, own, groups)
 
   prove every search: [Word] {
     if is_stray(search, own, groups) and not any_matches(steering.added, search) {
-      any_matches(open, search)
+      any_matches(inexact, search)
         and not any_matches(steering.blockers.keywords, search)
         and every rival in groups {
           every keyword in rival.keywords { keyword.kind != :exact or not matches(keyword, search) }
