@@ -79,17 +79,19 @@ pub fn Filing.under(self, keyword: Size) -> Cursor {
   Cursor { inexact: @inexact, exact: if @exact.get(keyword) is some(filed) { filed } else { [] } }
 }
 
-// The positions come in order, which decides the lost search that a report shows.
-pub fn Cursor.next(edit self) -> Size? {
-  claim every at: Size { (old self).has(at) == (@has(at) or result == at) }
-  claim if result is none { @size() == 0 } else { @size() < (old self).size() }
+pub Cursor is Iterator {
+  // The positions come in order, which decides the lost search that a report shows.
+  fn next(edit self) -> Size? {
+    claim every at: Size { (old self).has(at) == (@has(at) or result == at) }
+    claim if result is none { @size() == 0 } else { @size() < (old self).size() }
 
-  if @exact.first() is some(at) and (@inexact.is_empty() or at < @inexact[0]) {
-    @exact = @exact[1..]
-    return at
+    if @exact.first() is some(at) and (@inexact.is_empty() or at < @inexact[0]) {
+      @exact = @exact[1..]
+      return at
+    }
+
+    at = try @inexact.first()
+    @inexact = @inexact[1..]
+    at
   }
-
-  at = try @inexact.first()
-  @inexact = @inexact[1..]
-  at
 }

@@ -1,5 +1,10 @@
 // Decides whether an exclusion may be added to a group. Whatever proposes one has to ask here.
-import ./conditions { all_match, typical_search }
+//
+// It looks for a search that the exclusion would lose. While a higher group accepts the search that
+// it has, it tries each of that group's exclusions as one more condition, to get past it.
+part shortcuts, proofs/safety
+
+import ./conditions { all_match, has_no_accident, typical_search }
 import ./families { Family, are_families_of, families_of }
 import ./filing { Filing }
 import ./group { Group, accepts, is_accepted_above }
@@ -77,48 +82,12 @@ fn uncovered(keywords: [Keyword], covers: KeywordSet) -> List<Keyword> {
   left
 }
 
-// The group can do without any search that matches all these keywords.
-spec fn are_spare(keywords: [Keyword], own: Group, groups: [Group]) -> Bool {
-  every search: [Word] {
-    if all_match(keywords, search) { is_spare(search, own, groups) }
-  }
-}
-
-// Keywords that between them make a search spare.
-type Reason = List<Keyword>
-
-// What earlier questions about the same group have found.
-pub type Memo {
-  // The latest reason that was found for each keyword of a rival. Without these, every combination
-  // of the rivals' gaps would be tried.
-  reasons: Map<Place, Reason> = Map(),
-  // How the latest search was lost: a keyword of the group, and the gaps that led past the rivals.
-  escape: List<Keyword> = [],
-  // The gaps of each rival that has come up, by its position.
-  filings: Map<Size, Frozen<Filing>> = Map(),
-}
-
-pub fn Memo.new() -> Memo { Memo {} }
-
-pub spec fn Safety.is_sound(self, memo: Memo) -> Bool {
-  (every _, reason in memo.reasons { are_spare(reason, @own, @groups) })
-    and (memo.escape.is_empty() or @own.keywords.has(memo.escape[0]))
-    and every at, filing in memo.filings {
-      at < @groups.size and filing.value.is_of(@gaps[at], @groups[at].keywords)
-    }
-}
-
 pub fn Safety.allows(self, exclusion: Keyword, edit memo: Memo) -> Bool {
   proved require @is_sound(memo)
   claim @is_sound(memo)
   claim result == is_safe(exclusion, @own, @groups)
 
-  // The gaps that lost one search usually lose the next, which saves finding one for each rival.
-  if memo.escape.size > 1
-      and @explore([copy exclusion] + memo.escape, edit memo) is :unwanted(_, path) {
-    memo.escape = path[1..]
-    return false
-  }
+  if @escapes_again(exclusion, edit memo) { return false }
 
   // This settles most cases, without going through the group's keywords.
   if @explore([exclusion], edit memo) is :spare(_) { return true }
@@ -143,16 +112,6 @@ pub fn Safety.lost_search(self, exclusion: Keyword, edit memo: Memo) -> List<Wor
   none
 }
 
-spec fn loses_none_of(exclusion: Keyword, family: Family, own: Group, groups: [Group]) -> Bool {
-  every search: [Word] {
-    if matches(exclusion, search)
-        and matches(family.stem, search)
-        and any_matches(family.members, search) {
-      is_spare(search, own, groups)
-    }
-  }
-}
-
 fn Safety.lost_by_family(self, exclusion: Keyword, family: Family, edit memo: Memo) -> List<Word>? {
   proved require @own_families.has(family) and @is_sound(memo)
   claim @is_sound(memo)
@@ -161,8 +120,8 @@ fn Safety.lost_by_family(self, exclusion: Keyword, family: Family, edit memo: Me
 
   if @explore([exclusion, family.stem], edit memo) is :spare(_) { return none }
   for member in family.members {
-    if @explore([copy exclusion, member], edit memo) is :unwanted(search, path) {
-      memo.escape = path[1..]
+    if @explore([copy exclusion, member], edit memo) is :unwanted(search, gaps) {
+      memo.latest_escape = Escape { keyword: member, gaps }
       return search
     }
   }
@@ -170,65 +129,67 @@ fn Safety.lost_by_family(self, exclusion: Keyword, family: Family, edit memo: Me
   none
 }
 
-// The path is the conditions, and then the gaps that led to the search.
-type Finding = unwanted(search: List<Word>, path: List<Keyword>) | spare(Reason)
+// Keywords that between them make a search spare.
+type Reason = List<Keyword>
+
+type Finding =
+  | unwanted(search: List<Word>, gaps: List<Keyword>)  // The gaps led to it, in this order.
+  | spare(Reason)
 
 // Finds a search that meets the conditions, and that the group doesn't exclude and no higher group
 // accepts. If there's none, says why, in as few keywords as it easily can.
 fn Safety.explore(self, conditions: [Keyword], edit memo: Memo) -> Finding {
   proved require @is_sound(memo)
-  decreases possible_rivals(@groups, conditions)
-  claim @is_sound(memo)
-  claim if result is :unwanted(search, path) {
-    conditions.is_prefix_of(path)
-      and all_match(conditions, search)
-      and not any_matches(@own.exclusions, search)
-      and not is_accepted_above(@groups, @own.priority, search)
-  }
-
-  claim if result is :spare(reason) {
-    are_spare(conditions, @own, @groups) and are_spare(reason, @own, @groups)
-  }
+  decreases (possible_rivals(@groups, conditions), 1)
+  claim @is_sound(memo) and @is_true_of(result, conditions)
 
   typical = typical_search(conditions) else return :spare(conditions)
   if @own_exclusions.first_match(typical) is some(exclusion) { return :spare([exclusion]) }
-  rival = @best_rival(typical) else return :unwanted(typical, conditions)
+  rival = @best_rival(typical) else return :unwanted(typical, [])
+  if take @quick_reason(conditions, typical, rival, memo) is some(reason) { return :spare(reason) }
+  @explore_gaps(conditions, typical, rival, edit memo)
+}
 
-  // With an exact condition, the typical search is the only one, so the rival's gaps don't matter.
-  if conditions.first_where(condition => condition.kind == :exact) is some(exact) {
-    return :spare([exact])
-  }
+// The rival takes all the searches that meet the conditions, but those in its gaps. It no longer
+// accepts the typical search once a gap is a condition, so it isn't chosen again and the recursion
+// ends.
+fn Safety.explore_gaps(
+  self,
+  conditions: [Keyword],
+  typical: [Word],
+  rival: Place,
+  edit memo: Memo,
+) -> Finding {
+  proved require @is_sound(memo)
+    and is_typical(typical, conditions)
+    and @is_rival_for(rival, typical)
+  decreases (possible_rivals(@groups, conditions), 0)
+  claim @is_sound(memo) and @is_true_of(result, conditions)
 
-  if memo.reasons.get(rival) is some(known) and applies(known, typical) { return :spare(known) }
-
-  // The rival takes all of these searches but those in its gaps. It no longer accepts the typical
-  // search once a gap is a condition, so it isn't chosen again and the recursion ends.
   gaps = @gaps[rival.group]
-  var reason: Reason = [@groups[rival.group].keywords[rival.keyword]]
-  if gaps.is_empty() { return :spare(reason) }
   filing = @filed_gaps(rival.group, edit memo)
-  var untried = filing.value.under(rival.keyword)
-  while untried.next() is some(at) {
-    decreases untried.size()
+  var reason: Reason = [@keyword_at(rival)]
+  for at in filing.value.under(rival.keyword) {
+    decreases _rest.size()
 
     // This is why the gaps that are filed under other keywords can be left out.
-    invariant reason.has(@groups[rival.group].keywords[rival.keyword])
+    invariant reason.has(@keyword_at(rival))
     invariant every other: Size {
-      if untried.has(other) { other < gaps.size }
+      if _rest.has(other) { other < gaps.size }
     }
 
     invariant every search: [Word] {
       every other in 0..gaps.size {
         if (all_match(conditions, search) or all_match(reason, search))
             and matches(gaps[other], search) {
-          untried.has(other) or is_spare(search, @own, @groups)
+          _rest.has(other) or is_spare(search, @own, @groups)
         }
       }
     }
 
     gap = gaps[at]
-    match @explore(conditions + [gap], edit memo) {
-      :unwanted(search, path) => return :unwanted(search, path)
+    match take @explore(conditions + [gap], edit memo) {
+      :unwanted(search, later_gaps) => return :unwanted(search, [copy gap] + later_gaps)
       // A reason that doesn't need this gap settles the other gaps too.
       :spare(found) if applies(found, typical) => return :spare(found)
       :spare(found) => add_all_but(gap, found, edit reason)
@@ -246,11 +207,8 @@ fn Safety.explore(self, conditions: [Keyword], edit memo: Memo) -> Finding {
   :spare(reason)
 }
 
-fn Safety.filed_gaps(self, rival: Size, edit memo: Memo) -> Frozen<Filing> {
-  proved require rival < @groups.size and @is_sound(memo)
-  claim @is_sound(memo) and result.value.is_of(@gaps[rival], @groups[rival].keywords)
-
-  memo.filings.get_or_insert_by(rival, () => Frozen.of(Filing(@gaps[rival], rival, @router)))
+fn Safety.keyword_at(self, place: Place) -> read Keyword {
+  @groups[place.group].keywords[place.keyword]
 }
 
 fn applies(reason: Reason, search: [Word]) -> Bool {
@@ -274,24 +232,9 @@ fn add_all_but(gap: Keyword, found: Reason, edit reason: Reason) {
 // Of the higher groups that accept the search, finds the one with the fewest gaps.
 fn Safety.best_rival(self, search: [Word]) -> Place? {
   claim (result is not none) == is_accepted_above(@groups, @own.priority, search)
-  claim if result is some(rival) {
-    rival.group < @groups.size
-      and @groups[rival.group].priority > @own.priority
-      and accepts(@groups[rival.group], search)
-      and rival.keyword < @groups[rival.group].keywords.size
-      and matches(@groups[rival.group].keywords[rival.keyword], search)
-  }
+  claim if result is some(rival) { @is_rival_for(rival, search) }
 
   @router.destinations(search)
     .filter(place => @groups[place.group].priority > @own.priority)
     .min_by(place => @gaps[place.group].size)
-}
-
-// A group can't accept a search once one of its exclusions is a condition.
-spec fn can_be_rival(group: Group, conditions: [Keyword]) -> Bool {
-  every condition in conditions { not group.exclusions.has(condition) }
-}
-
-spec fn possible_rivals(groups: [Group], conditions: [Keyword]) -> Int {
-  groups.count(group => can_be_rival(group, conditions))
 }
