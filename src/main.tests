@@ -1,17 +1,33 @@
 // These tests run the real main on a simulated machine.
 import server/scenarios { CommandResult, check_all_or_nothing, read_file, run_command }
 
-// Runs a test's commands on a machine that has this campaign in the file `in`, and an earlier sheet
-// in `out`.
-fn with_campaign(text: Str, scene: fn()) {
-  scenarios.run(main, autostart: false, files: [("in", text), ("out", "earlier")], scene)
+// Runs a test's commands on a machine that has the campaign in the file `in`, any live sheet in
+// `live.csv`, and earlier outputs in `out` and `changes.csv`.
+pub fn with_files(text: Str, uploaded: Str? = none, scene: fn()) {
+  var files: List<(Str, [u8])> = [("in", text), ("out", "earlier"), ("changes.csv", "earlier")]
+  if uploaded is some(rows) { files.push(("live.csv", rows)) }
+  scenarios.run(main, autostart: false, files: files, scene)
+}
+
+// Checks that the command is refused and writes nothing, and returns what's said.
+pub fn refusal(command: Str = "in --out out") -> Text {
+  names = ["in", "live.csv", "out", "changes.csv", "new.csv"]
+  before = names.map(name => read_file(name))
+  ended = run_command(command)
+  expect ended.exit_code == 2 and ended.stdout == ""
+  expect names.map(name => read_file(name)) == before
+  ended.stderr
 }
 
 // The rows of `out`, without the header.
-fn sheet_rows() -> List<Text> {
+pub fn sheet_rows() -> List<Text> {
   text = read_file("out") else panic("there's always a sheet")
   text.lines()[1..].map(line => Text(line))
 }
+
+pub const sheet_header = "Campaign,Ad Group,Keyword,Criterion Type\r\n"
+
+pub fn crlf(text: Str) -> Text { text.lines().map(line => "{line}\r\n").join("") }
 
 const one_group = """
   campaign Shoes, "new"
@@ -25,7 +41,7 @@ const one_group = """
   """
 
 test "the sheet has a row for each keyword and exclusion" with scenarios {
-  with_campaign(one_group, () => {
+  with_files(one_group, () => {
     expect run_command("in --out out").exit_code == 0
     expect read_file("out")
       == [
@@ -43,7 +59,7 @@ test "the sheet has a row for each keyword and exclusion" with scenarios {
 }
 
 test "a mistake is reported with its line, and leaves the earlier sheet alone" with scenarios {
-  with_campaign("campaign A\nlimit lots", () => {
+  with_files("campaign A\nlimit lots", () => {
     expect run_command("in -o out") == CommandResult {
       exit_code: 2,
       stderr: "keywords: in:2: a limit is a whole number of rows\n",
@@ -54,7 +70,7 @@ test "a mistake is reported with its line, and leaves the earlier sheet alone" w
 }
 
 test "a mistake in the whole file or on the command line ends with 2 as well" with scenarios {
-  with_campaign("campaign A", () => {
+  with_files("campaign A", () => {
     expect run_command("in -o out")
       == CommandResult { exit_code: 2, stderr: "keywords: in: the campaign has no groups\n" }
     expect run_command(each("in --sheet out", "-o out")).exit_code == 2
@@ -63,7 +79,7 @@ test "a mistake in the whole file or on the command line ends with 2 as well" wi
 }
 
 test "a file that can't be read or written is reported" with scenarios {
-  with_campaign(one_group, () => {
+  with_files(one_group, () => {
     expect run_command("x")
       == CommandResult { exit_code: 2, stderr: "keywords: x: no such file or folder\n" }
     expect run_command("in -o x/out")
@@ -78,7 +94,7 @@ test "a file that can't be read or written is reported" with scenarios {
 }
 
 test "whatever fails, the sheet is the earlier one or the whole new one" with scenarios {
-  with_campaign(one_group, () => check_all_or_nothing("in -o out"))
+  with_files(one_group, () => check_all_or_nothing("in -o out"))
 }
 
 test "a redundant keyword is dropped, but not for another group's sake" with scenarios {
@@ -90,7 +106,7 @@ test "a redundant keyword is dropped, but not for another group's sake" with sce
     group Copy
       exact red shoes
     """
-  with_campaign(text, () => {
+  with_files(text, () => {
     printed = run_command("in -o out --verbose").stdout
     expect sheet_rows() == ["C,Shoes,shoes,Phrase", "C,Copy,red shoes,Exact"]
     expect printed.contains("""
@@ -113,7 +129,7 @@ test "sample searches are traced, from the file and then the command line" with 
     search Red Shoes
     search free shoes
     """
-  with_campaign(text, () => {
+  with_files(text, () => {
     expect run_command("in -s hats --search boots,shoes").stdout.ends_with("""
       Sample searches
         "red shoes" -> Shoes
@@ -149,7 +165,7 @@ test "a search for red running shoes reaches only the most specific ad" with sce
       any-order red running shoes
     search red running shoes
     """
-  with_campaign(text, () => {
+  with_files(text, () => {
     expect run_command("in -o out -v").stdout.contains("""
       Added exclusions
         Shoes: any-order "running"
@@ -182,7 +198,7 @@ test "a group that an added exclusion takes past its limit is reported, and isn'
       priority 1
       phrase \{red|blue|red} shoes
     """
-  with_campaign(text, () => {
+  with_files(text, () => {
     expect run_command("in -o out") == CommandResult {
       exit_code: 1,
       stdout: """
@@ -213,20 +229,12 @@ test "every oversized group is named, even if the sheet can't be saved" with sce
     group Last
       exact c
     """
-  with_campaign(text, () => {
+  with_files(text, () => {
     expect run_command("in -o x/out") == CommandResult {
       exit_code: 3,
       stderr: "keywords: over the size limit: First, Last\nkeywords: x/out: no such file or folder\n",
     }
   })
-}
-
-// Checks that the campaign is refused with no report and no new sheet, and returns what's said.
-fn refusal() -> Text {
-  ended = run_command("in --out out")
-  expect ended.exit_code == 2 and ended.stdout == ""
-  expect read_file("out") == "earlier"
-  ended.stderr
 }
 
 test "a list's name among an exclusion's choices is refused" with scenarios {
@@ -239,7 +247,7 @@ test "a list's name among an exclusion's choices is refused" with scenarios {
       exclude any-order \{rivals|junk}
     search free shoes
     """
-  with_campaign(text, () => {
+  with_files(text, () => {
     expect refusal()
       == `keywords: in:6: "rivals" is a list, so it can't be a choice: write {rivals} in a pattern `
         + `of its own, or {rivals?} to make it optional, or rename the list if you meant the word`
@@ -256,7 +264,7 @@ test "a list's name beside an empty choice is refused, however it's typed" with 
     group Shoes
       exact \{product}
     """
-  with_campaign(text, () => {
+  with_files(text, () => {
     expect refusal().starts_with(`keywords: in:4: "shoe colour" is a list`)
   })
 }
@@ -269,7 +277,7 @@ test "a comment whose # touches its first word is refused" with scenarios {
       exclude any-order free #junk traffic
     search free shoes
     """
-  with_campaign(text, () => {
+  with_files(text, () => {
     expect refusal()
       == `keywords: in:4: "#junk" can't be in a keyword: put a space after the # to start a `
         + "comment, or leave the # out\n"
@@ -285,7 +293,7 @@ test "a list's entry that would be taken for a comment is refused" with scenario
     group Shoes
       exact \{boast} shoes
     """
-  with_campaign(text, () => {
+  with_files(text, () => {
     expect refusal()
       == "keywords: in:3: this could be an entry or a comment: put it after another entry on the "
         + "same line, or put a space after the # to start a comment\n"
@@ -316,7 +324,7 @@ test "lists' names and # are read as words, names and comments wherever that's c
     search #1 rated c# books
     search #new trainers
     """
-  with_campaign(text, () => {
+  with_files(text, () => {
     expect run_command("in") == CommandResult {
       exit_code: 0,
       stdout: """
@@ -345,7 +353,7 @@ test "a pattern that takes the file over 5,000,000 combinations is refused" with
     ("  exact \{a|b|c|d?} {million}", 4),
     ("  limit 20000\n  exact part \{digit} \{digit} {million}", 5),
   )
-  with_campaign("{digits}group Parts\n{lines}\n", () => {
+  with_files("{digits}group Parts\n{lines}\n", () => {
     expect refusal()
       == "keywords: in:{line}: this line takes the file over its limit of 5,000,000 combinations: "
         + "use fewer or shorter lists, or split the campaign into several files\n"
@@ -356,24 +364,11 @@ test "a group is refused if the exclusions at the top take the file over the lim
   groups = ["One", "Two", "Three", "Four", "Five", "Six"].map(
     name => "group {name}\n  exact {name.lower_ascii()} parts\n"
   )
-  with_campaign("{digits}exclude exact {million}\n{groups.join("")}", () => {
+  with_files("{digits}exclude exact {million}\n{groups.join("")}", () => {
     expect refusal()
       == "keywords: in:12: the exclusions at the top count again for this group, and take the file "
         + "over its limit of 5,000,000 combinations: exclude less there, or use fewer groups\n"
   })
-}
-
-const sheet_header = "Campaign,Ad Group,Keyword,Criterion Type\r\n"
-
-// Like `with_campaign`, with a live sheet in `live.csv` and earlier changes in `changes.csv`.
-fn with_live_sheet(text: Str, uploaded: Str, scene: fn()) {
-  files: [(Str, [u8])] = [
-    ("in", text),
-    ("live.csv", uploaded),
-    ("out", "earlier"),
-    ("changes.csv", "earlier"),
-  ]
-  scenarios.run(main, autostart: false, files: files, scene)
 }
 
 const shoes = """
@@ -387,7 +382,7 @@ const shoes = """
 const live_shoes = sheet_header + "Shop,Shoes,shoes,Broad\r\n"
 
 test "the changes are saved beside the whole sheet" with scenarios {
-  with_live_sheet(shoes, live_shoes, () => {
+  with_files(shoes, live_shoes, () => {
     expect run_command("in --since live.csv --changes changes.csv --out out").exit_code == 0
     expect read_file("out") == live_shoes + "Shop,Shoes,second hand,Negative Phrase\r\n"
     expect read_file("changes.csv")
@@ -398,19 +393,9 @@ test "the changes are saved beside the whole sheet" with scenarios {
 }
 
 test "whatever fails, the changes are the earlier ones or the whole new ones" with scenarios {
-  with_live_sheet(shoes, live_shoes, () => {
+  with_files(shoes, live_shoes, () => {
     check_all_or_nothing("in --since live.csv --changes changes.csv")
   })
-}
-
-// Checks that the command is refused and writes nothing, and returns what's said.
-fn refusal_of(command: Str) -> Text {
-  names = ["in", "live.csv", "out", "changes.csv", "new.csv"]
-  before = names.map(name => read_file(name))
-  ended = run_command(command)
-  expect ended.exit_code == 2 and ended.stdout == ""
-  expect names.map(name => read_file(name)) == before
-  ended.stderr
 }
 
 test "a live sheet that can't be used is refused, with its file and line" with scenarios {
@@ -421,25 +406,24 @@ test "a live sheet that can't be used is refused, with its file and line" with s
     ),
     (sheet_header + "Hats,Hats,hats,Exact", `live.csv: no row is of the campaign "Shop"`),
   )
-  with_live_sheet(shoes, uploaded, () => {
-    expect refusal_of("in --since live.csv --changes changes.csv --out out")
-      == "keywords: {message}\n"
+  with_files(shoes, uploaded, () => {
+    expect refusal("in --since live.csv --changes changes.csv --out out") == "keywords: {message}\n"
   })
 }
 
 test "a file of changes is refused as the live sheet" with scenarios {
   uploaded = "Action,{sheet_header}Add,Shop,Shoes,shoes,Broad\r\nRemove,Shop,Shoes,boots,Broad\r\n"
-  with_live_sheet("campaign Shop\ngroup Shoes\n  any-order shoes\n", uploaded, () => {
-    expect refusal_of("in --since live.csv" + each("", " --changes changes.csv --out out"))
+  with_files("campaign Shop\ngroup Shoes\n  any-order shoes\n", uploaded, () => {
+    expect refusal("in --since live.csv" + each("", " --changes changes.csv --out out"))
       == `keywords: live.csv:1: there's a column called "Action", as in a file of changes: give `
         + "--since the whole sheet that was last uploaded\n"
   })
 }
 
 test "--changes needs a live sheet" with scenarios {
-  with_live_sheet(shoes, live_shoes, () => {
-    expect refusal_of("in --changes changes.csv --out out").contains("--changes needs --since")
-    expect refusal_of("in --since x --changes changes.csv --out out")
+  with_files(shoes, live_shoes, () => {
+    expect refusal("in --changes changes.csv --out out").contains("--changes needs --since")
+    expect refusal("in --since x --changes changes.csv --out out")
       == "keywords: x: no such file or folder\n"
   })
 }
@@ -453,19 +437,17 @@ test "neither output may overwrite an input or the other output" with scenarios 
     ("--changes ./out --out out", "the changes would overwrite the sheet"),
     ("--changes ./new.csv --out new.csv", "the changes would overwrite the sheet"),
   )
-  with_live_sheet(shoes, live_shoes, () => {
-    expect refusal_of("in --since live.csv {outputs}") == "keywords: {message}\n"
+  with_files(shoes, live_shoes, () => {
+    expect refusal("in --since live.csv {outputs}") == "keywords: {message}\n"
   })
 }
 
 test "changes that can't be saved are reported" with scenarios {
-  with_live_sheet(shoes, live_shoes, () => {
+  with_files(shoes, live_shoes, () => {
     expect run_command("in --since live.csv --changes x/new.csv")
       == CommandResult { exit_code: 3, stderr: "keywords: x/new.csv: no such file or folder\n" }
   })
 }
-
-fn crlf(text: Str) -> Text { text.lines().map(line => "{line}\r\n").join("") }
 
 test "a live sheet that's only spelled and laid out differently has no changes" with scenarios {
   text = """
@@ -499,7 +481,7 @@ test "a live sheet that's only spelled and laid out differently has no changes" 
         Boots, tall: matches phrase "riding boots"
 
     """
-  with_live_sheet(text, uploaded, () => {
+  with_files(text, uploaded, () => {
     expect run_command("in --since live.csv --changes /dev/stdout")
       == CommandResult { exit_code: 0, stdout: changes + printed }
   })
@@ -571,7 +553,7 @@ test "a group is replaced by another, and a third one changes" with scenarios {
         Before: no ad
 
     """
-  with_live_sheet(text, uploaded, () => {
+  with_files(text, uploaded, () => {
     expect run_command("in --since live.csv --changes /dev/stdout")
       == CommandResult { exit_code: 0, stdout: changes + printed }
   })
@@ -610,7 +592,7 @@ test "two groups swap their priorities, and no changes are saved" with scenarios
         Before: Brand
 
     """
-  with_live_sheet(text, uploaded, () => {
+  with_files(text, uploaded, () => {
     expect run_command("in --since live.csv") == CommandResult { exit_code: 0, stdout: printed }
   })
 }
@@ -661,7 +643,7 @@ test "what's removed, and where searches went, is spelled as in the live sheet" 
         Before: Sale and SHOES
 
     """
-  with_live_sheet(text, uploaded, () => {
+  with_files(text, uploaded, () => {
     expect run_command("in --since live.csv --changes /dev/stdout")
       == CommandResult { exit_code: 0, stdout: changes + printed }
   })
@@ -696,7 +678,7 @@ test "everything is added to a live sheet that has no rows" with scenarios {
         Before: no ad
 
     """
-  with_live_sheet(text, uploaded, () => {
+  with_files(text, uploaded, () => {
     expect run_command("in --since live.csv --changes /dev/stdout")
       == CommandResult { exit_code: 0, stdout: changes + printed }
   })
@@ -756,7 +738,7 @@ test "a group that's only too large during the update is reported" with scenario
       Boots reaches 4 rows during the update, and its limit is 2
 
     """
-  with_live_sheet(text, uploaded, () => {
+  with_files(text, uploaded, () => {
     expect run_command("in --since live.csv --changes /dev/stdout") == CommandResult {
       exit_code: 1,
       stdout: changes + printed,
@@ -786,7 +768,7 @@ test "groups that are too large at any time are listed together, and the changes
     Shop,Over,x,Exact
     Shop,Swaps,x,Exact
     """)
-  with_live_sheet(text, uploaded, () => {
+  with_files(text, uploaded, () => {
     ended = run_command("in --since live.csv --changes changes.csv")
     expect ended.exit_code == 1
     expect ended.stderr == "keywords: over the size limit: Swaps, Over, Starts over\n"
@@ -818,7 +800,7 @@ test "a group that's off has no rows, isn't given way to, and is only in the tab
       off
       any-order shoes
     """
-  with_campaign(text, () => {
+  with_files(text, () => {
     expect run_command("in -o out -v") == CommandResult {
       exit_code: 0,
       stdout: """
@@ -844,7 +826,7 @@ test "a misplaced off, or a mistake in a group that's off, is refused with its l
     ("  off\n  any-order sandals\n  off", "7: the group is already off"),
     ("  any-order sandals\noff", "6: this line has to be indented below a group"),
   )
-  with_campaign("campaign Shop\ngroup Shoes\n  any-order shoes\ngroup Sale\n{lines}\n", () => {
+  with_files("campaign Shop\ngroup Shoes\n  any-order shoes\ngroup Sale\n{lines}\n", () => {
     expect refusal() == "keywords: in:{message}\n"
   })
 }
@@ -903,7 +885,7 @@ test "a trace names a group that's off, unless a written exclusion turns the sea
       "free sandals" -> no ad
 
     """
-  with_campaign(text, () => {
+  with_files(text, () => {
     expect run_command("in --out /dev/stdout --verbose")
       == CommandResult { exit_code: 0, stdout: rows + printed }
   })
@@ -948,7 +930,7 @@ test "groups that are off come last in a trace, in the campaign's order" with sc
         Boots: matches exact "off road shoes"
 
     """
-  with_campaign(text, () => {
+  with_files(text, () => {
     expect run_command("in --out /dev/stdout")
       == CommandResult { exit_code: 0, stdout: rows + printed }
   })
@@ -977,7 +959,7 @@ test "if every group is off, the sheet is just its header" with scenarios {
         Sale: would match, but is off
 
     """
-  with_campaign(text, () => {
+  with_files(text, () => {
     expect run_command("in --out /dev/stdout")
       == CommandResult { exit_code: 0, stdout: rows + printed }
   })
@@ -1041,7 +1023,7 @@ test "a live group that's switched off is removed, and is marked in the report" 
         Before: SUMMER SALE
 
     """
-  with_live_sheet(text, uploaded, () => {
+  with_files(text, uploaded, () => {
     expect run_command("in --since live.csv --changes /dev/stdout")
       == CommandResult { exit_code: 0, stdout: changes + printed }
   })
@@ -1051,7 +1033,7 @@ test "a group that's off isn't too large during the update, and is new once it's
     with scenarios {
   text = "campaign Shop\ngroup Shoes\n  limit 1\n  any-order shoes\n"
   uploaded = live_shoes + "Shop,Shoes,boots,Broad\r\nShop,Shoes,free,Negative Broad\r\n"
-  with_live_sheet(text + "  off\n", uploaded, () => {
+  with_files(text + "  off\n", uploaded, () => {
     expect run_command("in --since live.csv --out out").exit_code == 0
     expect run_command("in --since out").stdout.ends_with("last upload\n  none\n")
     scenarios.write_file("in", text)
@@ -1087,7 +1069,7 @@ test "a stray comma after a list doesn't swallow the group's next line" with sce
       6,
     ),
   )
-  with_campaign(text, () => {
+  with_files(text, () => {
     expect refusal()
       == "keywords: in:{line}: this could be an entry or a group's line: remove the comma above, "
         + "or put the entry after another on the same line\n"
@@ -1104,7 +1086,7 @@ test "an entry may look like a group's line wherever it can't be one" with scena
     group Shoes
       exact \{style} shoes
     """
-  with_campaign(text, () => {
+  with_files(text, () => {
     expect run_command("in -o out") == CommandResult {
       exit_code: 0,
       stdout: """
@@ -1137,7 +1119,7 @@ test "a curly apostrophe is a straight one in a word, but not in a name" with sc
     search men‘s running shoes
     search shoes.
     """
-  with_campaign(text, () => {
+  with_files(text, () => {
     expect run_command("in -o out") == CommandResult {
       exit_code: 0,
       stdout: """
@@ -1186,7 +1168,7 @@ test "a live row that only differs in an apostrophe stays, and one that goes is 
       "kid's boots" went to Boots
 
     """
-  with_live_sheet(text, uploaded, () => {
+  with_files(text, uploaded, () => {
     expect run_command("in --since live.csv --changes /dev/stdout")
       == CommandResult { exit_code: 0, stdout: changes + printed }
   })
@@ -1227,7 +1209,7 @@ test "a run is the same with a curly apostrophe as with a straight one, in any w
   end = each("", "s", "'", "\u{301}", "\u{200d}", "\u{fe0f}")
   curly = each("‘", "’")
   usual = "{start}'{end}".replace("\u{200d}", "").replace("\u{fe0f}", "")
-  with_campaign("", () => {
+  with_files("", () => {
     for place in 0..word_places.count("%") {
       expect run_with_word("{start}{curly}{end}", place, usual)
         == run_with_word("{start}'{end}", place, usual)
@@ -1241,11 +1223,11 @@ test "a Braille blank or a mark left by pasting is refused like any invisible ch
   c = Char.of(u32(code)) else panic("it's a character")
   said = "an invisible character, U+{code.hex(4).upper_ascii()}\n"
   text = "campaign Shop\ngroup Shoes\n  any-order shoes\n"
-  with_live_sheet(text, "{live_shoes}Shop,Shoes,{c}free,Negative Broad\r\n", () => {
-    expect refusal_of("in --since live.csv") == "keywords: live.csv:3: the keyword has {said}"
-    expect refusal_of("in --search free{c}") == "keywords: --search has an invisible character\n"
+  with_files(text, "{live_shoes}Shop,Shoes,{c}free,Negative Broad\r\n", () => {
+    expect refusal("in --since live.csv") == "keywords: live.csv:3: the keyword has {said}"
+    expect refusal("in --search free{c}") == "keywords: --search has an invisible character\n"
     scenarios.write_file("in", "{text}  exclude any-order free{c}\n")
-    expect refusal_of("in --search 'free shoes'") == "keywords: in:4: the line has {said}"
+    expect refusal("in --search 'free shoes'") == "keywords: in:4: the line has {said}"
   })
 }
 
@@ -1289,7 +1271,7 @@ test "a higher group's own exclusion leaves an overlap, which the traces show" w
         It would lose "red shoes cheap", which Red excludes.
 
     """
-  with_campaign(text, () => {
+  with_files(text, () => {
     expect run_command("in --out /dev/stdout --search 'cheap red shoes'")
       == CommandResult { exit_code: 0, stdout: rows + printed }
   })
@@ -1331,7 +1313,7 @@ test "a group gives way in full if others take all that the higher one excludes"
     Sale          2         1           0     1      -        0      0
 
     """
-  with_campaign(text, () => {
+  with_files(text, () => {
     expect run_command("in --out /dev/stdout")
       == CommandResult { exit_code: 0, stdout: rows + printed }
   })
@@ -1370,7 +1352,7 @@ test "the verbose report has what was dropped and added, before its warnings" wi
       Red has 5 rows, and its limit is 4
 
     """
-  with_campaign(text, () => {
+  with_files(text, () => {
     expect run_command("in --verbose") == CommandResult {
       exit_code: 1,
       stdout: printed,
@@ -1435,7 +1417,7 @@ test "a direct tie doesn't count toward the twenty mixed ones that are shown" wi
       and 1 more pair of equal priority, which --verbose lists
 
     """
-  with_campaign(text, () => {
+  with_files(text, () => {
     expect run_command("in") == CommandResult { exit_code: 0, stdout: printed }
   })
 }
@@ -1469,7 +1451,7 @@ test "the searches that lose their ad and the unreachable keywords are each cut 
       and 1 more keyword of Boots, which --verbose lists
 
     """
-  with_live_sheet(text, uploaded, () => {
+  with_files(text, uploaded, () => {
     expect run_command("in --since live.csv") == CommandResult { exit_code: 0, stdout: printed }
   })
 }
@@ -1502,7 +1484,7 @@ test "a live row stays however its letters were typed, and one in both apostroph
       "men's shoes" went to Shoes
 
     """
-  with_live_sheet(text, uploaded, () => {
+  with_files(text, uploaded, () => {
     expect run_command("in --since live.csv --changes /dev/stdout")
       == CommandResult { exit_code: 0, stdout: changes + printed }
   })
@@ -1510,7 +1492,7 @@ test "a live row stays however its letters were typed, and one in both apostroph
 
 test "a choice that's a list's name with a curly apostrophe is refused" with scenarios {
   text = "campaign Shop\nlist men's = boots, brogues\ngroup Shoes\n  exact \{men’s|kids} sale\n"
-  with_campaign(text, () => {
+  with_files(text, () => {
     expect refusal().starts_with(`keywords: in:4: "men's" is a list`)
   })
 }
@@ -1518,9 +1500,9 @@ test "a choice that's a list's name with a curly apostrophe is refused" with sce
 test "a sample search needs a word, and is then refused for a joiner after a curly apostrophe"
     with scenarios {
   text = "campaign Shop\ngroup Shoes\n  any-order shoes\n"
-  with_campaign(text, () => {
-    expect refusal_of("in --search '\r'") == "keywords: --search needs at least one word\n"
-    expect refusal_of("in --search 'men’\u{200d}s shoes'")
+  with_files(text, () => {
+    expect refusal("in --search '\r'") == "keywords: --search needs at least one word\n"
+    expect refusal("in --search 'men’\u{200d}s shoes'")
       == "keywords: --search has an invisible character\n"
     scenarios.write_file("in", "{text}search men’\u{200d}s shoes\n")
     expect refusal() == "keywords: in:4: the line has an invisible character, U+200D\n"
