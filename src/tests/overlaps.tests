@@ -1,0 +1,110 @@
+// If a search can still reach two groups, the report says so, and why.
+import server/scenarios { CommandResult, run_command }
+import /src/main { crlf, with_files }
+
+test "a higher group's own exclusion leaves an overlap, which the traces show" with scenarios {
+  text = """
+    campaign Shop
+    group All
+      any-order shoes
+    group Red
+      priority 1
+      any-order red shoes
+      exclude any-order cheap
+    search red shoes
+    search big red shoes
+    """
+  rows = crlf("""
+    Campaign,Ad Group,Keyword,Criterion Type
+    Shop,All,shoes,Broad
+    Shop,All,red shoes,Negative Exact
+    Shop,Red,red shoes,Broad
+    Shop,Red,cheap,Negative Broad
+    """)
+  printed = """
+    Group  Priority  Keywords  Exclusions  Rows  Limit  Dropped  Added
+    All           0         1           1     2      -        0      1
+    Red           1         1           1     2      -        0      0
+
+    Sample searches
+      "red shoes" -> Red
+        All: matches any-order "shoes", blocked by added exact "red shoes"
+        Red: matches any-order "red shoes"
+      "big red shoes" -> All and Red (overlap)
+        All: matches any-order "shoes"
+        Red: matches any-order "red shoes"
+      "cheap red shoes" -> All
+        All: matches any-order "shoes"
+        Red: matches any-order "red shoes", blocked by its own any-order "cheap"
+
+    Overlaps that couldn't be separated
+      Red and All both get "red shoes *": All can't exclude any-order "red shoes"
+        It would lose "red shoes cheap", which Red excludes.
+
+    """
+  with_files(text, () => {
+    expect run_command("in --out /dev/stdout --search 'cheap red shoes'")
+      == CommandResult { exit_code: 0, stdout: rows + printed }
+  })
+}
+
+test "a direct tie doesn't count toward the twenty mixed ones that are shown" with scenarios {
+  text = """
+    campaign Shop
+    group Hats
+      phrase hats
+    group Boots
+      phrase boots
+    group Socks
+      phrase socks
+    group Coats
+      phrase coats
+    group Belts
+      phrase belts
+    group Bags
+      phrase bags
+    group Ties
+      phrase ties
+    group Sale
+      exact cheap ties
+    """
+  printed = """
+    Group  Priority  Keywords  Exclusions  Rows  Limit  Dropped  Added
+    Hats          0         1           0     1      -        0      0
+    Boots         0         1           0     1      -        0      0
+    Socks         0         1           0     1      -        0      0
+    Coats         0         1           0     1      -        0      0
+    Belts         0         1           0     1      -        0      0
+    Bags          0         1           0     1      -        0      0
+    Ties          0         1           0     1      -        0      0
+    Sale          0         1           0     1      -        0      0
+
+    Overlaps that couldn't be separated
+      Ties and Sale both get "cheap ties": both have priority 0
+      Hats and Boots both get "hats boots": both have priority 0
+      Hats and Socks both get "hats socks": both have priority 0
+      Boots and Socks both get "boots socks": both have priority 0
+      Hats and Coats both get "hats coats": both have priority 0
+      Boots and Coats both get "boots coats": both have priority 0
+      Socks and Coats both get "socks coats": both have priority 0
+      Hats and Belts both get "hats belts": both have priority 0
+      Boots and Belts both get "boots belts": both have priority 0
+      Socks and Belts both get "socks belts": both have priority 0
+      Coats and Belts both get "coats belts": both have priority 0
+      Hats and Bags both get "hats bags": both have priority 0
+      Boots and Bags both get "boots bags": both have priority 0
+      Socks and Bags both get "socks bags": both have priority 0
+      Coats and Bags both get "coats bags": both have priority 0
+      Belts and Bags both get "belts bags": both have priority 0
+      Hats and Ties both get "hats ties": both have priority 0
+      Boots and Ties both get "boots ties": both have priority 0
+      Socks and Ties both get "socks ties": both have priority 0
+      Coats and Ties both get "coats ties": both have priority 0
+      Belts and Ties both get "belts ties": both have priority 0
+      and 1 more pair of equal priority, which --verbose lists
+
+    """
+  with_files(text, () => {
+    expect run_command("in") == CommandResult { exit_code: 0, stdout: printed }
+  })
+}
