@@ -1,10 +1,18 @@
 // Lists, choices and comments in the campaign file, and its limit on combinations.
+import random
 import server/scenarios { CommandResult, run_command }
+import /src/campaign
 import /src/main { refusal, sheet_rows, with_files }
+import ./helpers/author { Author, Slip, any_author }
 
 const digits = "campaign Shop\nlist digit = 0, 1, 2, 3, 4, 5, 6, 7, 8, 9\n"
 
 const million = `{digit} {digit} {digit} {digit} {digit} {digit}`
+
+fn refused_line(text: Str) -> Int? {
+  _ = campaign.parse(text) catch e { return e.line }
+  none
+}
 
 test "a list's name among an exclusion's choices is refused" with scenarios {
   text = """
@@ -199,4 +207,53 @@ test "a group is refused if the exclusions at the top take the file over the lim
       == "keywords: in:12: the exclusions at the top count again for this group, and take the file "
         + "over its limit of 5,000,000 combinations: exclude less there, or use fewer groups\n"
   })
+}
+
+test "a file is refused at its first slip, and otherwise means just what was written" (seed: u64) {
+  var author = Author {
+    rng: random.new(seed),
+    has_shorthand: true,
+    has_off_groups: each(false, true),
+    is_careless: true,
+  }
+
+  top = author.write_top()
+  written = List.filled_by(1 + author.rng.below(3), number => {
+    if author.rng.below(3) == 0 { author.write_list() }
+    author.write_group("G{number}", top)
+  })
+
+  total = author.combinations.size
+  limit = each(total, total - 1, author.rng.below(total))
+  if author.combinations.get(limit) is some(line) {
+    author.slips.push(Slip { line, hint: "limit of {limit.with_commas()} combinations" })
+  }
+
+  source = campaign.parse(author.text, limit) catch e {
+    expect e.line == author.slips.map(slip => slip.line).min()
+    expect author.slips.any(slip => slip.line == e.line and e.message.contains(slip.hint))
+    return
+  }
+
+  expect author.slips == []
+  expect source.groups.map(group => group.is_off) == written.map(ad => ad.is_off())
+  idle = written.filter(ad => ad.is_off()).map(ad => ad.switched_on())
+  expect (source.groups + source.off_groups).map(group => {
+    (group.keywords + group.exclusions).map(keyword => source.vocabulary.describe(keyword))
+  }) == (written + idle).map(ad => (ad.keywords + ad.exclusions).map(term => term.shown()))
+}
+
+test "no line of a group is taken for an entry after a stray comma" (seed: u64) {
+  var author = any_author(seed)
+  top = author.write_top()
+  first_line = author.line()
+  for number in 0..2 { _ = author.write_group("G{number}", top) }
+  lines = author.text.lines()
+  for at in first_line..lines.size {
+    if lines[at].starts_with("group ") { continue }
+    gap = ["", "\n", " # a note\n"][author.rng.below(3)]
+    above = "{lines[..at].join("\n")}\nlist stray = a,{["", "\n b,"][author.rng.below(2)]}\n{gap}"
+    line = lines[at].replace(" ", [" ", "\t", "\u{a0}"][author.rng.below(3)])
+    expect refused_line("{above}{line}\n{lines[at + 1..].join("\n")}") == above.count("\n") + 1
+  }
 }

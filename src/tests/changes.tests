@@ -1,6 +1,8 @@
 // Reading the live sheet, and the changes that turn it into the new one.
 import server/scenarios { CommandResult, read_file, run_command }
 import /src/main { crlf, live_shoes, refusal, sheet_header, shoes_campaign, with_files }
+import ./helpers/model { searches }
+import ./helpers/update_model { Upload, ads_in, import_line, upload }
 
 test "the changes are saved beside the whole sheet" with scenarios {
   with_files(shoes_campaign, live_shoes, () => {
@@ -230,4 +232,35 @@ test "a file of changes is refused as the live sheet" with scenarios {
       == `keywords: live.csv:1: there's a column called "Action", as in a file of changes: give `
         + "--since the whole sheet that was last uploaded\n"
   })
+}
+
+test "the changes give the new sheet, and no search loses its ad on the way" (seed: u64) {
+  Upload { before, after, changes, .. } = upload(seed)
+  var lines = copy before, served = copy searches
+  for ads in [ads_in(before), ads_in(after)] {
+    served.retain(search => ads.any(ad => ad.takes(search)))
+  }
+
+  for change in changes {
+    import_line(change, edit lines)
+    ads = ads_in(lines)
+    expect served.first_where(search => not ads.any(ad => ad.takes(search))) is none
+  }
+
+  expect lines.map(line => line.meaning()).sorted() == after.map(line => line.meaning()).sorted()
+}
+
+test "the changes are the six steps, each in its sheet's order and spelling" (seed: u64) {
+  Upload { before, after, changes, .. } = upload(seed)
+  added = after.filter(line => not line.is_in(before))
+  removed = before.filter(line => not line.is_in(after))
+  expect changes
+    == [
+      ("Add", added.filter(line => line.is_exclusion() and not line.has_group_in(before))),
+      ("Add", added.filter(line => not line.is_exclusion())),
+      ("Remove", removed.filter(line => line.is_exclusion() and line.has_group_in(after))),
+      ("Add", added.filter(line => line.is_exclusion() and line.has_group_in(before))),
+      ("Remove", removed.filter(line => not line.is_exclusion())),
+      ("Remove", removed.filter(line => line.is_exclusion() and not line.has_group_in(after))),
+    ].flat_map(((action, lines)) => lines.map(line => "{action},{line.cells()}"))
 }

@@ -1,6 +1,11 @@
 // Groups that are switched off.
+import random
 import server/scenarios { CommandResult, run_command }
+import /src/campaign
 import /src/main { crlf, live_shoes, refusal, sheet_rows, with_files }
+import /src/plan
+import /src/sheet
+import ./helpers/author { Author, Run, run }
 
 test "a group that's off has no rows, isn't given way to, and is only in the table" with scenarios {
   text = """
@@ -258,4 +263,38 @@ test "a group that's off isn't too large during the update, and is new once it's
     expect run_command("in --since out").stdout
       .ends_with("  Shoes (new): keywords +1 -0, exclusions +0 -0\n")
   })
+}
+
+test "a group that's off has no row, and is only named in the table and the traces" (seed: u64) {
+  Run { uploaded, report: printed, .. } = run(seed)
+  for ad in uploaded.filter(one => one.is_off()) {
+    expect ad.keywords == [] and ad.exclusions == []
+    for line in printed.lines().filter(one => one.contains(ad.name)) {
+      expect line.starts_with("{ad.name} (off) ")
+        or line == "    {ad.name}: would match, but is off"
+    }
+  }
+}
+
+test "switching groups off gives the same sheet as deleting them" (seed: u64) {
+  var author = Author {
+    rng: random.new(seed),
+    has_shorthand: each(false, true),
+    has_off_groups: true,
+  }
+
+  top = author.write_top()
+  var without = copy author.text
+  for number in 0..5 {
+    start = author.text.size
+    if not author.write_group("G{number}", top).is_off() { without += author.text[start..] }
+  }
+
+  sheets = [copy author.text, without].map(text => {
+    // A file needs at least one group.
+    source = campaign.parse(text + "group Last\n exact a\n")
+    sheet.to_csv(source.name, plan.compile(source.groups).groups, source.vocabulary)
+  })
+
+  expect sheets[0] == sheets[1]
 }

@@ -1,6 +1,9 @@
 // If a search can still reach two groups, the report says so, and why.
 import server/scenarios { CommandResult, run_command }
 import /src/main { crlf, with_files }
+import ./helpers/author { Run, run }
+import ./helpers/model { pair_in, read_term, searches }
+import ./helpers/sections { lines_under, overlaps_title }
 
 test "a higher group's own exclusion leaves an overlap, which the traces show" with scenarios {
   text = """
@@ -107,4 +110,49 @@ test "a direct tie doesn't count toward the twenty mixed ones that are shown" wi
   with_files(text, () => {
     expect run_command("in") == CommandResult { exit_code: 0, stdout: printed }
   })
+}
+
+test "two groups are listed, with a true example, just when a search reaches both" (seed: u64) {
+  Run { written, uploaded, report: printed, .. } = run(seed)
+  for at, later in uploaded {
+    for earlier in uploaded[..at] {
+      (first, second) = if later.priority > earlier.priority {
+        (later, earlier)
+      } else {
+        (earlier, later)
+      }
+
+      if printed.cut_text("  {first.name} and {second.name} both get \"").1 is some(rest) {
+        example = rest.cut('"').0
+        expect first.takes(example) and second.takes(example)
+
+        // Only an exclusion that was written by hand can stand in the way of a priority.
+        expect first.priority == second.priority
+          or written.any(ad => ad.name == first.name and ad.exclusions.size > 0)
+      } else {
+        expect not searches.any(search => first.takes(search) and second.takes(search))
+      }
+    }
+  }
+}
+
+test "the reason that's given for an overlap is true" (seed: u64) {
+  Run { uploaded, report: printed, .. } = run(seed)
+  var lines = lines_under(overlaps_title, printed).reversed()
+  while lines.pop() is some(line) {
+    (first, second) = pair_in(line, uploaded)
+    reason = line.cut_text("\": ").1 else ""
+    if first.priority == second.priority {
+      expect reason == "both have priority {first.priority}"
+      continue
+    }
+
+    needed = read_term(reason.trim_prefix("{second.name} can't exclude "))
+    expect first.keywords.has(needed)
+    loss = lines.pop() else ""
+    lost = loss.split('"').get(1) else ""
+    expect loss == "  It would lose \"{lost}\", which {first.name} excludes."
+    expect needed.hits(lost) and second.takes(lost)
+    expect not uploaded.any(ad => ad.priority > second.priority and ad.takes(lost))
+  }
 }

@@ -1,6 +1,8 @@
 // Added exclusions send a search to the highest group that accepts it, and lose none.
 import server/scenarios { CommandResult, run_command }
 import /src/main { crlf, sheet_rows, with_files }
+import ./helpers/author { Run, run }
+import ./helpers/model { searches }
 
 test "a search for red running shoes reaches only the most specific ad" with scenarios {
   text = """
@@ -77,4 +79,25 @@ test "a group gives way in full if others take all that the higher one excludes"
     expect run_command("in --out /dev/stdout")
       == CommandResult { exit_code: 0, stdout: rows + printed }
   })
+}
+
+test "a group gains no search, and only loses one to a higher group that gets it" (seed: u64) {
+  Run { written, uploaded, .. } = run(seed)
+  for search in searches {
+    for at, ad in uploaded {
+      if ad.takes(search) {
+        expect written[at].takes(search)
+      } else if written[at].takes(search) {
+        expect uploaded.any(other => other.priority > ad.priority and other.takes(search))
+      }
+    }
+  }
+}
+
+test "the words of any keyword that was written only reach the highest groups" (seed: u64) {
+  Run { written, uploaded, .. } = run(seed)
+  for term in written.flat_map(ad => ad.keywords) {
+    top = written.filter(ad => ad.takes(term.words)).map(ad => ad.priority).max()
+    expect uploaded.all(ad => ad.priority == top or not ad.takes(term.words))
+  }
 }

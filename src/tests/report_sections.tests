@@ -1,6 +1,29 @@
 // The report's table, the keywords that no search can reach, and what --verbose adds.
 import server/scenarios { CommandResult, run_command }
 import /src/main { sheet_header, with_files }
+import ./helpers/author { Run, run }
+import ./helpers/model { Ad, Term, pair_in, reasons }
+import ./helpers/sections { lines_under, overlaps_title, unreachable_title }
+
+// The exclusions in the sheet that nobody wrote.
+fn added_to(uploaded: Ad, written: Ad) -> List<Term> {
+  uploaded.exclusions.filter(term => not written.exclusions.has(term))
+}
+
+// Whether the line is about a tie that no written keyword's own words would show.
+fn is_mixed_tie(line: Str, uploaded: [Ad], written: [Ad]) -> Bool {
+  if not line.contains("both have priority") { return false }
+  (first, second) = pair_in(line, uploaded)
+  not written.any(
+    ad => ad.keywords.any(term => first.takes(term.words) and second.takes(term.words))
+  )
+}
+
+fn first_twenty(lines: [Text], noun: Str, owner: Str) -> List<Text> {
+  if lines.size <= 20 { return lines }
+  plural = if lines.size == 21 { "" } else { "s" }
+  lines[..20] + ["and {lines.size - 20} more {noun}{plural} of {owner}, which --verbose lists"]
+}
 
 test "the verbose report has what was dropped and added, before its warnings" with scenarios {
   text = """
@@ -76,4 +99,63 @@ test "the searches that lose their ad and the unreachable keywords are each cut 
   with_files(text, uploaded, () => {
     expect run_command("in --since live.csv") == CommandResult { exit_code: 0, stdout: printed }
   })
+}
+
+test "the summary and the added exclusions agree with the sheet" (seed: u64) {
+  Run { written, uploaded, report: printed, .. } = run(seed)
+  for at, ad in uploaded {
+    added = added_to(ad, written[at])
+    expect ad.lines_under("Added exclusions", printed) == added.map(term => term.shown())
+    expect ad.exclusions.last_items(added.size) == added
+
+    sizes = "{ad.keywords.size} {ad.exclusions.size} {ad.keywords.size + ad.exclusions.size}"
+    limit = if ad.limit is some(rows) { "{rows}" } else { "-" }
+    dropped = written[at].keywords.size - ad.keywords.size
+    row = printed.lines()[at + 1].replace(",", "").words().list().join(" ")
+    if ad.is_off() {
+      expect row == "{ad.name} (off) {ad.priority} 0 0 0 {limit} 0 0"
+    } else {
+      expect row == "{ad.name} {ad.priority} {sizes} {limit} {dropped} {added.size}"
+    }
+  }
+}
+
+test "a keyword is pointed out just when all its searches are blocked" (seed: u64) {
+  Run { written, uploaded, report: printed, .. } = run(seed)
+  for at, ad in uploaded {
+    lines = ad.lines_under(unreachable_title, printed)
+    blocked = ad.keywords.filter(term => not ad.takes(term.loosest_search()))
+    expect lines.size == blocked.size
+    for position, term in blocked {
+      expect reasons(term.loosest_search(), ad, written[at])
+        .any(reason => lines[position] == "{term.shown()} is {reason}")
+    }
+  }
+}
+
+// The other generated tests read the verbose report. This carries what they found over to the brief
+// one.
+test "the brief report only lacks the changes, and the ends of long lists" (seed: u64) {
+  Run { written, uploaded, report: full, brief, .. } = run(seed, most_groups: each(5, 16))
+  overlaps = lines_under(overlaps_title, full)
+  mixed = overlaps.filter(line => is_mixed_tie(line, uploaded, written))
+  unreachable = uploaded.flat_map(ad => {
+    lines = ad.lines_under(unreachable_title, full).map(rest => "{ad.name}: {rest}")
+    first_twenty(lines, "keyword", ad.name)
+  })
+
+  var expected = Text(full.cut_text("\n\n").0) + "\n"
+  for (title, lines) in [
+    ("Sample searches", lines_under("Sample searches", full)),
+    (
+      overlaps_title,
+      overlaps.filter(line => not mixed.has(line)) + first_twenty(mixed, "pair", "equal priority"),
+    ),
+    (unreachable_title, unreachable),
+    ("Over the size limit", lines_under("Over the size limit", full)),
+  ] {
+    if lines.size > 0 { expected += "\n{title}\n  {lines.join("\n  ")}\n" }
+  }
+
+  expect brief == expected
 }

@@ -1,6 +1,7 @@
 // No group exceeds its size limit without being reported, in the end or during an update.
 import server/scenarios { CommandResult, read_file, run_command }
 import /src/main { crlf, sheet_header, sheet_rows, with_files }
+import ./helpers/author { Run, run }
 
 test "a group that an added exclusion takes past its limit is reported, and isn't cut"
     with scenarios {
@@ -150,4 +151,13 @@ test "groups that are too large at any time are listed together, and the changes
     expect read_file("changes.csv")?.lines().size == 1 + 6 + 5
     expect run_command("in --since live.csv") == ended
   })
+}
+
+test "a group is reported just when it has more rows than its limit" (seed: u64) {
+  Run { uploaded, report: printed, .. } = run(seed)
+  for ad in uploaded {
+    rows = ad.keywords.size + ad.exclusions.size
+    expect printed.contains("\n  {ad.name} has {rows} row")
+      == (ad.limit is some(limit) and rows > limit)
+  }
 }

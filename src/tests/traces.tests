@@ -1,6 +1,9 @@
 // A trace shows what the sheet really does with a sample search.
 import server/scenarios { CommandResult, run_command }
 import /src/main { with_files }
+import ./helpers/author { Run, run }
+import ./helpers/model { reasons }
+import ./helpers/sections { lines_under }
 
 test "sample searches are traced, from the file and then the command line" with scenarios {
   text = """
@@ -34,4 +37,38 @@ test "sample searches are traced, from the file and then the command line" with 
     expect run_command("in -s a\u{200b}")
       == CommandResult { exit_code: 2, stderr: "keywords: --search has an invisible character\n" }
   })
+}
+
+test "a trace names the groups that the sheet sends the search to" (seed: u64) {
+  Run { uploaded, samples, report: printed, .. } = run(seed)
+  for search in samples {
+    names = uploaded.filter(ad => ad.takes(search)).map(ad => ad.name)
+    outcome = if names.is_empty() { "no ad" } else { names.join(" and ") }
+    warning = if names.size > 1 { " (overlap)" } else { "" }
+    expect printed.contains("\n  \"{search}\" -> {outcome}{warning}\n")
+  }
+}
+
+test "a trace shows each group's first matching keyword, and what blocks it" (seed: u64) {
+  Run { written, uploaded, samples, report: printed, .. } = run(seed)
+  var lines = lines_under("Sample searches", printed).reversed()
+  for search in samples {
+    expect lines.pop() is some(headline) and headline.starts_with("\"{search}\" -> ")
+    for at, ad in uploaded {
+      term = ad.keywords.first_where(keyword => keyword.hits(search)) else continue
+      matched = "  {ad.name}: matches {term.shown()}"
+      line = lines.pop() else ""
+      if ad.takes(search) {
+        expect line == matched
+      } else {
+        expect reasons(search, ad, written[at]).any(reason => line == "{matched}, {reason}")
+      }
+    }
+
+    for ad in written.filter(one => one.is_off() and one.switched_on().takes(search)) {
+      expect (lines.pop() else "") == "  {ad.name}: would match, but is off"
+    }
+  }
+
+  expect lines == []
 }

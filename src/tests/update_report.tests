@@ -1,6 +1,8 @@
 // What the report says about an update.
 import server/scenarios { CommandResult, run_command }
 import /src/main { crlf, with_files }
+import ./helpers/sections { lines_under, overlaps_title, unreachable_title }
+import ./helpers/update_model { upload }
 
 test "two groups swap their priorities, and no changes are saved" with scenarios {
   text = """
@@ -38,4 +40,23 @@ test "two groups swap their priorities, and no changes are saved" with scenarios
   with_files(text, uploaded, () => {
     expect run_command("in --since live.csv") == CommandResult { exit_code: 0, stdout: printed }
   })
+}
+
+test "with a live sheet, the report gains just the changes and their effects" (seed: u64) {
+  found = upload(seed)
+  var expected = Text(found.usual.cut_text("\n\n").0) + "\n"
+  for (title, lines) in [
+    ("Changes since the last upload", found.change_lines()),
+    ("Searches that lose their ad", found.loss_lines()),
+    ("Dropped keywords", lines_under("Dropped keywords", found.usual)),
+    ("Added exclusions", lines_under("Added exclusions", found.usual)),
+    ("Sample searches", found.trace_lines()),
+    (overlaps_title, lines_under(overlaps_title, found.usual)),
+    (unreachable_title, lines_under(unreachable_title, found.usual)),
+    ("Over the size limit", found.size_lines()),
+  ] {
+    if lines.size > 0 { expected += "\n{title}\n  {lines.join("\n  ")}\n" }
+  }
+
+  expect found.report == expected
 }
