@@ -4,6 +4,8 @@ import ./campaign { Campaign }
 import ./group { Group }
 import ./keyword { Keyword, Match, Word }
 import ./live
+import ./plan
+import ./report
 import ./update { Update }
 
 pub type SmallWord = Int where 1 <= it <= 4
@@ -19,6 +21,12 @@ pub fn SmallKeyword.keyword(self) -> Keyword {
 pub fn campaign_of(groups: [Str]) -> Campaign {
   text = groups.map(group => "group {group.replace(";", "\n")}\n").join("")
   campaign.parse("campaign Test\n{text}") catch e { panic("{e.message}") }
+}
+
+// The report on groups that are written as for `campaign_of`.
+pub fn report_on(groups: [Str], is_verbose: Bool = false) -> Text {
+  source = campaign_of(groups)
+  report.write(source, plan.compile(source.groups), is_verbose)
 }
 
 // The update from a live sheet that has these rows, which are written without their campaign.

@@ -4,8 +4,10 @@ import server/scenarios { CommandResult, run_command }
 import /src/campaign
 import /src/main { crlf, live_shoes, refusal, sheet_rows, with_files }
 import /src/plan
+import /src/samples { report_on }
 import /src/sheet
 import ./helpers/author { Author, Run, run }
+import ./helpers/sections { lines_under }
 
 test "a group that's off has no rows, isn't given way to, and is only in the table" with scenarios {
   text = """
@@ -297,4 +299,16 @@ test "switching groups off gives the same sheet as deleting them" (seed: u64) {
   })
 
   expect sheets[0] == sheets[1]
+}
+
+test "a group that's off would match a search, even one that it would give to a higher group" {
+  expect lines_under("Sample searches", report_on([
+    "All; off; any-order shoes",
+    "Red; priority 1; any-order red shoes; search red shoes",
+  ]))
+    == [
+      `"red shoes" -> Red`,
+      `  Red: matches any-order "red shoes"`,
+      "  All: would match, but is off",
+    ]
 }

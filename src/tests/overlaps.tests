@@ -1,6 +1,8 @@
 // If a search can still reach two groups, the report says so, and why.
+import tasks
 import server/scenarios { CommandResult, run_command }
 import /src/main { crlf, with_files }
+import /src/samples { report_on }
 import ./helpers/author { Run, run }
 import ./helpers/model { pair_in, read_term, searches }
 import ./helpers/sections { lines_under, overlaps_title }
@@ -155,4 +157,67 @@ test "the reason that's given for an overlap is true" (seed: u64) {
     expect needed.hits(lost) and second.takes(lost)
     expect not uploaded.any(ad => ad.priority > second.priority and ad.takes(lost))
   }
+}
+
+test "groups of equal priority overlap, and direct ties come first" {
+  expect lines_under(overlaps_title, report_on([
+    "Red; any-order red shoes",
+    "Running; any-order running shoes",
+    "Plain; exact shoes for running",
+    "Hats; exact hats",
+  ]))
+    == [
+      `Running and Plain both get "shoes for running": both have priority 0`,
+      `Red and Running both get "red running shoes": both have priority 0`,
+    ]
+}
+
+test "groups that were separated, by hand or by priority, don't overlap" {
+  expect lines_under(overlaps_title, report_on([
+    "A; phrase red; exclude phrase blue",
+    "B; phrase blue",
+  ])) == []
+  expect lines_under(overlaps_title, report_on(["A; phrase red", "B; priority -1; phrase blue"]))
+    == []
+}
+
+test "an overlap between priorities names the search that separating them would lose" {
+  expect lines_under(overlaps_title, report_on([
+    "All; any-order shoes",
+    "Red; priority 1; any-order red shoes; exclude any-order cheap",
+  ]))
+    == [
+      `Red and All both get "red shoes *": All can't exclude any-order "red shoes"`,
+      `  It would lose "red shoes cheap", which Red excludes.`,
+    ]
+}
+
+test "a long list of mixed ties is cut short, unless it's asked for" {
+  texts = List.filled_by(7, number => "G{number}; phrase w{number}")
+  groups = texts.map(text => text[..])
+  expect lines_under(overlaps_title, report_on(groups))[20..]
+    == ["and 1 more pair of equal priority, which --verbose lists"]
+  expect lines_under(overlaps_title, report_on(groups, is_verbose: true))
+      .count(line => line.contains("both get"))
+    == 21
+}
+
+test "a tie over a dropped keyword's own words isn't left out of the brief report" {
+  texts = List.filled_by(7, number => "G{number}; phrase w{number}")
+    + ["Red; any-order red; exact red shoes", "Shoes; any-order shoes; exact red shoes"]
+  expect lines_under(overlaps_title, report_on(texts.map(text => text[..])))
+    .has(`Red and Shoes both get "red shoes": both have priority 0`)
+}
+
+test "the brief report's memory goes by the number of groups, and not of their pairs" {
+  count = each(200, 400)
+  kind = each("phrase", "any-order")
+  limits = tasks.Limits { memory: 1_000_000 + count * 10_000 }
+  last = tasks.isolated(limits: limits, () => {
+    texts = List.filled_by(count, number => "G{number}; {kind} w{number} shoes")
+    lines_under(overlaps_title, report_on(texts.map(text => text[..])))[20]
+  })
+
+  more = count * (count - 1) / 2 - 20
+  expect last == "and {more.with_commas()} more pairs of equal priority, which --verbose lists"
 }

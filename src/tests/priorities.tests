@@ -1,8 +1,10 @@
 // Added exclusions send a search to the highest group that accepts it, and lose none.
 import server/scenarios { CommandResult, run_command }
 import /src/main { crlf, sheet_rows, with_files }
+import /src/samples { report_on }
 import ./helpers/author { Run, run }
 import ./helpers/model { searches }
+import ./helpers/sections { lines_under }
 
 test "a search for red running shoes reaches only the most specific ad" with scenarios {
   text = """
@@ -100,4 +102,12 @@ test "the words of any keyword that was written only reach the highest groups" (
     top = written.filter(ad => ad.takes(term.words)).map(ad => ad.priority).max()
     expect uploaded.all(ad => ad.priority == top or not ad.takes(term.words))
   }
+}
+
+test "a dropped keyword's own words still go to the highest group" {
+  expect lines_under("Sample searches", report_on([
+    "All; any-order shoes",
+    "Red; priority 1; any-order red shoes; exact red running shoes; exclude any-order cheap",
+    "Hats; exact hats; search red running shoes",
+  ]))[0] == `"red running shoes" -> Red`
 }

@@ -1,6 +1,7 @@
 // The report's table, the keywords that no search can reach, and what --verbose adds.
 import server/scenarios { CommandResult, run_command }
 import /src/main { sheet_header, with_files }
+import /src/samples { report_on }
 import ./helpers/author { Run, run }
 import ./helpers/model { Ad, Term, pair_in, reasons }
 import ./helpers/sections { lines_under, overlaps_title, unreachable_title }
@@ -158,4 +159,27 @@ test "the brief report only lacks the changes, and the ends of long lists" (seed
   }
 
   expect brief == expected
+}
+
+test "a keyword whose searches are all blocked is pointed out" {
+  expect lines_under(unreachable_title, report_on([
+    "All; priority 1; phrase shoes",
+    "Red; phrase red shoes; phrase red boots; exact free hats; exclude any-order free",
+  ]))
+    == [
+      `Red: phrase "red shoes" is blocked by added phrase "shoes"`,
+      `Red: exact "free hats" is blocked by its own any-order "free"`,
+    ]
+}
+
+test "a list of twenty is shown whole, and a longer one says how many are left out" {
+  count = each(20, 21, 22)
+  words = List.filled_by(count, number => "w{number}").join("|")
+  lines = lines_under(unreachable_title, report_on(["A; phrase \{{words}} a; exclude phrase a"]))
+  expect lines[19] == `A: phrase "w19 a" is blocked by its own phrase "a"`
+  expect lines[20..].join("\n") == match count {
+    20 => ""
+    21 => "and 1 more keyword of A, which --verbose lists"
+    else => "and 2 more keywords of A, which --verbose lists"
+  }
 }

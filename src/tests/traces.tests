@@ -1,6 +1,7 @@
 // A trace shows what the sheet really does with a sample search.
 import server/scenarios { CommandResult, run_command }
 import /src/main { with_files }
+import /src/samples { report_on }
 import ./helpers/author { Run, run }
 import ./helpers/model { reasons }
 import ./helpers/sections { lines_under }
@@ -71,4 +72,15 @@ test "a trace shows each group's first matching keyword, and what blocks it" (se
   }
 
   expect lines == []
+}
+
+test "a search that a group turns away by itself isn't blamed on an added exclusion" {
+  expect lines_under("Sample searches", report_on([
+    "All; any-order shoes; exclude phrase second hand",
+    "Red; priority 1; any-order red shoes; exclude phrase second hand; search second hand red shoes",
+  ]))[..2]
+    == [
+      `"second hand red shoes" -> no ad`,
+      `  All: matches any-order "shoes", blocked by its own phrase "second hand"`,
+    ]
 }
