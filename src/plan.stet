@@ -8,10 +8,10 @@ import ./safety { is_safe }
 import ./steering { leaves_nothing_safe, steers_plain_searches }
 
 // What was done to one group.
-pub data Changes { dropped: List<Dropped>, added: List<Keyword> }
+pub data Adjustments { dropped: List<Dropped>, added: List<Keyword> }
 
 // Both lists have an item for each group that was written, in the same order.
-pub data Plan { groups: List<Group>, changes: List<Changes> }
+pub data Plan { groups: List<Group>, adjustments: List<Adjustments> }
 
 // The compiled group has the same settings, and has only lost keywords that it still covers.
 spec fn is_faithful(compiled: Group, written: Group) -> Bool {
@@ -90,14 +90,14 @@ spec fn sends_plain_searches_up(compiled: [Group], written: [Group]) -> Bool {
   }
 }
 
-// The changes are just what was done. The added exclusions are the group's last ones, and those
+// The adjustments are just what was done. The added exclusions are the group's last ones, and those
 // before them are its own, which turn away all that they did.
-spec fn is_account_of(changes: Changes, compiled: Group, written: Group) -> Bool {
-  own_count = compiled.exclusions.size - changes.added.size
-  is_split_into(written.keywords, compiled.keywords, changes.dropped)
-    and changes.dropped.size == written.keywords.size - compiled.keywords.size
+spec fn is_account_of(adjustments: Adjustments, compiled: Group, written: Group) -> Bool {
+  own_count = compiled.exclusions.size - adjustments.added.size
+  is_split_into(written.keywords, compiled.keywords, adjustments.dropped)
+    and adjustments.dropped.size == written.keywords.size - compiled.keywords.size
     and own_count >= 0
-    and compiled.exclusions[own_count..] == changes.added
+    and compiled.exclusions[own_count..] == adjustments.added
     and is_covered(written.exclusions, compiled.exclusions[..own_count])
     and every exclusion in compiled.exclusions[..own_count] { written.exclusions.has(exclusion) }
 }
@@ -125,8 +125,8 @@ pub fn compile(written: [Group]) -> Plan {
   }
 
   claim sends_plain_searches_up(result.groups, written)
-  claim result.changes.size == written.size and every at in 0..written.size {
-    is_account_of(result.changes[at], result.groups[at], written[at])
+  claim result.adjustments.size == written.size and every at in 0..written.size {
+    is_account_of(result.adjustments[at], result.groups[at], written[at])
   }
 
   // A group that's off has no row in the sheet, not even an added exclusion.
@@ -139,16 +139,16 @@ pub fn compile(written: [Group]) -> Plan {
   pruned = written.map(group => without_redundancy(group))
   lean = pruned.map(((group, _)) => group)
   added = steering.steer(lean, written)
-  var groups = List<Group>(), changes = List<Changes>()
+  var groups = List<Group>(), adjustments = List<Adjustments>()
   for at, group in lean {
-    invariant groups.size == at and changes.size == at and every done in 0..at {
+    invariant groups.size == at and adjustments.size == at and every done in 0..at {
       is_narrowed(groups[done], lean[done], added[done])
         and is_faithful(groups[done], written[done])
-        and is_account_of(changes[done], groups[done], written[done])
+        and is_account_of(adjustments[done], groups[done], written[done])
     }
 
     groups.push(with_exclusions(group, added[at]))
-    changes.push(Changes { dropped: pruned[at].1, added: added[at] })
+    adjustments.push(Adjustments { dropped: pruned[at].1, added: added[at] })
   }
 
   prove every at in 0..written.size { only_gives_way(groups[at], written[at], written) } by {
@@ -157,13 +157,13 @@ pub fn compile(written: [Group]) -> Plan {
 
   proof giving_way_loses_nothing(groups, written)
   proof steering_carries_over(groups, added, lean, written)
-  Plan { groups, changes }
+  Plan { groups, adjustments }
 }
 
 fn without_redundancy(group: Group) -> (Group, List<Dropped>) {
   claim is_faithful(result.0, group)
   claim is_equivalent(result.0, group)
-  claim is_account_of(Changes { dropped: result.1, added: [] }, result.0, group)
+  claim is_account_of(Adjustments { dropped: result.1, added: [] }, result.0, group)
 
   keywords = prune(group.keywords)
   exclusions = prune(group.exclusions)

@@ -114,7 +114,7 @@ pub fn write(source: Campaign, plan: Plan, is_verbose: Bool, since: Update? = no
     off_router: Router(source.off_groups),
     live: since?.live,
     live_router: Router(live_groups),
-    added: plan.changes.map(changes => Set.of(changes.added)),
+    added: plan.adjustments.map(made => Set.of(made.added)),
     vocabulary: source.vocabulary,
     is_verbose,
   }
@@ -172,7 +172,7 @@ fn Report.summary(self) -> Text {
     ["Group", "Priority", "Keywords", "Exclusions", "Rows", "Limit", "Dropped", "Added"],
   ]
   for at, group in @plan.groups {
-    changes = @plan.changes[at]
+    adjustments = @plan.adjustments[at]
     rows.push([
       marked_name(group),
       "{group.priority}",
@@ -180,8 +180,8 @@ fn Report.summary(self) -> Text {
       group.exclusions.size.with_commas(),
       sheet.size(group).with_commas(),
       group.limit?.with_commas() else "-",
-      changes.dropped.size.with_commas(),
-      changes.added.size.with_commas(),
+      adjustments.dropped.size.with_commas(),
+      adjustments.added.size.with_commas(),
     ])
   }
 
@@ -242,7 +242,7 @@ fn Report.live_names(self, reached: [Place]) -> Text {
 fn Report.dropped(self) -> List<Text> {
   var lines = List<Text>()
   for at, group in @plan.groups {
-    for dropped in @plan.changes[at].dropped {
+    for dropped in @plan.adjustments[at].dropped {
       cover = @vocabulary.describe(dropped.covered_by)
       lines.push("{group.name}: {@vocabulary.describe(dropped.keyword)} is covered by {cover}")
     }
@@ -254,7 +254,7 @@ fn Report.dropped(self) -> List<Text> {
 fn Report.additions(self) -> List<Text> {
   var lines = List<Text>()
   for at, group in @plan.groups {
-    for added in @plan.changes[at].added {
+    for added in @plan.adjustments[at].added {
       lines.push("{group.name}: {@vocabulary.describe(added)}")
     }
   }

@@ -136,7 +136,9 @@ test "a keyword is pointed out just when all its searches are blocked" (seed: u6
 
 // The other generated tests read the verbose report. This carries what they found over to the brief
 // one.
-test "the brief report only lacks the changes, and the ends of long lists" (seed: u64) {
+test "the brief report only lacks what was dropped and added, and the ends of long lists" (
+  seed: u64,
+) {
   Run { written, uploaded, report: full, brief, .. } = run(seed, most_groups: each(5, 16))
   overlaps = lines_under(overlaps_title, full)
   mixed = overlaps.filter(line => is_mixed_tie(line, uploaded, written))
