@@ -16,6 +16,10 @@ pub fn Group.switched_off(self) -> Group {
   Group { name: @name, is_off: true, priority: @priority, limit: @limit }
 }
 
+pub fn Group.marked_name(self) -> Text {
+  if @is_off { "{@name} (off)" } else { @name }
+}
+
 pub spec fn accepts(group: Group, search: [Word]) -> Bool {
   any_matches(group.keywords, search) and not any_matches(group.exclusions, search)
 }

@@ -3,26 +3,23 @@ part proofs/report
 
 import unicode
 import ./campaign { Campaign }
+import ./comparison { Comparison }
 import ./conditions { typical_search }
+import ./excerpt { Excerpt, brief_lines, left_out }
 import ./group { Group, acceptors, accepts }
 import ./keyword { Keyword, Word }
-import ./live { Live }
 import ./overlaps { Found, Overlap, both_accept, is_mixed_tie, is_real, lists_every_overlap }
 import ./plan { Plan, is_compiled_from }
-import ./router { Place, Router }
+import ./router { Router }
 import ./sheet
-import ./update { Counts, Update }
+import ./update { Update }
 import ./vocabulary { Vocabulary }
-
-// How much of a long list is shown without --verbose.
-const brief_lines = 20
 
 type Report {
   plan: read Plan,
-  router: Router,
-  off_router: Router,  // of the groups that are off, as they would be if they were on
-  live: read Live?,
-  live_router: Router,  // this has no groups if there's no live sheet
+  router: read Router,
+  off_router: Router,       // of the groups that are off, as they would be if they were on
+  comparison: Comparison?,  // with the live sheet, if there is one
   added: List<Set<Keyword>>,
   vocabulary: read Vocabulary,
   is_verbose: Bool,
@@ -107,23 +104,23 @@ pub fn write(source: Campaign, plan: Plan, is_verbose: Bool, since: Update? = no
     }
   }
 
+  router = Router(plan.groups)
   live_groups = since?.live.groups() else []
   report = Report {
     plan,
-    router: Router(plan.groups),
+    router,
     off_router: Router(source.off_groups),
-    live: since?.live,
-    live_router: Router(live_groups),
+    comparison: if since is some(found) { Comparison(found, live_groups, router) } else { none },
     added: plan.adjustments.map(made => Set.of(made.added)),
     vocabulary: source.vocabulary,
     is_verbose,
   }
 
-  found = overlaps.find(report.router, source.groups, if is_verbose { none } else { brief_lines })
+  found = overlaps.find(router, source.groups, if is_verbose { none } else { brief_lines })
   var text = report.summary()
-  if since is some(difference) {
-    text += section("Changes since the last upload", report.changes(difference))
-    text += section("Searches that lose their ad", report.losses(difference.live))
+  if report.comparison is some(comparison) {
+    text += section("Changes since the last upload", comparison.changes())
+    text += section("Searches that lose their ad", comparison.losses(is_verbose))
   }
 
   if is_verbose {
@@ -151,22 +148,6 @@ fn section(title: Str, lines: [Text]) -> Text {
   text
 }
 
-// The last line of a list that was cut short.
-fn left_out(count: Int, noun: Str, qualifier: Str) -> Text {
-  claim result.ends_with(" " + qualifier + ", which --verbose lists")
-
-  "and {count.with_noun("more {noun}")} {qualifier}, which --verbose lists"
-}
-
-fn Report.abridged(self, lines: [Text], noun: Str, qualifier: Str) -> List<Text> {
-  if @is_verbose or lines.size <= brief_lines { return lines }
-  lines[..brief_lines] + [left_out(lines.size - brief_lines, noun, qualifier)]
-}
-
-fn marked_name(group: Group) -> Text {
-  if group.is_off { "{group.name} (off)" } else { group.name }
-}
-
 fn Report.summary(self) -> Text {
   var rows: List<List<Text>> = [
     ["Group", "Priority", "Keywords", "Exclusions", "Rows", "Limit", "Dropped", "Added"],
@@ -174,7 +155,7 @@ fn Report.summary(self) -> Text {
   for at, group in @plan.groups {
     adjustments = @plan.adjustments[at]
     rows.push([
-      marked_name(group),
+      group.marked_name(),
       "{group.priority}",
       group.keywords.size.with_commas(),
       group.exclusions.size.with_commas(),
@@ -189,54 +170,6 @@ fn Report.summary(self) -> Text {
     rows,
     [unicode.Align.left] + List.filled(rows[0].size - 1, unicode.Align.right),
   )
-}
-
-fn Report.changes(self, since: Update) -> List<Text> {
-  tallies = since.tallies()
-  if tallies.is_empty() { return ["none"] }
-  tallies.keys().sorted().map(number => {
-    name = match @plan.groups.get(number) {
-      none => "{since.live.shown_name(number)} (gone)"
-      some(group) => if since.live.names.has(number) {
-        marked_name(group)
-      } else {
-        "{group.name} (new)"
-      }
-    }
-
-    tally = tallies[number]
-    "{name}: keywords {signed(tally.keywords)}, exclusions {signed(tally.exclusions)}"
-  })
-}
-
-fn signed(counts: Counts) -> Text {
-  "+{counts.added.with_commas()} -{counts.removed.with_commas()}"
-}
-
-fn Report.losses(self, live: Live) -> List<Text> {
-  var tried = Set<List<Word>>(), lines = List<Text>(), unlisted = 0
-  for row, _ in live.rows {
-    search = row.keyword.words
-    if row.is_exclusion or not tried.add(search) { continue }
-    if not @router.destinations(search).is_empty() { continue }
-    reached = @live_router.destinations(search)
-    if reached.is_empty() { continue }
-    if @is_verbose or lines.size < brief_lines {
-      lines.push("\"{live.vocabulary.spell(search)}\" went to {@live_names(reached)}")
-    } else {
-      unlisted += 1
-    }
-  }
-
-  if unlisted > 0 {
-    lines.push("and {unlisted.with_noun("more search", "more searches")}, which --verbose lists")
-  }
-
-  lines
-}
-
-fn Report.live_names(self, reached: [Place]) -> Text {
-  reached.map(place => @live_router.groups[place.group].name).join(" and ")
 }
 
 fn Report.dropped(self) -> List<Text> {
@@ -282,22 +215,13 @@ fn Report.trace(self, search: [Word]) -> List<Text> {
       "{matched}, {@blocked_by(place.group, exclusion)}"
     })
     + @off_matches(search)
-    + @earlier_outcome(search)
+    + (@comparison?.earlier_outcome(search) else [])
 }
 
 fn Report.off_matches(self, search: [Word]) -> List<Text> {
   @off_router.destinations(search).map(place => {
     "  {@off_router.groups[place.group].name}: would match, but is off"
   })
-}
-
-// Returns a line if the live sheet sends the search to other groups than the new one does.
-fn Report.earlier_outcome(self, search: [Word]) -> List<Text> {
-  live = @live else return []
-  reached = @live_router.destinations(search)
-  numbers = reached.map(place => live.names.key_at(place.group)).sorted()
-  if numbers == @router.destinations(search).map(place => place.group) { return [] }
-  ["  Before: {if reached.is_empty() { "no ad" } else { @live_names(reached) }}"]
 }
 
 fn Report.blocked_by(self, group: Size, exclusion: Keyword) -> Text {
@@ -314,7 +238,9 @@ fn Report.overlaps(self, found: Found) -> List<Text> {
   var lines =
     others.flat_map(overlap => @overlap(overlap)) + mixed.flat_map(overlap => @overlap(overlap))
   if found.unlisted_ties > 0 {
-    lines.push(left_out(Int(found.unlisted_ties), "pair", "of equal priority"))
+    lines.push(
+      left_out(Int(found.unlisted_ties), "pair of equal priority", "pairs of equal priority")
+    )
   }
 
   lines
@@ -342,13 +268,16 @@ fn Report.overlap(self, overlap: Overlap) -> List<Text> {
 fn Report.unreachable(self) -> List<Text> {
   var lines = List<Text>()
   for at, group in @plan.groups {
-    blocked = group.keywords.filter_map(keyword => {
+    var blocked = Excerpt(@is_verbose)
+    for keyword in group.keywords {
       search = typical_search([keyword]) else panic("a keyword matches its own words")
-      exclusion = try @router.blocker(at, search)
-      "{group.name}: {@vocabulary.describe(keyword)} is {@blocked_by(at, exclusion)}"
-    })
+      exclusion = @router.blocker(at, search) else continue
+      blocked.add(
+        () => "{group.name}: {@vocabulary.describe(keyword)} is {@blocked_by(at, exclusion)}"
+      )
+    }
 
-    lines.extend(@abridged(blocked, "keyword", "of {group.name}"))
+    lines.append(blocked.finish("keyword of {group.name}", "keywords of {group.name}"))
   }
 
   lines
