@@ -11,6 +11,7 @@ import ./plan
 import ./reading
 import ./report
 import ./sheet
+import ./size_limit { is_ever_oversized }
 import ./update { Update }
 import ./vocabulary { Vocabulary }
 
@@ -189,25 +190,25 @@ fn run(options: Options) -> u8 {
 
 fn report_oversized(groups: [Group], since: Update?) -> u8 {
   claim result
-    == if any at in 0..groups.size { update.is_ever_oversized(groups[at], at, since) } {
+    == if any at in 0..groups.size { is_ever_oversized(groups[at], since?.peaks.get(at)) } {
       1
     } else {
       0
     }
 
   claim every at in 0..groups.size {
-    if update.is_ever_oversized(groups[at], at, since) {
+    if is_ever_oversized(groups[at], since?.peaks.get(at)) {
       any report_error(_, message) returned _ { message.contains(groups[at].name) }
     }
   }
 
-  names = update.oversized(groups, since).map(at => groups[at].name)
+  names = size_limit.excesses(groups, since?.peaks).map(excess => groups[excess.group].name)
   if names.is_empty() { return 0 }
   message = "over the size limit: {names.join(", ")}"
 
   // The proof is much slower without these steps.
   prove every at in 0..groups.size {
-    if update.is_ever_oversized(groups[at], at, since) { names.has(groups[at].name) }
+    if is_ever_oversized(groups[at], since?.peaks.get(at)) { names.has(groups[at].name) }
   }
 
   prove every name in names { message.contains(name) }

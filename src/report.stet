@@ -12,6 +12,7 @@ import ./overlaps { Found, Overlap, both_accept, is_mixed_tie, is_real, lists_ev
 import ./plan { Plan, is_compiled_from }
 import ./router { Router }
 import ./sheet
+import ./size_limit { Excess, Peaks, is_overflow, is_oversized }
 import ./update { Update }
 import ./vocabulary { Vocabulary }
 
@@ -82,11 +83,6 @@ spec fn peak_line(group: Group, peak: Int) -> [u8] {
     + decimal_with_commas(group.limit else 0)
 }
 
-// The group ends within its limit, but this peak of the update is over it.
-spec fn is_overflow(peak: Int, group: Group) -> Bool {
-  group.limit is some(limit) and peak > limit and not sheet.is_oversized(group)
-}
-
 pub fn write(source: Campaign, plan: Plan, is_verbose: Bool, since: Update? = none) -> Text {
   proved require is_compiled_from(plan.groups, source.groups)
   claim every search in source.samples {
@@ -95,7 +91,7 @@ pub fn write(source: Campaign, plan: Plan, is_verbose: Bool, since: Update? = no
 
   claim tells_of_overlaps(result, plan.groups, source.groups, is_verbose)
   claim every group in plan.groups {
-    if sheet.is_oversized(group) { has_line(result, size_line(group)) }
+    if is_oversized(group) { has_line(result, size_line(group)) }
   }
 
   claim every at in 0..plan.groups.size {
@@ -132,7 +128,7 @@ pub fn write(source: Campaign, plan: Plan, is_verbose: Bool, since: Update? = no
   overlap_lines = report.overlaps(found)
   text += section("Overlaps that couldn't be separated", overlap_lines)
   text += section("Keywords that no search can reach", report.unreachable())
-  text += section("Over the size limit", report.oversized(since))
+  text += section("Over the size limit", oversized(plan.groups, since?.peaks))
   proof told_in_text(text, overlap_lines, found, plan.groups, source.groups, is_verbose)
   text
 }
@@ -283,28 +279,30 @@ fn Report.unreachable(self) -> List<Text> {
   lines
 }
 
-fn Report.oversized(self, since: Update?) -> List<Text> {
-  claim every group in @plan.groups {
-    if sheet.is_oversized(group) {
+fn oversized(groups: [Group], peaks: Peaks?) -> List<Text> {
+  claim every group in groups {
+    if is_oversized(group) {
       any line in result { line == size_line(group) }
     }
   }
 
-  claim every at in 0..@plan.groups.size {
-    if since?.peaks.get(at) is some(peak) and is_overflow(peak, @plan.groups[at]) {
-      any line in result { line == peak_line(@plan.groups[at], peak) }
+  claim every at in 0..groups.size {
+    if peaks?.get(at) is some(peak) and is_overflow(peak, groups[at]) {
+      any line in result { line == peak_line(groups[at], peak) }
     }
   }
 
-  update.oversized(@plan.groups, since).map(at => {
-    group = @plan.groups[at]
-    limit = group.limit else panic("an oversized group has a limit")
-    if update.overflow(since, at, group) is some(peak) {
-      return "{group.name} reaches {peak.with_commas()} rows during the update, and its limit is "
-        + limit.with_commas()
-    }
+  size_limit.excesses(groups, peaks).map(excess => excess_line(excess, groups[excess.group]))
+}
 
-    rows = sheet.size(group).with_noun("row", "rows")
-    "{group.name} has {rows}, and its limit is {limit.with_commas()}"
-  })
+fn excess_line(excess: Excess, group: Group) -> Text {
+  limit = excess.limit.with_commas()
+  match excess.when {
+    :in_the_end =>
+      "{group.name} has {excess.rows.with_noun("row", "rows")}, and its limit is {limit}"
+    :during_update => {
+      peak = excess.rows.with_commas()
+      "{group.name} reaches {peak} rows during the update, and its limit is {limit}"
+    }
+  }
 }

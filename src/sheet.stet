@@ -4,10 +4,10 @@ import ./group { Group }
 import ./keyword { Keyword, Match }
 import ./vocabulary { Vocabulary }
 
-spec data Row { keyword: Keyword, is_exclusion: Bool }
+pub spec data Row { keyword: Keyword, is_exclusion: Bool }
 
 // The rows that count toward a group's limit are the very ones that are written for it.
-spec fn rows(group: Group) -> List<Row> {
+pub spec fn rows(group: Group) -> List<Row> {
   group.keywords.map(keyword => Row { keyword, is_exclusion: false })
     + group.exclusions.map(keyword => Row { keyword, is_exclusion: true })
 }
@@ -16,22 +16,6 @@ pub fn size(group: Group) -> Int {
   claim result == rows(group).size
 
   group.keywords.size + group.exclusions.size
-}
-
-pub spec fn is_oversized(group: Group) -> Bool {
-  group.limit is some(limit) and rows(group).size > limit
-}
-
-// Returns the position of each group that has more rows than its limit.
-pub fn oversized(groups: [Group]) -> List<Int> {
-  claim every at in 0..groups.size { result.has(at) == is_oversized(groups[at]) }
-
-  var found = List<Int>()
-  for at, group in groups {
-    if group.limit is some(limit) and size(group) > limit { found.push(at) }
-  }
-
-  found
 }
 
 pub table type_name(kind: Match, is_exclusion: Bool) -> Str {

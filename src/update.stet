@@ -6,6 +6,7 @@ import ./group { Group, accepts }
 import ./keyword { Keyword, Word, matches }
 import ./live { Live, Row }
 import ./sheet
+import ./size_limit { Peaks, is_ever_oversized }
 
 // An importer may stop anywhere, so these are in an order that leaves no search without an ad. The
 // first three take no search from any group. After them, each group of the new sheet accepts all
@@ -21,11 +22,7 @@ pub table Step      | is_add: Bool {
 
 pub data Change { step: Step, row: Row }
 
-pub data Update {
-  live: Live,
-  changes: List<Change>,
-  peaks: Map<Size, Int>,  // the most rows that an Add row leaves each group with, if it has one
-}
+pub data Update { live: Live, changes: List<Change>, peaks: Peaks }
 
 spec fn is_in_sheet(row: Row, groups: [Group]) -> Bool {
   row.group < groups.size
@@ -77,7 +74,7 @@ spec fn size_after(group: Size, live: Live, imported: [Change]) -> Int {
 
 // Each group that has an Add row has a peak, which is the most rows that one of those leaves it
 // with.
-spec fn are_peaks(peaks: Map<Size, Int>, changes: [Change], live: Live) -> Bool {
+spec fn are_peaks(peaks: Peaks, changes: [Change], live: Live) -> Bool {
   (every at in 0..changes.size {
     group = changes[at].row.group
     if changes[at].step.is_add {
@@ -114,7 +111,7 @@ pub fn between(take live: Live, groups: [Group]) -> Update {
   claim every at in 0..groups.size {
     if groups[at].is_off {
       (every change in result.changes { not (change.step.is_add and change.row.group == at) })
-        and not is_ever_oversized(groups[at], at, result)
+        and not is_ever_oversized(groups[at], result.peaks.get(at))
     }
   }
 
@@ -201,10 +198,10 @@ fn add_rows(edit rows: Set<Row>, group: Size, keywords: [Keyword], is_exclusion:
   for keyword in keywords { rows.put(Row { group, keyword, is_exclusion }) }
 }
 
-fn peaks_of(changes: [Change], live: Live) -> Map<Size, Int> {
+fn peaks_of(changes: [Change], live: Live) -> Peaks {
   claim are_peaks(result, changes, live)
 
-  var sizes = Map<Size, Int>(), peaks = Map<Size, Int>()
+  var sizes = Map<Size, Int>(), peaks = Peaks()
   for done in 0..live.rows.size {
     invariant every group: Size {
       (sizes.get(group) else 0) == live.rows.keys()[..done].count(row => row.group == group)
@@ -227,31 +224,6 @@ fn peaks_of(changes: [Change], live: Live) -> Map<Size, Int> {
   }
 
   peaks
-}
-
-// Returns the peak of the group at this position, if it's over a limit that the group ends within.
-pub fn overflow(since: Update?, at: Size, group: Group) -> Int? {
-  limit = try group.limit
-  peak = try (try since).peaks.get(at)
-  if sheet.size(group) <= limit < peak { peak } else { none }
-}
-
-// The group at this position is over its limit, in the end or during the update.
-pub spec fn is_ever_oversized(group: Group, at: Size, since: Update?) -> Bool {
-  sheet.is_oversized(group)
-    or (group.limit is some(limit) and since?.peaks.get(at) is some(peak) and peak > limit)
-}
-
-pub fn oversized(groups: [Group], since: Update?) -> List<Size> {
-  claim every at in 0..groups.size { result.has(at) == is_ever_oversized(groups[at], at, since) }
-
-  in_the_end = Set.of(sheet.oversized(groups))
-  var found = List<Size>()
-  for at, group in groups {
-    if in_the_end.has(at) or overflow(since, at, group) is not none { found.push(at) }
-  }
-
-  found
 }
 
 // How many rows of one kind a group gains and loses.
