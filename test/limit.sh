@@ -2,8 +2,8 @@
 # Runs the built program, $PROGRAM, on the largest campaign that's allowed, alone and as an update,
 # and on some that are too large to expand.
 set -eu
+. "$(dirname "$0")/helpers.sh"
 
-list() { echo "list $1 = $(seq -f "$1%g" -s ', ' "$2")"; }
 repeat() { yes "$2" | head -n "$1" | tr -d '\n'; }
 
 # Compiles the campaign on standard input, and checks that it's soon refused at the given line.
@@ -15,14 +15,7 @@ expect_refusal() {
     || { echo "expected line $1 to be refused, but got exit code $code: $(cat err)"; exit 1; }
 }
 
-# With 9,301 spare entries, there are 10,000 in the lists and 4,990,000 keywords.
-largest() {
-  echo 'campaign Largest'
-  list brand 100; list colour 100; list kind 499; list spare "$1"
-  printf 'group All\n  exact {brand} {colour} {kind}\n'
-}
-
-largest 9301 > campaign
+largest_campaign > campaign
 timeout 100 "$PROGRAM" campaign --out sheet.csv > report
 rows=$(grep -c ',Exact' sheet.csv)
 [ "$rows" = 4990000 ] || { echo "expected 4990000 keywords, got $rows"; exit 1; }
@@ -37,7 +30,7 @@ grep -q 'All: keywords +4,990,000 -4,990,000,' report && grep -q '4,989,980 more
   || { echo "unexpected report: $(cat report)"; exit 1; }
 rm sheet.csv live.csv changes.csv again.csv
 
-largest 9302 | expect_refusal 7
+largest_campaign 1 | expect_refusal 7
 
 # Neither the lists that a line uses nor its parts may be copied over and over before it's refused.
 million() { list a 100; echo 'list million = {a} {a} {a}'; }

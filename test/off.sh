@@ -2,18 +2,13 @@
 # Runs the built program, $PROGRAM, on the largest group that's allowed, once it's been switched off,
 # and on a campaign with a great many groups that are off.
 set -eu
-
-list() { echo "list $1 = $(seq -f "$1%g" -s ', ' "$2")"; }
+. "$(dirname "$0")/helpers.sh"
 
 expect_line() {
   grep -qxF -- "$1" report || { echo "expected '$1', but got: $(tail -n 40 report)"; exit 1; }
 }
 
-{
-  echo 'campaign Largest'
-  list brand 100; list colour 100; list kind 499; list spare 9301
-  printf 'group All\n  exact {brand} {colour} {kind}\n'
-} > campaign
+largest_campaign > campaign
 timeout 100 "$PROGRAM" campaign --out live.csv > report
 
 echo '  off' >> campaign

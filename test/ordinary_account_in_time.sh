@@ -1,7 +1,16 @@
 #!/bin/sh
 # Runs the built program, $PROGRAM, on accounts of an ordinary size: 150 groups in six priorities,
 # each with 20 keywords and three exclusions. A search can be accepted by most of them at once.
+# Each has to finish in time, with the sheet and the report that it gets without any shortcuts.
+#
+# A change that's only for speed must never alter a checksum. If one is meant to alter the sheet or the
+# report, renew the checksums like this:
+# 1. Run `stet build` before and after the change, and keep both programs.
+# 2. For each, run `PROGRAM=FULL_PATH sh THIS_SCRIPT --renew` in an empty folder of its own. That
+#    prints each new checksum, and keeps its sheet and report in a file.
+# 3. Compare the two folders, and if all that differs was meant to, copy the new checksums below.
 set -eu
+mode=${1:-}
 
 # Takes a seed, the kind of the exclusions, what their words begin with, and how many groups have
 # them. The keywords' words begin with w, and a few are very common.
@@ -23,12 +32,17 @@ account() {
     }'
 }
 
-# Compiles the campaign on standard input. The checksum is of the sheet and the report that it gets
-# when every question is answered from scratch, which takes minutes.
+# Compiles the campaign on standard input, and checks the checksum of its sheet and report.
 expect_checksum() {
   cat > campaign
   timeout 40 "$PROGRAM" campaign --out sheet.csv > report || { echo "ended with $?"; exit 1; }
   found=$(cat sheet.csv report | cksum)
+  if [ "$mode" = --renew ]; then
+    cat sheet.csv report > "account-${1% *}.txt"
+    echo "'$1' becomes '$found'"
+    return
+  fi
+
   [ "$found" = "$1" ] || { echo "expected the checksum $1, got $found"; exit 1; }
 }
 

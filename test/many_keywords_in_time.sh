@@ -2,8 +2,8 @@
 # Runs the built program, $PROGRAM, on large campaigns. Most would take many times longer if
 # steering went through every pair or combination of keywords.
 set -eu
+. "$(dirname "$0")/helpers.sh"
 
-list() { echo "list $1 = $(seq -f "$1%g" -s ', ' "$2")"; }
 group() { printf 'group %s\n  priority %s\n  any-order %s\n' "$1" "$2" "$3"; }
 
 # Compiles the campaign on standard input, and checks how many keywords and exclusions it gives.

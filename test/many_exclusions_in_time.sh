@@ -2,8 +2,7 @@
 # Runs the built program, $PROGRAM, on campaigns in which a higher group has thousands of keywords and
 # thousands of exclusions of its own. Going through the one for each of the other takes minutes.
 set -eu
-
-list() { echo "list $1 = $(seq -f "$1%g" -s ', ' "$2")"; }
+. "$(dirname "$0")/helpers.sh"
 
 # Compiles the campaign on standard input, and checks the rows of the report's table.
 expect_table() {
