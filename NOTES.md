@@ -74,8 +74,8 @@ These are the ones that SPEC.md and README.md don't give.
 
 ### The report
 - It only says that an added exclusion blocks a search if none of the group's own does.
-- A keyword whose searches are all blocked stays in the sheet, and the report points it out. Without
-  `--verbose`, it shows 20 of them for each group, and counts the rest.
+- A keyword that no search can reach stays in the sheet. Without `--verbose`, the report shows 20 of them
+  for each group, and counts the rest.
 - Groups that are too large, in the end or during the update, are listed together in the campaign's order.
 - A control character in the name of a live group is replaced, unless it's a tab.
 
@@ -86,4 +86,3 @@ These are the ones that SPEC.md and README.md don't give.
   repeated one.
 - A group is new if the live sheet has no row of it, not even an exclusion. So a renamed group is a new one
   and a gone one.
-- A Remove row has its four cells just as the live sheet has them.
